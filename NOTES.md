@@ -1,0 +1,14 @@
+# Notes
+
+## Open questions
+- SPEC.md doesn't say whether "the thousandth one" counts from 0 or from 1. Here it counts from 0,
+  as a list's indexes do, so the thousandth one is `select_one(999)`.
+- SPEC.md doesn't ask for a way to save a vector, so there's no file format.
+
+## Rules that must always hold
+1. I get back every bit that I put in, and no others.
+2. The number of ones, or of zeros, before any position is what a plain scan would count.
+3. The position of any one, or of any zero, is where a plain scan would find it.
+4. If I ask for a one or a zero beyond the last, I'm told that there is none.
+5. A stretch is coded only when that's smaller than storing it plain, so coding never costs me space.
+6. The report accounts for every byte that the vector stores, and counts none twice.

@@ -1,0 +1,3 @@
+# rrr
+
+A read-only, compressed bit vector with rank and select. SPEC.md describes it.
