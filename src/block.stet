@@ -30,8 +30,20 @@ const piece_numbers: List<u16> = number_pieces()
 
 // The bits that a pattern number needs, for each count.
 const widths: List<u8> = choose[size].map(patterns => u8(u64(patterns - 1).bit_width()))
+const first_widths: [u8; 32] = first_32(widths)
 
-pub fn number_width(count: Count) -> Int { widths[count] }
+pub fn number_width(count: Count) -> u8 { widths[count] }
+
+// The same for 32 counts at once. Vector code needs a short table, and half of it will do: k ones
+// take as many bits as k zeros, and 32 take as many as 31.
+pub inline fn number_widths(counts: [u8; 32]) -> [u8; 32] {
+  var found = [u8(0); 32]
+  for b in 0..32 {
+    found[b] = first_widths[Int(min(min(counts[b], size -% counts[b]), 31))]
+  }
+
+  found
+}
 
 pub fn encode(bits: u64) -> Code {
   tested claim 0 <= result.number < choose[size][result.count]
@@ -120,6 +132,12 @@ fn first_numbers<low_counts, counts>() -> [[Int; low_counts]; counts] {
   }
 
   rows
+}
+
+fn first_32(bytes: [u8]) -> [u8; 32] {
+  var first = [u8(0); 32]
+  first.copy_from(bytes[..32])
+  first
 }
 
 fn number_pieces() -> List<u16> {

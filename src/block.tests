@@ -19,6 +19,12 @@ test "a number takes as few bits as its count allows" {
   expect [0, 1, 2, 32, 63, 64].map(count => number_width(count)) == [0, 6, 11, 61, 6, 0]
 }
 
+test "the short table of widths agrees with the full one" {
+  for count in 0..=64 {
+    expect number_widths([u8(count); 32]) == [number_width(count); 32]
+  }
+}
+
 test "the patterns with two ones take each number once" {
   var numbers = List<Int>()
   for i in 0..64 {
