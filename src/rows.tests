@@ -27,3 +27,11 @@ pub fn to_words(bits: [Bool]) -> List<u64> {
   for i, bit in bits { words[i / 64] |= u64(Int(bit)) << (i % 64) }
   words
 }
+
+// With these lengths, a few parts cross several stretches and end anywhere in one.
+pub type PartLength = Int where 0 <= it <= 3000
+pub data Part { texture: Texture, length: PartLength, seed: u8 }
+
+pub fn joined(parts: [Part]) -> List<Bool> {
+  parts.flat_map(part => row(part.texture, part.length, part.seed))
+}

@@ -1,0 +1,58 @@
+import sim
+import tasks
+import ./src/rows { Part, Texture, joined, row }
+
+// Asks every question that the vector can answer, and compares the answers with a plain scan's.
+fn expect_scan_agrees(vector: BitVector, bits: [Bool]) {
+  var ones = 0, zeros = 0
+  for position, bit in bits {
+    expect vector.get(position) == some(bit)
+    expect vector.rank_ones(position) == ones and vector.rank_zeros(position) == zeros
+    if bit { ones += 1 } else { zeros += 1 }
+  }
+
+  expect vector.size == bits.size and vector.ones == ones and vector.zeros() == zeros
+  expect vector.rank_ones(bits.size) == ones and vector.rank_zeros(bits.size) == zeros
+  expect vector.get(bits.size) is none and vector.get(-1) is none
+}
+
+fn expect_holds(bits: [Bool]) { expect_scan_agrees(BitVector.of_bools(bits), bits) }
+
+fn parsed(digits: Str) -> List<Bool> { digits.bytes.map(digit => digit == '1') }
+
+test "ranks, worked by hand" {
+  vector = BitVector.of_bools(parsed("01101"))
+  expect [0, 1, 2, 3, 4, 5].map(position => vector.rank_ones(position)) == [0, 0, 1, 2, 2, 3]
+  expect [0, 1, 2, 3, 4, 5].map(position => vector.rank_zeros(position)) == [0, 1, 1, 1, 2, 2]
+}
+
+test "every row of up to 9 bits matches a scan" {
+  for size in 0..=9 {
+    for value in 0..1 << size {
+      expect_holds(List.filled_by(size, i => (value >> i) & 1 == 1))
+    }
+  }
+}
+
+test "rows of mixed textures match a scan" (parts: [Part; 4]) { expect_holds(joined(parts)) }
+
+test "rows that end at the edge of a block, a quarter or a stretch match a scan" {
+  texture: Texture = each(:zeros, :ones, :few_ones, :few_zeros, :runs, :scattered(50))
+  for edge in [64, 512, 2048, 4096] {
+    for size in edge - 1..=edge + 1 { expect_holds(row(texture, size, size)) }
+  }
+}
+
+// All ones gives a sample its largest count, and plain stretches give it its largest offset.
+test "rows that cross a group of samples match a scan" {
+  texture: Texture = each(:ones, :few_ones, :scattered(10), :scattered(50))
+  expect_holds(row(texture, 65_536 + each(0, 2100), 1))
+}
+
+test "a rank outside the vector is the caller's mistake" {
+  vector = BitVector.of_bools(parsed("01101"))
+  position = each(-1, 6)
+  sim.allow_panics(2)
+  expect tasks.isolated(() => vector.rank_ones(position)) fails tasks.StopReport { .. }
+  expect tasks.isolated(() => vector.rank_zeros(position)) fails tasks.StopReport { .. }
+}
