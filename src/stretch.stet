@@ -11,6 +11,7 @@
 // Both forms are padded with zeros to a whole byte.
 
 import ./block
+import ./broadword
 
 pub const blocks = 32
 pub const size = blocks * block.size
@@ -138,7 +139,7 @@ pub inline fn Stretch.rank(self, position: Position) -> Int {
 
   (code, ones_before) = @read_block(@counts(), position / block.size)
   piece = code.piece_at(position % block.size)
-  ones_before + piece.ones_before + ones_below(piece.bits, position % 16)
+  ones_before + piece.ones_before + broadword.rank(piece.bits, position % 16)
 }
 
 inline fn Stretch.plain_rank(self, position: Position) -> Int {
@@ -149,7 +150,73 @@ inline fn Stretch.plain_rank(self, position: Position) -> Int {
   // Counting every word is quicker than a loop whose end can't be predicted.
   var ones = @form.ones_before_quarter(quarter)
   for k in 0..quarter_blocks - 1 { ones += bytes.load_le64(8 * k).count_ones() * Int(k < index) }
-  ones + ones_below(bytes.load_le64(8 * index), position % 64)
+  ones + broadword.rank(bytes.load_le64(8 * index), position % 64)
+}
+
+// Returns the position of the bit that equals `bit` and has n such bits before it. There has to be
+// one in the stretch.
+pub inline fn Stretch.select(self, bit: Bool, n: Position) -> Int {
+  if not @form.is_coded() { return @plain_select(bit, n) }
+
+  counts = @counts()
+  index = find_block(counts, bit, n)
+  (code, ones_before) = @read_block(counts, index)
+  in_block = n - matching(bit, index * block.size, ones_before)
+  piece = code.find_piece((start, ones) => matching(bit, start, ones) <= in_block)
+  in_piece = in_block - matching(bit, piece.start, piece.ones_before)
+  index * block.size + piece.start + broadword.select(broadword.matches(piece.bits, bit), in_piece)
+}
+
+inline fn Stretch.plain_select(self, bit: Bool, n: Position) -> Int {
+  var quarter = 0
+  for q in 1..4 {
+    quarter += Int(matching(bit, q * quarter_size, @form.ones_before_quarter(q)) <= n)
+  }
+
+  bytes = @quarter_bytes(quarter)
+  in_quarter = n - matching(bit, quarter * quarter_size, @form.ones_before_quarter(quarter))
+  var index = 0, before = 0, total = 0
+  for k in 0..quarter_blocks - 1 {
+    total += broadword.matches(bytes.load_le64(8 * k), bit).count_ones()
+    index += Int(total <= in_quarter)
+    before = if total <= in_quarter { total } else { before }
+  }
+
+  found = broadword.select(broadword.matches(bytes.load_le64(8 * index), bit), in_quarter - before)
+  quarter * quarter_size + index * 64 + found
+}
+
+// Returns how many of `length` bits equal `bit`, given how many are ones.
+pub inline fn matching(bit: Bool, length: Int, ones: Int) -> Int {
+  if bit { ones } else { length - ones }
+}
+
+// Returns the block that holds the bit which `select` is looking for.
+inline fn find_block(counts: [u8; blocks], bit: Bool, n: Position) -> Int {
+  var totals = [u16(0); blocks]
+  for b in 0..blocks {
+    totals[b] = if bit { counts[b] } else { block.size -% counts[b] }
+  }
+
+  // Five steps turn the counts into running totals. None is over 2,048, so they never wrap.
+  totals = add_earlier(add_earlier(add_earlier(totals, 1), 2), 4)
+  totals = add_earlier(add_earlier(totals, 8), 16)
+
+  var passed = u32(0)
+  for b in 0..blocks {
+    passed |= if totals[b] <= u16(n) { u32(1) << b } else { 0 }
+  }
+
+  passed.count_ones()
+}
+
+inline fn add_earlier(totals: [u16; blocks], distance: Int) -> [u16; blocks] {
+  var sums = [u16(0); blocks]
+  for b in 0..blocks {
+    sums[b] = totals[b] +% (if b >= distance { totals[b - distance] } else { 0 })
+  }
+
+  sums
 }
 
 inline fn Stretch.quarter_bytes(self, quarter: Int) -> [u8] {
@@ -197,8 +264,4 @@ inline fn read_bits(bytes: [u8], at: Size, width: Int) -> Int {
   nine = bytes[at / 8..][..9]
   bits = (nine.load_le64(0) >> (at % 8)) | ((u64(nine[8]) << 1) <<% (63 - at % 8))
   Int(bits & ((u64(1) << width) - 1))
-}
-
-inline fn ones_below(word: u64, position: Int) -> Int {
-  (word & ((u64(1) << position) - 1)).count_ones()
 }

@@ -15,6 +15,7 @@ fn expect_scan_agrees(bits: [Bool]) {
   var ones = 0
   for position, bit in bits {
     expect stretch.get(position) == bit and stretch.rank(position) == ones
+    expect stretch.select(bit, if bit { ones } else { position - ones }) == position
     ones += Int(bit)
   }
 }
