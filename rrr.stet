@@ -1,11 +1,12 @@
-// A read-only bit vector that's stored compressed, by RRR coding, and counts its ones and zeros
-// without being expanded.
+// A read-only bit vector that's stored compressed, by RRR coding, and counts and locates its ones
+// and zeros without being expanded.
 //
-// src/block.stet codes 64 bits, src/stretch.stet stores 32 such blocks, and src/samples.stet keeps
-// the totals that lead a query to the right stretch.
+// src/block.stet codes 64 bits, src/stretch.stet stores 32 such blocks, and src/samples.stet and
+// src/hints.stet lead a query to the right stretch.
 
 pub module
 
+import ./src/hints { Hints }
 import ./src/samples { Entry, Samples }
 import ./src/stretch { Stretch }
 
@@ -13,6 +14,8 @@ pub type BitVector {
   pub readonly size: Size,
   pub readonly ones: Size,
   samples: Samples,
+  one_hints: Hints,
+  zero_hints: Hints,
   bytes: List<u8>,
 } where ones <= size
 
@@ -47,6 +50,29 @@ pub fn BitVector.rank_zeros(self, position: Int) -> Size {
   claim result + @rank_ones(position) == position
 
   position - @rank_ones(position)
+}
+
+// Returns the position of the one that has n ones before it, so `select_one(0)` finds the first.
+// Returns none if there's no such one.
+pub simd fn BitVector.select_one(self, n: Int) -> Size? {
+  claim (result is none) == (n < 0 or n >= @ones)
+
+  if n < 0 or n >= @ones { return none }
+  @select(@one_hints, true, n)
+}
+
+// Returns the position of the zero that has n zeros before it, or none if there's no such zero.
+pub simd fn BitVector.select_zero(self, n: Int) -> Size? {
+  claim (result is none) == (n < 0 or n >= @size - @ones)
+
+  if n < 0 or n >= @zeros() { return none }
+  @select(@zero_hints, false, n)
+}
+
+inline fn BitVector.select(self, hints: Hints, bit: Bool, n: Size) -> Size {
+  index = hints.find_stretch(@samples, bit, n)
+  in_stretch = n - @samples.before(bit, index)
+  index * stretch.size + @stretch(@samples.entry(index)).select(bit, in_stretch)
 }
 
 inline fn BitVector.stretch(self, entry: Entry) -> Stretch {
@@ -85,7 +111,9 @@ pub fn Builder.finish(take self) -> BitVector {
   @bytes.grow_by(stretch.padding, 0)
   @bytes.shrink_to_fit()
   @samples.shrink_to_fit()
-  BitVector { size: @size, ones: @ones, samples: @samples, bytes: @bytes }
+  one_hints = Hints.new(@samples, true, @ones)
+  zero_hints = Hints.new(@samples, false, @size - @ones)
+  BitVector { size: @size, ones: @ones, samples: @samples, one_hints, zero_hints, bytes: @bytes }
 }
 
 fn Builder.write_pending(edit self, length: stretch.Length) {

@@ -8,12 +8,15 @@ fn expect_scan_agrees(vector: BitVector, bits: [Bool]) {
   for position, bit in bits {
     expect vector.get(position) == some(bit)
     expect vector.rank_ones(position) == ones and vector.rank_zeros(position) == zeros
+    expect (if bit { vector.select_one(ones) } else { vector.select_zero(zeros) }) == position
     if bit { ones += 1 } else { zeros += 1 }
   }
 
   expect vector.size == bits.size and vector.ones == ones and vector.zeros() == zeros
   expect vector.rank_ones(bits.size) == ones and vector.rank_zeros(bits.size) == zeros
   expect vector.get(bits.size) is none and vector.get(-1) is none
+  expect vector.select_one(ones) is none and vector.select_one(-1) is none
+  expect vector.select_zero(zeros) is none and vector.select_zero(-1) is none
 }
 
 fn expect_holds(bits: [Bool]) { expect_scan_agrees(BitVector.of_bools(bits), bits) }
@@ -24,6 +27,18 @@ test "ranks, worked by hand" {
   vector = BitVector.of_bools(parsed("01101"))
   expect [0, 1, 2, 3, 4, 5].map(position => vector.rank_ones(position)) == [0, 0, 1, 2, 2, 3]
   expect [0, 1, 2, 3, 4, 5].map(position => vector.rank_zeros(position)) == [0, 1, 1, 1, 2, 2]
+}
+
+test "selects, worked by hand" {
+  vector = BitVector.of_bools(parsed("01101"))
+  expect vector.select_one(0) == 1 and vector.select_one(1) == 2 and vector.select_one(2) == 4
+  expect vector.select_zero(0) == 0 and vector.select_zero(1) == 3
+
+  // The last block is padded with zeros, which mustn't be found.
+  expect vector.select_one(3) is none and vector.select_zero(2) is none
+  for n in [Int.min_value(), Int.max_value()] {
+    expect vector.select_one(n) is none and vector.select_zero(n) is none and vector.get(n) is none
+  }
 }
 
 test "every row of up to 9 bits matches a scan" {
@@ -47,6 +62,14 @@ test "rows that end at the edge of a block, a quarter or a stretch match a scan"
 test "rows that cross a group of samples match a scan" {
   texture: Texture = each(:ones, :few_ones, :scattered(10), :scattered(50))
   expect_holds(row(texture, 65_536 + each(0, 2100), 1))
+}
+
+// Many stretches then have the same total, and hints are far apart or all in one stretch.
+test "rows with long gaps between their ones, or their zeros, match a scan" {
+  gap = row(:zeros, 40_000, 0)
+  bits = gap + [true] + gap + row(:scattered(50), 3000, 0) + gap + [true] + gap
+  is_flipped = each(false, true)
+  expect_holds(bits.map(bit => bit != is_flipped))
 }
 
 test "a rank outside the vector is the caller's mistake" {

@@ -41,6 +41,13 @@ pub inline fn Samples.entry(self, index: Size) -> Entry {
   }
 }
 
+pub fn Samples.count(self) -> Size { @samples.size }
+
+// Returns how many of the bits before a stretch equal `bit`.
+pub inline fn Samples.before(self, bit: Bool, index: Size) -> Int {
+  stretch.matching(bit, index * stretch.size, @entry(index).ones_before)
+}
+
 pub fn Samples.shrink_to_fit(edit self) {
   @groups.shrink_to_fit()
   @samples.shrink_to_fit()
