@@ -20,8 +20,27 @@ pub type BitVector {
 } where ones <= size
 
 pub fn BitVector.of_bools(bits: [Bool]) -> BitVector {
+  claim result.size == bits.size
+
   var builder = Builder.new()
   for bit in bits { builder.add(bit) }
+  builder.finish()
+}
+
+// Takes the first `size` bits of some words. Bit i is bit i % 64 of word i / 64, counting from the
+// lowest.
+pub fn BitVector.of_words(words: [u64], size: Size) -> BitVector {
+  require size <= 64 * words.size
+  claim result.size == size
+
+  var builder = Builder.new()
+  for i, word in words[..size / 64] {
+    invariant builder.size == 64 * i
+
+    builder.add_bits(word, 64)
+  }
+
+  if size % 64 != 0 { builder.add_bits(words[size / 64], size % 64) }
   builder.finish()
 }
 
@@ -98,9 +117,34 @@ pub fn Builder.new() -> Builder {
 pub fn Builder.add(edit self, bit: Bool) {
   claim @size == old @size + 1
 
-  @pending[@size % stretch.size / 64] |= u64(Int(bit)) << (@size % 64)
-  @size += 1
-  if @size % stretch.size == 0 { @write_pending(stretch.size) }
+  @add_bits(u64(Int(bit)), 1)
+}
+
+// Adds the low `count` bits of a word, lowest first, and ignores the rest.
+pub inline fn Builder.add_bits(edit self, word: u64, count: Int) {
+  require 0 <= count <= 64
+  claim @size == old @size + count
+
+  if count == 0 { return }
+  bits = word & (u64.max_value() >> (64 - count))
+  at = @size % stretch.size
+  @pending[at / 64] |= bits <<% (at % 64)
+  @size += count
+  if at + count >= stretch.size { @write_pending(stretch.size) }
+
+  // What didn't fit starts the next word, which may be the first of a new stretch.
+  if at % 64 + count > 64 {
+    @pending[(at / 64 + 1) % stretch.blocks] = bits >> (64 - at % 64)
+  }
+}
+
+// Adds `count` copies of a bit.
+pub fn Builder.add_run(edit self, bit: Bool, count: Size) {
+  claim @size == old @size + count
+
+  word = if bit { u64.max_value() } else { 0 }
+  for _ in 0..count / 64 { @add_bits(word, 64) }
+  @add_bits(word, count % 64)
 }
 
 pub fn Builder.finish(take self) -> BitVector {

@@ -1,6 +1,6 @@
 import sim
 import tasks
-import ./src/rows { Part, Texture, joined, row }
+import ./src/rows { Part, PartLength, Texture, joined, row, to_words }
 
 // Asks every question that the vector can answer, and compares the answers with a plain scan's.
 fn expect_scan_agrees(vector: BitVector, bits: [Bool]) {
@@ -70,6 +70,51 @@ test "rows with long gaps between their ones, or their zeros, match a scan" {
   bits = gap + [true] + gap + row(:scattered(50), 3000, 0) + gap + [true] + gap
   is_flipped = each(false, true)
   expect_holds(bits.map(bit => bit != is_flipped))
+}
+
+test "words give the same vector as Bools, whatever follows the last bit" (
+  parts: [Part; 2],
+  cut: u8,
+) {
+  bits = joined(parts)
+  size = max(bits.size - cut, 0)
+  expect BitVector.of_words(to_words(bits), size) == BitVector.of_bools(bits[..size])
+}
+
+type BitCount = Int where 0 <= it <= 64
+type Step = one(Bool) | several(u64, BitCount) | run(Bool, PartLength)
+
+test "a builder keeps the bits in the order that they were added" (steps: [Step; 8]) {
+  var builder = Builder.new(), bits = List<Bool>()
+  for step in steps {
+    match step {
+      :one(bit) => {
+        builder.add(bit)
+        bits.push(bit)
+      }
+      :several(word, count) => {
+        builder.add_bits(word, count)
+        for i in 0..count { bits.push((word >> i) & 1 == 1) }
+      }
+      :run(bit, count) => {
+        builder.add_run(bit, count)
+        bits.grow_by(count, bit)
+      }
+    }
+  }
+
+  expect_scan_agrees(builder.finish(), bits)
+}
+
+test "a word can cross the end of a stretch at any bit" {
+  word: u64 = 0xc3a5_0ff0_1234_5679
+  word_bits = List.filled_by(64, i => (word >> i) & 1 == 1)
+  for lead in 2048 - 64..=2048 {
+    var builder = Builder.new()
+    builder.add_run(true, lead)
+    builder.add_bits(word, 64)
+    expect builder.finish() == BitVector.of_bools(row(:ones, lead, 0) + word_bits)
+  }
 }
 
 test "a rank outside the vector is the caller's mistake" {
