@@ -7,8 +7,11 @@
 pub module
 
 import ./src/hints { Hints }
+import ./src/report as space
 import ./src/samples { Entry, Samples }
 import ./src/stretch { Stretch }
+
+pub type Report = space.Report
 
 pub type BitVector {
   pub readonly size: Size,
@@ -86,6 +89,33 @@ pub simd fn BitVector.select_zero(self, n: Int) -> Size? {
 
   if n < 0 or n >= @zeros() { return none }
   @select(@zero_hints, false, n)
+}
+
+// Says where the space went. It visits every stretch's sample, but decodes nothing.
+pub fn BitVector.report(self) -> Report {
+  var report = Report {
+    bits: @size,
+    sample_bytes: @samples.byte_count(),
+    hint_bytes: @one_hints.byte_count() + @zero_hints.byte_count(),
+    padding_bytes: stretch.padding,
+  }
+
+  var end = @bytes.size - stretch.padding
+  for index in reverse 0..@samples.count() {
+    entry = @samples.entry(index)
+    if entry.form.is_coded() {
+      report.coded_stretches += 1
+      report.count_bytes += entry.form.count_bytes()
+      report.number_bytes += end - entry.start - entry.form.count_bytes()
+    } else {
+      report.plain_stretches += 1
+      report.plain_bytes += end - entry.start
+    }
+
+    end = entry.start
+  }
+
+  report
 }
 
 inline fn BitVector.select(self, hints: Hints, bit: Bool, n: Size) -> Size {

@@ -124,3 +124,41 @@ test "a rank outside the vector is the caller's mistake" {
   expect tasks.isolated(() => vector.rank_ones(position)) fails tasks.StopReport { .. }
   expect tasks.isolated(() => vector.rank_zeros(position)) fails tasks.StopReport { .. }
 }
+
+test "a report, worked by hand" {
+  // The first stretch has one plane and two numbers of 6 bits. The second is 3 plain bytes.
+  bits = List.filled_by(2048, i => i == 5 or i == 700) + row(:alternating, 20, 0)
+  expect "{BitVector.of_bools(bits).report()}" == """
+    2,068 bits; stretches: 1 coded, 1 plain
+      counts                        4 bytes    1.5%
+      pattern numbers               2 bytes    0.8%
+      plain stretches               3 bytes    1.2%
+      sampled totals               32 bytes   12.4%
+      select hints                 32 bytes   12.4%
+      padding                      64 bytes   24.7%
+      total                       137 bytes   52.9%
+      uncompressed                259 bytes  100.0%
+    """
+}
+
+test "an empty vector's report has only padding, and no percentages" {
+  report = BitVector.of_bools([]).report()
+  expect report == Report { bits: 0, padding_bytes: 64 } and not "{report}".contains("%")
+}
+
+test "a report accounts for every byte, and coding never costs space" (parts: [Part; 4]) {
+  bits = joined(parts)
+  vector = BitVector.of_bools(bits)
+  report = vector.report()
+  stored = report.count_bytes + report.number_bytes + report.plain_bytes
+  expect stored + report.padding_bytes == vector.bytes.size
+  expect report.coded_stretches + report.plain_stretches == bits.size.ceil_div(2048)
+
+  // Each coded stretch saves at least a byte.
+  expect stored <= bits.size.ceil_div(8) - report.coded_stretches
+}
+
+test "samples and hints add under 4% at any density" {
+  report = BitVector.of_bools(row(:scattered(each(0, 1, 50, 100)), 1 << 18, 1)).report()
+  expect 100 * (report.sample_bytes + report.hint_bytes) < 4 * report.uncompressed_bytes()
+}

@@ -29,6 +29,8 @@ pub fn Hints.new(samples: Samples, bit: Bool, total: Size) -> Hints {
   Hints { shift, stretches }
 }
 
+pub fn Hints.byte_count(self) -> Size { 8 * @stretches.size }
+
 // Returns the stretch that holds the bit with n like it before it. There has to be one.
 pub inline fn Hints.find_stretch(self, samples: Samples, bit: Bool, n: Size) -> Size {
   var first = @stretches[n >> @shift]

@@ -43,6 +43,9 @@ pub inline fn Samples.entry(self, index: Size) -> Entry {
 
 pub fn Samples.count(self) -> Size { @samples.size }
 
+// A Group takes 16 bytes, and a Sample takes 8.
+pub fn Samples.byte_count(self) -> Size { 16 * @groups.size + 8 * @samples.size }
+
 // Returns how many of the bits before a stretch equal `bit`.
 pub inline fn Samples.before(self, bit: Bool, index: Size) -> Int {
   stretch.matching(bit, index * stretch.size, @entry(index).ones_before)

@@ -54,6 +54,9 @@ pub fn Form.is_coded(self) -> Bool { @bits >> 31 == 1 }
 fn Form.least_count(self) -> u8 { u8.wrap(@bits) }
 fn Form.planes(self) -> Planes { Int((@bits >> 8) & 7) }
 
+// The size of a coded stretch's first part.
+pub fn Form.count_bytes(self) -> Size { @planes() * plane_bytes }
+
 fn Form.ones_before_quarter(self, quarter: Int) -> Int {
   require 0 <= quarter < 4
 
@@ -250,7 +253,7 @@ inline fn Stretch.read_block(self, counts: [u8; blocks], index: Int) -> (block.C
 
   widths = block.number_widths(earlier)
 
-  var ones_before = 0, at = 8 * plane_bytes * @form.planes()
+  var ones_before = 0, at = 8 * @form.count_bytes()
   for b in 0..blocks { ones_before += earlier[b] }
   for b in 0..blocks { at += widths[b] }
 

@@ -1,0 +1,54 @@
+// Says where a bit vector's space went.
+
+pub data Report {
+  bits: Size,
+  coded_stretches: Size = 0,
+  plain_stretches: Size = 0,
+  // The coded stretches' counts of ones.
+  count_bytes: Size = 0,
+  // The coded stretches' pattern numbers.
+  number_bytes: Size = 0,
+  // The stretches that wouldn't shrink.
+  plain_bytes: Size = 0,
+  // The sampled totals, which every query uses.
+  sample_bytes: Size = 0,
+  // The hints that tell a select where to start.
+  hint_bytes: Size = 0,
+  // Zeros after the last stretch, which let a query load several words at once.
+  padding_bytes: Size = 0,
+}
+
+// All that the vector keeps on the heap. The BitVector record itself has a small, fixed size.
+pub fn Report.total_bytes(self) -> Int {
+  @count_bytes + @number_bytes + @plain_bytes + @sample_bytes + @hint_bytes + @padding_bytes
+}
+
+// What the same bits would take at eight to a byte, with nothing to speed up queries.
+pub fn Report.uncompressed_bytes(self) -> Size { @bits.ceil_div(8) }
+
+pub Report is Shown {
+  fn text(self) -> Text {
+    stretches = "{@coded_stretches.with_commas()} coded, {@plain_stretches.with_commas()} plain"
+    lines = [
+      "{@bits.with_commas()} bits; stretches: {stretches}",
+      @line("counts", @count_bytes),
+      @line("pattern numbers", @number_bytes),
+      @line("plain stretches", @plain_bytes),
+      @line("sampled totals", @sample_bytes),
+      @line("select hints", @hint_bytes),
+      @line("padding", @padding_bytes),
+      @line("total", @total_bytes()),
+      @line("uncompressed", @uncompressed_bytes()),
+    ]
+
+    lines.join("\n")
+  }
+}
+
+fn Report.line(self, label: Str, bytes: Int) -> Text {
+  amount = "  {label.pad_end(15)} {bytes.with_commas().pad_start(15)} bytes"
+  if @bits == 0 { return amount }
+
+  percent = 100.0 * F64(bytes) / F64(@uncompressed_bytes())
+  "{amount} {percent.to_fixed(1).pad_start(6)}%"
+}
