@@ -18,10 +18,22 @@ pub data Piece { start: Int, ones_before: Int, bits: u16 }
 // choose[n][k] is the number of n-bit patterns that have k ones.
 const choose: [[Int; size + 1]; size + 1] = pascals_triangle()
 
-// firsts_64[k][j] is the number of the first 64-bit pattern that has k ones, j of them in its low
-// half. firsts_32 is the same for 32 bits.
-const firsts_64: [[Int; 33]; 65] = first_numbers<33, 65>()
-const firsts_32: [[Int; 17]; 33] = first_numbers<17, 33>()
+// How the patterns with one count share their ones between their halves.
+type Splits {
+  // Item j is the number of the first pattern that has j or more ones in its low half.
+  firsts: [Int; size / 2 + 2],
+  // Item i is the low half's count in pattern i << shift, so a search of `firsts` can start there.
+  guesses: [u8; 1 << guess_bits],
+  shift: Shift,
+}
+
+type Shift = Int where 0 <= it < size
+
+const guess_bits = 7
+
+// These have an item for each count, in patterns of 64 and of 32 bits.
+const splits_64: List<Splits> = List.filled_by(65, count => splits_of(32, count))
+const splits_32: List<Splits> = List.filled_by(33, count => splits_of(16, count))
 
 // Every piece, by count and then by value. Those with k ones begin at piece_starts[k].
 const pieces: List<u16> = pieces_in_order()
@@ -31,6 +43,9 @@ const piece_numbers: List<u16> = number_pieces()
 // The bits that a pattern number needs, for each count.
 const widths: List<u8> = choose[size].map(patterns => u8(u64(patterns - 1).bit_width()))
 const first_widths: [u8; 32] = first_32(widths)
+
+// Whether a block is all zeros or all ones, and so needs no decoding.
+pub fn is_uniform(count: Count) -> Bool { count % size == 0 }
 
 pub fn number_width(count: Count) -> u8 { widths[count] }
 
@@ -52,7 +67,7 @@ pub fn encode(bits: u64) -> Code {
   low = encode_32(u32.wrap(bits))
   high = encode_32(u32(bits >> 32))
   count = low.count + high.count
-  first = firsts_64[count][low.count]
+  first = splits_64[count].firsts[low.count]
   Code { count, number: first + high.number * choose[32][low.count] + low.number }
 }
 
@@ -60,7 +75,7 @@ inline fn encode_32(bits: u32) -> Code {
   low = encode_16(u16.wrap(bits))
   high = encode_16(u16(bits >> 16))
   count = low.count + high.count
-  first = firsts_32[count][low.count]
+  first = splits_32[count].firsts[low.count]
   Code { count, number: first + high.number * choose[16][low.count] + low.number }
 }
 
@@ -71,13 +86,13 @@ inline fn encode_16(bits: u16) -> Code {
 // Decodes just one piece of a block: the last whose start passes `is_reached`. That's given a
 // position in the block, and the number of ones before that position.
 pub inline fn Code.find_piece(self, is_reached: fn(Int, Int) -> Bool) -> Piece {
-  (low_32, high_32) = @split(firsts_64[@count], 32)
+  (low_32, high_32) = @split(splits_64[@count], 32)
   is_high_32 = is_reached(32, low_32.count)
   half = if is_high_32 { high_32 } else { low_32 }
   start = 32 * Int(is_high_32)
   ones_before = low_32.count * Int(is_high_32)
 
-  (low_16, high_16) = half.split(firsts_32[half.count], 16)
+  (low_16, high_16) = half.split(splits_32[half.count], 16)
   is_high_16 = is_reached(start + 16, ones_before + low_16.count)
   piece = if is_high_16 { high_16 } else { low_16 }
   Piece {
@@ -92,14 +107,19 @@ pub inline fn Code.piece_at(self, position: Int) -> Piece {
 }
 
 // Returns the codes of a pattern's low and high halves.
-inline fn Code.split<n>(self, firsts: [Int; n], half_size: Int) -> (Code, Code) {
-  var low_count = 0
-  for j in 1..n { low_count += Int(firsts[j] <= @number) }
+inline fn Code.split(self, splits: Splits, half_size: Int) -> (Code, Code) {
+  firsts = splits.firsts
+
+  // The guess is seldom more than one too low, so one step without a branch usually ends the
+  // search.
+  var low_count = Int(splits.guesses[@number >> splits.shift])
+  low_count += Int(firsts[low_count + 1] <= @number)
+  while firsts[low_count + 1] <= @number { low_count += 1 }
 
   rest = @number - firsts[low_count]
   low_patterns = choose[half_size][low_count]
-  low = Code { count: low_count, number: rest % low_patterns }
-  (low, Code { count: @count - low_count, number: rest / low_patterns })
+  high = Code { count: @count - low_count, number: Int(u64(rest) / u64(low_patterns)) }
+  (Code { count: low_count, number: rest - high.number * low_patterns }, high)
 }
 
 // Queries never need a whole block, so only the claim on `encode` and the tests use this.
@@ -121,17 +141,21 @@ fn pascals_triangle() -> [[Int; size + 1]; size + 1] {
   rows
 }
 
-fn first_numbers<low_counts, counts>() -> [[Int; low_counts]; counts] {
-  half_patterns = choose[low_counts - 1]
-  var rows = [[0; low_counts]; counts]
-  for count in 0..counts {
-    for j in 0..low_counts - 1 {
-      patterns = if j <= count { half_patterns[j] * half_patterns[count - j] } else { 0 }
-      rows[count][j + 1] = rows[count][j] + patterns
-    }
+fn splits_of(half_size: Int, count: Count) -> Splits {
+  var firsts = [0; size / 2 + 2]
+  for j in 0..=size / 2 {
+    patterns = if j <= count { choose[half_size][j] * choose[half_size][count - j] } else { 0 }
+    firsts[j + 1] = firsts[j] + patterns
   }
 
-  rows
+  last = choose[2 * half_size][count] - 1
+  shift = max(u64(last).bit_width() - guess_bits, 0)
+  var guesses = [u8(0); 1 << guess_bits]
+  for i in 0..=last >> shift {
+    guesses[i] = u8(firsts[1..].count(first => first <= i << shift))
+  }
+
+  Splits { firsts, guesses, shift }
 }
 
 fn first_32(bytes: [u8]) -> [u8; 32] {

@@ -7,6 +7,9 @@ import ./samples { Samples }
 // Hints are at least this many stretches apart, on average.
 const spacing = 16
 
+// A select tries this many stretches around its guess, before it searches them all.
+const window = 4
+
 type Shift = Int where 0 <= it < 63
 
 // Item i of `stretches` holds the bit with i << shift like it before it. The last stretch ends the
@@ -35,6 +38,16 @@ pub fn Hints.byte_count(self) -> Size { 8 * @stretches.size }
 pub inline fn Hints.find_stretch(self, samples: Samples, bit: Bool, n: Size) -> Size {
   var first = @stretches[n >> @shift]
   var candidates = @stretches[(n >> @shift) + 1] - first + 1
+
+  // Where the bits are spread evenly, n's place between its hints says roughly where to look.
+  if candidates > window {
+    sixty_fourths = (n << 6 >> @shift) % 64
+    start = first + (candidates * sixty_fourths / 64 - window / 2).clamp(0, candidates - window - 1)
+    var passed = 0
+    for k in 0..=window { passed += Int(samples.before(bit, start + k) <= n) }
+    if 1 <= passed <= window { return start + passed - 1 }
+  }
+
   while candidates > 1 {
     half = candidates / 2
     first += half * Int(samples.before(bit, first + half) <= n)

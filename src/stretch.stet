@@ -131,7 +131,11 @@ pub data Stretch { form: Form, bytes: [u8] }
 pub inline fn Stretch.get(self, position: Position) -> Bool {
   if not @form.is_coded() { return (@bytes[position / 8] >> (position % 8)) & 1 == 1 }
 
-  (code, _) = @read_block(@counts(), position / block.size)
+  counts = @counts()
+  count = counts[position / block.size]
+  if block.is_uniform(count) { return count != 0 }
+
+  (code, _) = @read_block(counts, position / block.size)
   piece = code.piece_at(position % block.size)
   (piece.bits >> (position % 16)) & 1 == 1
 }
@@ -141,6 +145,8 @@ pub inline fn Stretch.rank(self, position: Position) -> Int {
   if not @form.is_coded() { return @plain_rank(position) }
 
   (code, ones_before) = @read_block(@counts(), position / block.size)
+  if block.is_uniform(code.count) { return ones_before + min(code.count, position % block.size) }
+
   piece = code.piece_at(position % block.size)
   ones_before + piece.ones_before + broadword.rank(piece.bits, position % 16)
 }
@@ -165,6 +171,8 @@ pub inline fn Stretch.select(self, bit: Bool, n: Position) -> Int {
   index = find_block(counts, bit, n)
   (code, ones_before) = @read_block(counts, index)
   in_block = n - matching(bit, index * block.size, ones_before)
+  if block.is_uniform(code.count) { return index * block.size + in_block }
+
   piece = code.find_piece((start, ones) => matching(bit, start, ones) <= in_block)
   in_piece = in_block - matching(bit, piece.start, piece.ones_before)
   index * block.size + piece.start + broadword.select(broadword.matches(piece.bits, bit), in_piece)
