@@ -18,7 +18,8 @@ pub data Report {
   padding_bytes: Size = 0,
 }
 
-// All that the vector keeps on the heap. The BitVector record itself has a small, fixed size.
+// All that the vector stores on the heap. It leaves out the BitVector record itself, the
+// allocator's rounding, and the coding tables, which all vectors share.
 pub fn Report.total_bytes(self) -> Int {
   @count_bytes + @number_bytes + @plain_bytes + @sample_bytes + @hint_bytes + @padding_bytes
 }

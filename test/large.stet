@@ -1,0 +1,74 @@
+// Checks optimized code on a vector with over 2^32 ones and over 2^32 zeros, which no 32-bit total
+// could count. The plain bits are never stored: they're made once to build, and again to scan.
+import bytes
+import random
+import rrr { BitVector, Builder }
+
+const words = 150_000_000
+
+// A prime, so that the words which are checked fall at every place in a stretch.
+const check_every = 4999
+
+// The texture changes every 100,003 words, which is partway through a stretch.
+fn next_word(edit rng: random.Rng, index: Int) -> u64 {
+  match index / 100_003 % 16 {
+    0 => rng.next()
+    1 => rng.next() & rng.next() & rng.next()
+    2 => rng.next() | rng.next() | rng.next()
+    3 => u64(1) << rng.below(64)
+    4 => ~(u64(1) << rng.below(64))
+    5 => if rng.below(2) == 0 { 0 } else { u64.max_value() }
+    6..=10 => 0
+    else => u64.max_value()
+  }
+}
+
+fn check(holds: Bool, what: Str) {
+  if not holds { panic("wrong: {what}") }
+}
+
+fn check_word(vector: BitVector, word: u64, start: Int, ones_before: Int) {
+  var ones = ones_before
+  for position in start..start + 64 {
+    bit = (word >> (position - start)) & 1 == 1
+    zeros = position - ones
+    found = if bit { vector.select_one(ones) } else { vector.select_zero(zeros) }
+    ranks = (vector.rank_ones(position), vector.rank_zeros(position))
+    if vector.get(position) != some(bit) or ranks != (ones, zeros) or found != position {
+      panic("wrong: a query about position {position}")
+    }
+
+    ones += Int(bit)
+  }
+}
+
+// The report's total should be what the runtime says that the vector takes, except that the
+// allocator rounds each of its five lists up to a page.
+fn check_report(vector: BitVector) {
+  empty = BitVector.of_bools([])
+  measured = bytes.memory_size(vector) else panic("a vector can be measured")
+  measured_empty = bytes.memory_size(empty) else panic("a vector can be measured")
+  reported = vector.report().total_bytes() - empty.report().total_bytes()
+  check(0 <= measured - measured_empty - reported < 5 * 4096, "the report's total")
+}
+
+fn main() {
+  var rng = random.new(1), builder = Builder.new()
+  for index in 0..words { builder.add_bits(next_word(edit rng, index), 64) }
+  vector = builder.finish()
+
+  rng = random.new(1)
+  var ones = 0
+  for index in 0..words {
+    word = next_word(edit rng, index)
+    if index % check_every == 0 or index == words - 1 { check_word(vector, word, 64 * index, ones) }
+    ones += word.count_ones()
+  }
+
+  zeros = 64 * words - ones
+  check(ones > 1 << 32 and zeros > 1 << 32, "the row is too small for this test")
+  check(vector.ones == ones and vector.zeros() == zeros, "the totals")
+  check(vector.select_one(ones) is none and vector.select_zero(zeros) is none, "beyond the last")
+  check_report(vector)
+  Console.print("{vector.report()}")
+}
