@@ -12,3 +12,9 @@
 4. If I ask for a one or a zero beyond the last, I'm told that there is none.
 5. A stretch is coded only when that's smaller than storing it plain, so coding never costs me space.
 6. The report accounts for every byte that the vector stores, and counts none twice.
+
+## Other rules
+- A stretch that would take as many bytes coded as plain stays plain. Its sample is the same size
+  either way, so it isn't part of the comparison.
+- A report's percentages are of the uncompressed size, and an empty vector's report has none.
+- A report's total leaves out the BitVector record, the allocator's rounding and the shared tables.

@@ -1,3 +1,68 @@
 # rrr
+A read-only bit vector that's stored compressed, and answers *rank* (how many ones come before here?) and *select* (where is the thousandth one?) without being expanded. It does both for zeros too.
 
-A read-only, compressed bit vector with rank and select. SPEC.md describes it.
+Add it to your project with `stet add PATH/TO/THIS/FOLDER bits/rrr`, and then:
+
+```stet
+import bits/rrr { BitVector, Builder }
+
+fn main() {
+  small = BitVector.of_bools([false, true, true, false, true])
+  Console.print("{small.rank_ones(3)}")  // 2, since two ones come before position 3
+
+  var builder = Builder.new()
+  builder.add_run(false, 1_000_000)
+  builder.add_bits(0b101, 3)
+  large = builder.finish()
+
+  // Selects count from 0, so this finds the second one, at 1000002.
+  if large.select_one(1) is some(position) { Console.print("{position}") }
+  if large.select_one(2) is none { Console.print("there's no third one") }
+  Console.print("{large.report()}")
+}
+```
+
+demo/main.stet is a longer example. `stet build demo/main.stet -o tmp/demo` builds it.
+
+| Call | What it does |
+|-|-|
+| `BitVector.of_bools(bits)` | Makes a vector from Bools. |
+| `BitVector.of_words(words, size)` | Makes one from the first `size` bits of some u64s, lowest bit first. |
+| `Builder.new()`, `add(bit)`, `add_bits(word, count)`, `add_run(bit, count)`, `finish()` | Make one piece by piece, so that the plain bits are never all in memory. |
+| `size`, `ones`, `zeros()` | The totals. |
+| `get(position)` | The bit, or none outside the vector. |
+| `rank_ones(position)`, `rank_zeros(position)` | How many come before the position, which has to be from 0 to `size`. |
+| `select_one(n)`, `select_zero(n)` | The position of the one, or zero, that has n others before it, or none if there's no such bit. |
+| `report()` | The bytes spent on counts, pattern numbers, plain stretches, sampled totals, select hints and padding. Print it, or read its fields. |
+
+## How it's stored
+A block of 64 bits is stored as its count of ones, and its number among all the patterns with that count (RRR coding). A stretch of 32 blocks is stored that way if it saves at least a byte, and otherwise stays plain. The sampled totals and select hints add 3.3 to 3.8% of the uncompressed size, so a vector of random bits ends up that much larger than it began. A vector also has up to about 120 bytes of fixed costs on the heap, and all vectors share about 340 KB of tables.
+
+`get` and the ranks take constant time. A select also searches the samples between two hints, which takes logarithmic time at worst. These are nanoseconds for a query at a random place, from bench/main.stet on one core of a 2 GHz Xeon. Building runs at 4 to 9 billion bits a second.
+
+| Ones | Size, against uncompressed | Rank, 4 million bits | Select a one | Rank, 1 billion bits | Select a one |
+|-|-:|-:|-:|-:|-:|
+| 1 in 2 (stays plain) | 104% | 13 | 38 | 100 | 190 |
+| 1 in 4 | 86% | 40 | 93 | 280 | 460 |
+| 1 in 16 | 39% | 38 | 90 | 270 | 420 |
+| 1 in 128 | 12% | 24 | 78 | 140 | 350 |
+| 1 in 1,024 | 6% | 15 | 86 | 50 | 290 |
+| Runs of about 2,000 | 13% | 21 | 52 | 120 | 250 |
+
+## What's proved
+These hold for every call that returns.
+- A coded stretch takes fewer bits than it holds, and a plain one takes just its bits, rounded up to a byte.
+- A select says that there is none exactly when n is negative, or isn't below `ones` (or `zeros()`). That those totals are right is only tested.
+- `get` returns none exactly when the position is outside the vector.
+- The two ranks at a position add up to that position.
+- A vector's size is the number of bits that it was given.
+
+## What's only tested
+- Every bit, rank and select matches a plain scan. That's tested at every position of all rows of up to 9 bits, of generated rows of mixed densities, and of rows that end at each kind of boundary. It's also tested at about two million positions of a row of 9.6 billion bits.
+- A block decodes to the bits that were coded, and its number is below the count of such patterns.
+- A stretch is coded whenever that saves a byte, by a separate calculation of both sizes.
+- The report accounts for every byte, and agrees with the runtime's measure of the vector's memory.
+- No valid call panics.
+
+## What's checked at run time
+A call panics if it asks for a rank outside 0 to `size`, gives `add_bits` a count outside 0 to 64, gives `add_run` a negative count, or gives `of_words` a size that's negative or more than its words hold. Indexes and sums that the compiler couldn't prove safe are checked too.
