@@ -141,6 +141,8 @@ pub type Builder {
 }
 
 pub fn Builder.new() -> Builder {
+  claim result.size == 0
+
   Builder { size: 0, pending: [0; stretch.blocks], ones: 0, samples: Samples.new(), bytes: [] }
 }
 

@@ -125,6 +125,25 @@ test "a rank outside the vector is the caller's mistake" {
   expect tasks.isolated(() => vector.rank_zeros(position)) fails tasks.StopReport { .. }
 }
 
+fn size_after(step: fn(edit Builder)) -> Size {
+  var builder = Builder.new()
+  step(edit builder)
+  builder.size
+}
+
+test "asking to add bits that aren't there is the caller's mistake" {
+  count = each(-1, 65)
+  sim.allow_panics(3)
+  expect tasks.isolated(() => BitVector.of_words([0], count).size) fails tasks.StopReport { .. }
+  expect tasks.isolated(() => size_after((edit b) => b.add_bits(0, count))) fails tasks.StopReport {
+    ..,
+  }
+
+  expect tasks.isolated(
+    () => size_after((edit b) => b.add_run(true, -count.abs()))
+  ) fails tasks.StopReport { .. }
+}
+
 test "a report, worked by hand" {
   // The first stretch has one plane and two numbers of 6 bits. The second is 3 plain bytes.
   bits = List.filled_by(2048, i => i == 5 or i == 700) + row(:alternating, 20, 0)
