@@ -37,11 +37,7 @@ pub fn BitVector.of_words(words: [u64], size: Size) -> BitVector {
   claim result.size == size
 
   var builder = Builder.new()
-  for i, word in words[..size / 64] {
-    invariant builder.size == 64 * i
-
-    builder.add_bits(word, 64)
-  }
+  for word in words[..size / 64] { builder.add_bits(word, 64) }
 
   if size % 64 != 0 { builder.add_bits(words[size / 64], size % 64) }
   builder.finish()
