@@ -6,6 +6,7 @@
 
 pub module
 
+import masks
 import ./src/hints { Hints }
 import ./src/report as space
 import ./src/samples { Entry, Samples }
@@ -23,7 +24,7 @@ pub type BitVector {
 } where ones <= size
 
 pub fn BitVector.of_bools(bits: [Bool]) -> BitVector {
-  claim result.size == bits.size
+  tested claim result.size == bits.size
 
   var builder = Builder.new()
   for bit in bits { builder.add(bit) }
@@ -34,20 +35,30 @@ pub fn BitVector.of_bools(bits: [Bool]) -> BitVector {
 // lowest.
 pub fn BitVector.of_words(words: [u64], size: Size) -> BitVector {
   require size <= 64 * words.size
-  claim result.size == size
+  tested claim result.size == size
 
-  var builder = Builder.new()
-  for word in words[..size / 64] { builder.add_bits(word, 64) }
+  var written = Written.new()
+  whole = size / stretch.size
+  for index in 0..whole {
+    written.add(words[index * stretch.word_count..][..stretch.word_count], stretch.size)
+  }
 
-  if size % 64 != 0 { builder.add_bits(words[size / 64], size % 64) }
-  builder.finish()
+  length = size % stretch.size
+  if length != 0 {
+    var last = [u64(0); stretch.word_count]
+    set_range(edit last, 0, length)
+    for w in 0..length.ceil_div(64) { last[w] &= words[whole * stretch.word_count + w] }
+    written.add(last, length)
+  }
+
+  written.finish(size)
 }
 
 pub fn BitVector.zeros(self) -> Size { @size - @ones }
 
 // Returns the bit at a position, or none if the position is outside the vector.
 pub simd fn BitVector.get(self, position: Int) -> Bool? {
-  claim (result is none) == (position < 0 or position >= @size)
+  tested claim (result is none) == (position < 0 or position >= @size)
 
   if position < 0 or position >= @size { return none }
   @stretch(@samples.entry(position / stretch.size)).get(position % stretch.size)
@@ -65,7 +76,7 @@ pub simd fn BitVector.rank_ones(self, position: Int) -> Size {
 // Returns the number of zeros before a position, not counting the bit that's there.
 pub fn BitVector.rank_zeros(self, position: Int) -> Size {
   require 0 <= position <= @size
-  claim result + @rank_ones(position) == position
+  tested claim result + @rank_ones(position) == position
 
   position - @rank_ones(position)
 }
@@ -73,7 +84,7 @@ pub fn BitVector.rank_zeros(self, position: Int) -> Size {
 // Returns the position of the one that has n ones before it, so `select_one(0)` finds the first.
 // Returns none if there's no such one.
 pub simd fn BitVector.select_one(self, n: Int) -> Size? {
-  claim (result is none) == (n < 0 or n >= @ones)
+  tested claim (result is none) == (n < 0 or n >= @ones)
 
   if n < 0 or n >= @ones { return none }
   @select(@one_hints, true, n)
@@ -81,7 +92,7 @@ pub simd fn BitVector.select_one(self, n: Int) -> Size? {
 
 // Returns the position of the zero that has n zeros before it, or none if there's no such zero.
 pub simd fn BitVector.select_zero(self, n: Int) -> Size? {
-  claim (result is none) == (n < 0 or n >= @size - @ones)
+  tested claim (result is none) == (n < 0 or n >= @size - @ones)
 
   if n < 0 or n >= @zeros() { return none }
   @select(@zero_hints, false, n)
@@ -128,30 +139,37 @@ inline fn BitVector.stretch(self, entry: Entry) -> Stretch {
 // plain bits never have to be in memory all at once.
 pub type Builder {
   pub readonly size: Size,
-  // The bits since the last whole stretch, followed by zeros.
+  // The bits since the last whole stretch are in one of these two, and the rest of both is zeros.
+  // Those that came singly get a byte each, since storing a byte is quicker than changing a word.
   pending: stretch.Words,
-  // These three cover the stretches that have been written.
-  ones: Size,
-  samples: Samples,
-  bytes: List<u8>,
+  singles: [u8; stretch.size],
+  written: Written,
 }
 
 pub fn Builder.new() -> Builder {
-  claim result.size == 0
+  tested claim result.size == 0
 
-  Builder { size: 0, pending: [0; stretch.blocks], ones: 0, samples: Samples.new(), bytes: [] }
+  Builder {
+    size: 0,
+    pending: [0; stretch.word_count],
+    singles: [0; stretch.size],
+    written: Written.new(),
+  }
 }
 
-pub fn Builder.add(edit self, bit: Bool) {
-  claim @size == old @size + 1
+pub inline fn Builder.add(edit self, bit: Bool) {
+  tested claim @size == old @size + 1
 
-  @add_bits(u64(Int(bit)), 1)
+  at = @size % stretch.size
+  @size += 1
+  @singles[at] = u8(Int(bit))
+  if at == stretch.size - 1 { @write_pending(stretch.size) }
 }
 
 // Adds the low `count` bits of a word, lowest first, and ignores the rest.
 pub inline fn Builder.add_bits(edit self, word: u64, count: Int) {
   require 0 <= count <= 64
-  claim @size == old @size + count
+  tested claim @size == old @size + count
 
   if count == 0 { return }
   bits = word & (u64.max_value() >> (64 - count))
@@ -162,36 +180,78 @@ pub inline fn Builder.add_bits(edit self, word: u64, count: Int) {
 
   // What didn't fit starts the next word, which may be the first of a new stretch.
   if at % 64 + count > 64 {
-    @pending[(at / 64 + 1) % stretch.blocks] = bits >> (64 - at % 64)
+    @pending[(at / 64 + 1) % stretch.word_count] = bits >> (64 - at % 64)
   }
 }
 
 // Adds `count` copies of a bit.
 pub fn Builder.add_run(edit self, bit: Bool, count: Size) {
-  claim @size == old @size + count
+  tested claim @size == old @size + count
 
-  word = if bit { u64.max_value() } else { 0 }
-  for _ in 0..count / 64 { @add_bits(word, 64) }
-  @add_bits(word, count % 64)
+  end = @size + count
+  while @size < end {
+    at = @size % stretch.size
+    length = min(end - @size, stretch.size - at)
+    if bit { set_range(edit @pending, at, at + length) }
+    @size += length
+    if at + length == stretch.size { @write_pending(stretch.size) }
+  }
 }
 
 pub fn Builder.finish(take self) -> BitVector {
-  claim result.size == old @size
+  tested claim result.size == old @size
 
   if @size % stretch.size != 0 { @write_pending(@size % stretch.size) }
+  @written.finish(@size)
+}
+
+simd fn Builder.write_pending(edit self, length: stretch.Length) {
+  var words = [u64(0); stretch.word_count]
+  for w in 0..stretch.word_count {
+    words[w] = @pending[w] | masks.bitmask_x64(k => @singles[64 * w + k] != 0)
+  }
+
+  @pending.fill(0)
+  @singles.fill(0)
+  @written.add(words, length)
+}
+
+// Sets the bits from `start` up to `end`.
+fn set_range(edit words: stretch.Words, start: stretch.Position, end: stretch.Length) {
+  first = start / 64
+  last = (end - 1) / 64
+  for w in first..=last {
+    from_start = if w == first { u64.max_value() <<% (start % 64) } else { u64.max_value() }
+    up_to_end = if w == last { u64.max_value() >> (63 - (end - 1) % 64) } else { u64.max_value() }
+    words[w] |= from_start & up_to_end
+  }
+}
+
+// The stretches that have been stored so far.
+type Written { ones: Size, samples: Samples, bytes: List<u8> }
+
+fn Written.new() -> Written { Written { ones: 0, samples: Samples.new(), bytes: [] } }
+
+// Stores the first `length` bits of `words`. The bits after those have to be zeros.
+simd fn Written.add(edit self, words: [u64], length: stretch.Length) {
+  require words.size == stretch.word_count
+
+  var row = [u64(0); stretch.word_count]
+  row.copy_from(words)
+  start = @bytes.size
+  form = stretch.write(row, length, edit @bytes)
+  @samples.push(Entry { ones_before: @ones, start, form })
+  @ones += row.sum(word => word.count_ones())
+}
+
+fn Written.finish(take self, size: Size) -> BitVector {
+  tested claim result.size == size
+
   @bytes.reserve_exact(stretch.padding)
   @bytes.grow_by(stretch.padding, 0)
   @bytes.shrink_to_fit()
   @samples.shrink_to_fit()
   one_hints = Hints.new(@samples, true, @ones)
-  zero_hints = Hints.new(@samples, false, @size - @ones)
-  BitVector { size: @size, ones: @ones, samples: @samples, one_hints, zero_hints, bytes: @bytes }
-}
-
-fn Builder.write_pending(edit self, length: stretch.Length) {
-  start = @bytes.size
-  form = stretch.write(@pending, length, edit @bytes)
-  @samples.push(Entry { ones_before: @ones, start, form })
-  @ones += @pending.sum(word => word.count_ones())
-  @pending.fill(0)
+  zero_hints = Hints.new(@samples, false, size - @ones)
+  BitVector { size, ones: @ones, samples: @samples, one_hints, zero_hints, bytes: @bytes }
 }

@@ -117,6 +117,19 @@ test "a word can cross the end of a stretch at any bit" {
   }
 }
 
+test "a run can start and end on either side of the edge of a word or a stretch" {
+  for lead in [0, 1, 63, 64, 65, 1023, 2047, 2048] {
+    for count in [0, 1, 63, 64, 65, 1024, 2047, 2048, 4097] {
+      var builder = Builder.new()
+      builder.add_run(false, lead)
+      builder.add_run(true, count)
+      builder.add(false)
+      bits = row(:zeros, lead, 0) + row(:ones, count, 0) + [false]
+      expect builder.finish() == BitVector.of_bools(bits)
+    }
+  }
+}
+
 test "a rank outside the vector is the caller's mistake" {
   vector = BitVector.of_bools(parsed("01101"))
   position = each(-1, 6)

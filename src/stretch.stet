@@ -15,6 +15,7 @@ import ./broadword
 
 pub const blocks = 32
 pub const size = blocks * block.size
+pub const word_count = size / 64
 
 const plane_bytes = blocks / 8
 const quarter_blocks = blocks / 4
@@ -25,7 +26,7 @@ pub const padding = quarter_size / 8
 
 pub type Length = Int where 1 <= it <= size
 pub type Position = Int where 0 <= it < size
-pub type Words = [u64; blocks]
+pub type Words = [u64; word_count]
 
 // How a stretch is stored, in 32 bits that are kept beside its sampled totals. The top bit is set
 // if it's coded, and then the low two bytes are its least count and its number of planes. If it's
@@ -36,16 +37,18 @@ type Planes = Int where 0 <= it <= 7
 type QuarterOnes = Int where 0 <= it <= quarter_size
 
 fn Form.coded(least_count: block.Count, planes: Planes) -> Form {
-  claim result.is_coded() and result.least_count() == least_count and result.planes() == planes
+  tested claim result.is_coded()
+    and result.least_count() == least_count
+    and result.planes() == planes
 
   Form { bits: (1 << 31) | (u32(planes) << 8) | u32(least_count) }
 }
 
 fn Form.plain(first: QuarterOnes, second: QuarterOnes, third: QuarterOnes) -> Form {
-  claim not result.is_coded()
-  claim result.ones_before_quarter(0) == 0 and result.ones_before_quarter(1) == first
-  claim result.ones_before_quarter(2) == first + second
-  claim result.ones_before_quarter(3) == first + second + third
+  tested claim not result.is_coded()
+  tested claim result.ones_before_quarter(0) == 0 and result.ones_before_quarter(1) == first
+  tested claim result.ones_before_quarter(2) == first + second
+  tested claim result.ones_before_quarter(3) == first + second + third
 
   Form { bits: u32(first) | (u32(second) << 10) | (u32(third) << 20) }
 }
@@ -67,8 +70,8 @@ fn Form.ones_before_quarter(self, quarter: Int) -> Int {
 // Appends the first `length` bits of `words` to `out`. The bits after those have to be zeros.
 pub fn write(words: Words, length: Length, edit out: List<u8>) -> Form {
   // Eight bits for each byte written are fewer than the stretch has, so rounding can't hide a loss.
-  claim if result.is_coded() { 8 * (out.size - old out.size) < length }
-  claim if not result.is_coded() { out.size - old out.size == length.ceil_div(8) }
+  tested claim if result.is_coded() { 8 * (out.size - old out.size) < length }
+  tested claim if not result.is_coded() { out.size - old out.size == length.ceil_div(8) }
 
   used = words[..length.ceil_div(block.size)]
   var least: block.Count = block.size, most: block.Count = 0, number_bits = 0
@@ -92,7 +95,7 @@ pub fn write(words: Words, length: Length, edit out: List<u8>) -> Form {
 }
 
 fn write_counts(words: [u64], least: block.Count, planes: Planes, edit out: List<u8>) {
-  claim out.size == old out.size + planes * plane_bytes
+  tested claim out.size == old out.size + planes * plane_bytes
 
   for p in 0..planes {
     var plane = u32(0)
@@ -114,7 +117,7 @@ fn pack_numbers(words: [u64]) -> Words {
 }
 
 fn write_bytes(words: Words, count: Size, edit out: List<u8>) {
-  claim out.size == old out.size + count
+  tested claim out.size == old out.size + count
 
   var bytes = [u8(0); size / 8]
   for b, word in words { bytes.store_le64(8 * b, word) }
