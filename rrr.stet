@@ -1,7 +1,7 @@
 // A read-only bit vector that's stored compressed, by RRR coding, and counts and locates its ones
 // and zeros without being expanded.
 //
-// src/block.stet codes 64 bits, src/stretch.stet stores 32 such blocks, and src/samples.stet and
+// src/block.stet codes 16 bits, src/stretch.stet stores 64 such blocks, and src/samples.stet and
 // src/hints.stet lead a query to the right stretch.
 
 pub module
@@ -104,7 +104,7 @@ pub fn BitVector.report(self) -> Report {
     bits: @size,
     sample_bytes: @samples.byte_count(),
     hint_bytes: @one_hints.byte_count() + @zero_hints.byte_count(),
-    padding_bytes: stretch.padding,
+    padding_bytes: stretch.padding + samples.padding,
   }
 
   var end = @bytes.size - stretch.padding
@@ -132,7 +132,7 @@ inline fn BitVector.select(self, hints: Hints, bit: Bool, n: Size) -> Size {
 }
 
 inline fn BitVector.stretch(self, entry: Entry) -> Stretch {
-  Stretch { form: entry.form, bytes: @bytes[entry.start..] }
+  Stretch { form: entry.form, ones: entry.ones, bytes: @bytes[entry.start..][..stretch.padding] }
 }
 
 // Makes a BitVector from bits that are added in order. It compresses them as they come, so the
@@ -228,20 +228,20 @@ fn set_range(edit words: stretch.Words, start: stretch.Position, end: stretch.Le
 }
 
 // The stretches that have been stored so far.
-type Written { ones: Size, samples: Samples, bytes: List<u8> }
+type Written { samples: Samples, bytes: List<u8> }
 
-fn Written.new() -> Written { Written { ones: 0, samples: Samples.new(), bytes: [] } }
+fn Written.new() -> Written { Written { samples: Samples.new(), bytes: [] } }
 
 // Stores the first `length` bits of `words`. The bits after those have to be zeros.
 simd fn Written.add(edit self, words: [u64], length: stretch.Length) {
   require words.size == stretch.word_count
 
-  var row = [u64(0); stretch.word_count]
-  row.copy_from(words)
+  var row = [u64(0); stretch.word_count], ones = 0
+  for w in 0..stretch.word_count { row[w] = words[w] }
+  for w in 0..stretch.word_count { ones += row[w].count_ones() }
   start = @bytes.size
-  form = stretch.write(row, length, edit @bytes)
-  @samples.push(Entry { ones_before: @ones, start, form })
-  @ones += row.sum(word => word.count_ones())
+  form = stretch.write(row, ones, length, edit @bytes)
+  @samples.push(ones, start, form)
 }
 
 fn Written.finish(take self, size: Size) -> BitVector {
@@ -251,7 +251,8 @@ fn Written.finish(take self, size: Size) -> BitVector {
   @bytes.grow_by(stretch.padding, 0)
   @bytes.shrink_to_fit()
   @samples.shrink_to_fit()
-  one_hints = Hints.new(@samples, true, @ones)
-  zero_hints = Hints.new(@samples, false, size - @ones)
-  BitVector { size, ones: @ones, samples: @samples, one_hints, zero_hints, bytes: @bytes }
+  ones = @samples.total_ones()
+  one_hints = Hints.new(@samples, true, ones)
+  zero_hints = Hints.new(@samples, false, size - ones)
+  BitVector { size, ones, samples: @samples, one_hints, zero_hints, bytes: @bytes }
 }

@@ -51,9 +51,9 @@ test "every row of up to 9 bits matches a scan" {
 
 test "rows of mixed textures match a scan" (parts: [Part; 4]) { expect_holds(joined(parts)) }
 
-test "rows that end at the edge of a block, a quarter or a stretch match a scan" {
+test "rows that end at the edge of a block, a word, a half or a stretch match a scan" {
   texture: Texture = each(:zeros, :ones, :few_ones, :few_zeros, :runs, :scattered(50))
-  for edge in [64, 512, 2048, 4096] {
+  for edge in [16, 64, 512, 1024, 2048, 4096] {
     for size in edge - 1..=edge + 1 { expect_holds(row(texture, size, size)) }
   }
 }
@@ -158,24 +158,25 @@ test "asking to add bits that aren't there is the caller's mistake" {
 }
 
 test "a report, worked by hand" {
-  // The first stretch has one plane and two numbers of 6 bits. The second is 3 plain bytes.
-  bits = List.filled_by(2048, i => i == 5 or i == 700) + row(:alternating, 20, 0)
+  // The first stretch has two planes, and numbers of 7 and 4 bits. The second takes no bytes, and
+  // the third is 3 plain ones.
+  bits = List.filled_by(2048, i => i == 5 or i == 6 or i == 700) + row(:alternating, 20, 0)
   expect "{BitVector.of_bools(bits).report()}" == """
-    2,068 bits; stretches: 1 coded, 1 plain
-      counts                        4 bytes    1.5%
+    2,068 bits; stretches: 2 coded, 1 plain
+      counts                       16 bytes    6.2%
       pattern numbers               2 bytes    0.8%
       plain stretches               3 bytes    1.2%
-      sampled totals               32 bytes   12.4%
+      sampled totals               28 bytes   10.8%
       select hints                 32 bytes   12.4%
-      padding                      64 bytes   24.7%
-      total                       137 bytes   52.9%
+      padding                     136 bytes   52.5%
+      total                       217 bytes   83.8%
       uncompressed                259 bytes  100.0%
     """
 }
 
 test "an empty vector's report has only padding, and no percentages" {
   report = BitVector.of_bools([]).report()
-  expect report == Report { bits: 0, padding_bytes: 64 } and not "{report}".contains("%")
+  expect report == Report { bits: 0, padding_bytes: 136 } and not "{report}".contains("%")
 }
 
 test "a report accounts for every byte, and coding never costs space" (parts: [Part; 4]) {
@@ -183,8 +184,8 @@ test "a report accounts for every byte, and coding never costs space" (parts: [P
   vector = BitVector.of_bools(bits)
   report = vector.report()
   stored = report.count_bytes + report.number_bytes + report.plain_bytes
-  expect stored + report.padding_bytes == vector.bytes.size
-  expect report.coded_stretches + report.plain_stretches == bits.size.ceil_div(2048)
+  expect stored + report.padding_bytes == vector.bytes.size + samples.padding
+  expect report.coded_stretches + report.plain_stretches == bits.size.ceil_div(1024)
 
   // Each coded stretch saves at least a byte.
   expect stored <= bits.size.ceil_div(8) - report.coded_stretches

@@ -5,7 +5,7 @@
 import ./samples { Samples }
 
 // Hints are at least this many stretches apart, on average.
-const spacing = 16
+const spacing = 40
 
 // A select tries this many stretches around its guess, before it searches them all.
 const window = 4

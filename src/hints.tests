@@ -1,10 +1,9 @@
-import ./samples { Entry }
 import ./stretch
 
 // Stretches in a row that have the same number of ones. Only their samples are made, so a test can
 // afford many more of them than it could with real bits.
-type Stretches = Int where 1 <= it <= 60
-type Ones = Int where 0 <= it <= 2048
+type Stretches = Int where 1 <= it <= 120
+type Ones = Int where 0 <= it <= 1024
 type Plateau { stretches: Stretches, ones: Ones }
 
 test "the first and last bit of every stretch are found, however uneven the row" (
@@ -12,18 +11,18 @@ test "the first and last bit of every stretch are found, however uneven the row"
   bit: Bool,
 ) {
   var unused = List<u8>()
-  form = stretch.write([0; 32], 2048, edit unused)
+  form = stretch.write([0; 16], 0, 1024, edit unused)
   counts = plateaus.flat_map(plateau => List.filled(plateau.stretches, plateau.ones))
   var all = Samples.new(), ones = 0
   for count in counts {
-    all.push(Entry { ones_before: ones, start: 0, form })
+    all.push(count, 0, form)
     ones += count
   }
 
-  hints = Hints.new(all, bit, if bit { ones } else { 2048 * counts.size - ones })
+  hints = Hints.new(all, bit, if bit { ones } else { 1024 * counts.size - ones })
   var before = 0
   for index, count in counts {
-    here = if bit { count } else { 2048 - count }
+    here = if bit { count } else { 1024 - count }
     if here == 0 { continue }
     expect hints.find_stretch(all, bit, before) == index
     expect hints.find_stretch(all, bit, before + here - 1) == index

@@ -1,50 +1,63 @@
 // The sampled totals, which say where each stretch is stored and how many ones come before it.
 //
-// Full totals are kept only for each group of 32 stretches. A stretch's own sample counts from the
-// start of its group, so that it fits in 8 bytes.
+// Full totals are kept only for each group of 32 stretches. A stretch's own sample has 32 bits:
+//
+//   the top 15   the low bits of the number of ones before it
+//   the next 12  where it starts, counted from the start of its group
+//   the low 5    its form
 
 import ./stretch { Form }
 
 const group_stretches = 32
+const ones_shift = 17
+const start_shift = 5
 
+// What a sample's ones are counted modulo. It's more than a group can have before its last stretch.
+const ones_range = 1 << (32 - ones_shift)
+
+type Start = Int where 0 <= it < 1 << (ones_shift - start_shift)
 type Group { ones_before: Size, start: Size }
-type Sample { ones_before: u16, start: u16, form: Form }
 
 // `start` is the offset of the stretch's first byte.
-pub data Entry { ones_before: Int, start: Int, form: Form }
+pub data Entry { ones_before: Int, ones: Int, start: Int, form: Form }
 
-pub type Samples { groups: List<Group> = [], samples: List<Sample> = [] }
+// One more sample follows the last stretch's, so that every stretch's ones are a difference.
+pub type Samples { ones: Size = 0, groups: List<Group> = [], samples: List<u32> = [0] }
 
 pub fn Samples.new() -> Samples { Samples {} }
 
-// Adds the next stretch. Each one before it must have added at most its own size to the totals.
-pub fn Samples.push(edit self, entry: Entry) {
-  if @samples.size % group_stretches == 0 {
-    @groups.push(Group { ones_before: entry.ones_before, start: entry.start })
-  }
+// Adds the next stretch. Each one before it must have taken no more bytes than a plain one.
+pub inline fn Samples.push(edit self, ones: stretch.Ones, start: Size, form: Form) {
+  index = @count()
+  if index % group_stretches == 0 { @groups.push(Group { ones_before: @ones, start }) }
 
-  group = @groups[@samples.size / group_stretches]
-  @samples.push(Sample {
-    ones_before: u16(entry.ones_before - group.ones_before),
-    start: u16(entry.start - group.start),
-    form: entry.form,
-  })
+  in_group: Start = start - @groups[index / group_stretches].start
+  @samples[index] |= u32((in_group << start_shift) | form.bits)
+  @ones += ones
+  @samples.push(u32((@ones % ones_range) << ones_shift))
 }
 
 pub inline fn Samples.entry(self, index: Size) -> Entry {
   group = @groups[index / group_stretches]
   sample = @samples[index]
+  ones_before = Int(sample >> ones_shift)
   Entry {
-    ones_before: group.ones_before + sample.ones_before,
-    start: group.start + sample.start,
-    form: sample.form,
+    ones_before: group.ones_before + ((ones_before - group.ones_before) & (ones_range - 1)),
+    ones: (Int(@samples[index + 1] >> ones_shift) - ones_before) & (ones_range - 1),
+    start: group.start + sample % (1 << ones_shift) / (1 << start_shift),
+    form: Form { bits: sample % (1 << start_shift) },
   }
 }
 
-pub fn Samples.count(self) -> Size { @samples.size }
+pub fn Samples.count(self) -> Size { @samples.size - 1 }
 
-// A Group takes 16 bytes, and a Sample takes 8.
-pub fn Samples.byte_count(self) -> Size { 16 * @groups.size + 8 * @samples.size }
+pub fn Samples.total_ones(self) -> Size { @ones }
+
+// A Group takes 16 bytes, and a sample takes 4.
+pub fn Samples.byte_count(self) -> Size { 16 * @groups.size + 4 * @count() }
+
+// The bytes that follow the last stretch's sample.
+pub const padding = 4
 
 // Returns how many of the bits before a stretch equal `bit`.
 pub inline fn Samples.before(self, bit: Bool, index: Size) -> Int {

@@ -1,168 +1,166 @@
-// Stores a stretch of up to 32 blocks, coded if that's smaller and otherwise plain, and answers
+// Stores a stretch of up to 64 blocks, coded if that's smaller and otherwise plain, and answers
 // queries within it.
 //
 // A plain stretch is its bits, lowest first. A coded one has two parts:
 //
-//   counts   each block's count, less the least of them, in as few bits as the largest needs.
-//            They're stored as planes of 4 bytes, so that vector code can unpack them all at once:
-//            bit b of plane p is bit p of block b's count
+//   counts   each block's count, in as few bits as the largest needs. They're stored as planes of
+//            8 bytes, so that vector code can unpack them all at once: bit b of plane p is bit p of
+//            block b's count
 //   numbers  each block's pattern number, in as many bits as its count calls for, lowest bit first
 //
-// Both forms are padded with zeros to a whole byte.
+// Both forms are padded with zeros to a whole byte. A stretch that has more ones than zeros is
+// flipped before it's coded, which keeps its counts small.
+//
+// A query has no branch that depends on these bytes. They usually have to come from main memory,
+// and the processor can only start on the next query meanwhile if it knows the way there.
 
+import masks
 import ./block
 import ./broadword
 
-pub const blocks = 32
+pub const blocks = 64
 pub const size = blocks * block.size
 pub const word_count = size / 64
 
+const plain_bytes = size / 8
 const plane_bytes = blocks / 8
-const quarter_blocks = blocks / 4
-const quarter_size = size / 4
+const max_planes = 5
 
-// Queries load whole quarters, so this many bytes have to follow the last stretch.
-pub const padding = quarter_size / 8
+// Queries load this many bytes from a stretch's start, however short it is, so that many have to
+// follow the last stretch. They have to be zeros, since a short plain stretch is counted as if it
+// were whole. The 4 is because a number is loaded as 4 bytes.
+pub const padding = plain_bytes + 4
 
 pub type Length = Int where 1 <= it <= size
 pub type Position = Int where 0 <= it < size
+pub type Ones = Int where 0 <= it <= size
 pub type Words = [u64; word_count]
 
-// How a stretch is stored, in 32 bits that are kept beside its sampled totals. The top bit is set
-// if it's coded, and then the low two bytes are its least count and its number of planes. If it's
-// plain, three fields of 10 bits count the ones in each of its first three quarters.
-pub type Form { bits: u32 }
+// A byte for each block.
+type Row = [u8; blocks]
 
-type Planes = Int where 0 <= it <= 7
-type QuarterOnes = Int where 0 <= it <= quarter_size
+// How a stretch is stored, in five bits that are kept in its sample. The top one is set if it's
+// flipped, and the low three are its number of planes, or 7 if it's plain.
+pub type Form { pub bits: FormBits }
+pub type FormBits = Int where 0 <= it < 32
 
-fn Form.coded(least_count: block.Count, planes: Planes) -> Form {
-  tested claim result.is_coded()
-    and result.least_count() == least_count
-    and result.planes() == planes
+type Planes = Int where 0 <= it <= max_planes
 
-  Form { bits: (1 << 31) | (u32(planes) << 8) | u32(least_count) }
+const plain_form = Form { bits: 7 }
+
+fn Form.coded(is_flipped: Bool, planes: Planes) -> Form {
+  tested claim result.is_coded() and result.is_flipped() == is_flipped and result.planes() == planes
+
+  Form { bits: 16 * Int(is_flipped) + planes }
 }
 
-fn Form.plain(first: QuarterOnes, second: QuarterOnes, third: QuarterOnes) -> Form {
-  tested claim not result.is_coded()
-  tested claim result.ones_before_quarter(0) == 0 and result.ones_before_quarter(1) == first
-  tested claim result.ones_before_quarter(2) == first + second
-  tested claim result.ones_before_quarter(3) == first + second + third
-
-  Form { bits: u32(first) | (u32(second) << 10) | (u32(third) << 20) }
-}
-
-pub fn Form.is_coded(self) -> Bool { @bits >> 31 == 1 }
-fn Form.least_count(self) -> u8 { u8.wrap(@bits) }
-fn Form.planes(self) -> Planes { Int((@bits >> 8) & 7) }
+pub fn Form.is_coded(self) -> Bool { @bits != plain_form.bits }
+fn Form.is_flipped(self) -> Bool { @bits >= 16 }
+fn Form.planes(self) -> Int { @bits % 8 }
 
 // The size of a coded stretch's first part.
 pub fn Form.count_bytes(self) -> Size { @planes() * plane_bytes }
 
-fn Form.ones_before_quarter(self, quarter: Int) -> Int {
-  require 0 <= quarter < 4
-
-  fields = @bits & ((u32(1) << (10 * quarter)) - 1)
-  Int(fields & 1023) + Int((fields >> 10) & 1023) + Int(fields >> 20)
-}
-
-// Appends the first `length` bits of `words` to `out`. The bits after those have to be zeros.
-pub fn write(words: Words, length: Length, edit out: List<u8>) -> Form {
+// Appends the first `length` bits of `words` to `out`. The bits after those have to be zeros, and
+// `ones` is the number of ones.
+pub inline fn write(words: Words, ones: Ones, length: Length, edit out: List<u8>) -> Form {
   // Eight bits for each byte written are fewer than the stretch has, so rounding can't hide a loss.
   tested claim if result.is_coded() { 8 * (out.size - old out.size) < length }
   tested claim if not result.is_coded() { out.size - old out.size == length.ceil_div(8) }
 
-  used = words[..length.ceil_div(block.size)]
-  var least: block.Count = block.size, most: block.Count = 0, number_bits = 0
-  for word in used {
-    least = min(least, word.count_ones())
-    most = max(most, word.count_ones())
-    number_bits += block.number_width(word.count_ones())
+  is_flipped = ones > size / 2
+  stored = to_bytes(words, is_flipped)
+  var counts = [u8(0); blocks], all_counts = u8(0), number_bits = 0
+  for b in 0..blocks { counts[b] = u8(stored.load_le16(2 * b).count_ones()) }
+  for b in 0..blocks { all_counts |= counts[b] }
+
+  widths = block.number_widths(counts)
+  for b in 0..blocks { number_bits += widths[b] }
+
+  planes = u64(all_counts).bit_width()
+  coded_bytes = planes * plane_bytes + number_bits.ceil_div(8)
+  if coded_bytes >= length.ceil_div(8) {
+    out.extend(to_bytes(words, false)[..length.ceil_div(8)])
+    return plain_form
   }
 
-  planes = u64(most - least).bit_width()
-  number_bytes = number_bits.ceil_div(8)
-  plain_bytes = length.ceil_div(8)
-  if planes * plane_bytes + number_bytes < plain_bytes {
-    write_counts(used, least, planes, edit out)
-    write_bytes(pack_numbers(used), number_bytes, edit out)
-    return Form.coded(least, planes)
+  if planes != 0 {
+    out.extend(pack(stored, counts, widths, planes)[..coded_bytes])
   }
 
-  write_bytes(words, plain_bytes, edit out)
-  Form.plain(quarter_ones(words, 0), quarter_ones(words, 1), quarter_ones(words, 2))
+  Form.coded(is_flipped, planes)
 }
 
-fn write_counts(words: [u64], least: block.Count, planes: Planes, edit out: List<u8>) {
-  tested claim out.size == old out.size + planes * plane_bytes
-
-  for p in 0..planes {
-    var plane = u32(0)
-    for b, word in words { plane |= u32(((word.count_ones() - least) >> p) & 1) << b }
-    out.put_le32(plane)
-  }
+inline fn to_bytes(words: Words, is_flipped: Bool) -> [u8; plain_bytes] {
+  flip = broadword.filled(is_flipped)
+  var bytes = [u8(0); plain_bytes]
+  for w in 0..word_count { bytes.store_le64(8 * w, words[w] ^ flip) }
+  bytes
 }
 
-fn pack_numbers(words: [u64]) -> Words {
-  var packed = [u64(0); blocks], at = 0
-  for word in words {
-    code = block.encode(word)
-    packed[at / 64] |= u64(code.number) <<% (at % 64)
-    packed[at / 64 + 1] = (u64(code.number) >> 1) >> (63 - at % 64)
-    at += block.number_width(code.count)
+// Returns a stretch's counts and numbers, which have to be smaller than its plain bits.
+inline fn pack(
+  stored: [u8; plain_bytes],
+  counts: Row,
+  widths: Row,
+  planes: Planes,
+) -> [u8; plain_bytes + 8] {
+  var packed = [u8(0); plain_bytes + 8]
+  for p in 0..max_planes {
+    packed.store_le64(p * plane_bytes, masks.bitmask_x64(b => counts[b] & (u8(1) << p) != 0))
+  }
+
+  // Four numbers have at most 56 bits, so they fit in a word with what's left of the last byte.
+  var at = 8 * planes * plane_bytes, rest = u64(0)
+  for w in 0..word_count {
+    var width = at % 8
+    for b in 4 * w..4 * w + 4 {
+      rest |= u64(block.encode(stored.load_le16(2 * b)).number) <<% width
+      width += widths[b]
+    }
+
+    packed.store_le64(at / 8, rest)
+    rest >>= width / 8 * 8
+    at = at / 8 * 8 + width
   }
 
   packed
 }
 
-fn write_bytes(words: Words, count: Size, edit out: List<u8>) {
-  tested claim out.size == old out.size + count
-
-  var bytes = [u8(0); size / 8]
-  for b, word in words { bytes.store_le64(8 * b, word) }
-  out.extend(bytes[..count])
-}
-
-fn quarter_ones(words: Words, quarter: Int) -> QuarterOnes {
-  words[quarter * quarter_blocks..][..quarter_blocks].sum(word => word.count_ones())
-}
-
-// A stretch that `write` has stored. Its bytes may run on past its end, and have to by `padding`.
-pub data Stretch { form: Form, bytes: [u8] }
+// A stretch that `write` has stored. Its bytes run on past its end, to make `padding` of them.
+pub data Stretch { form: Form, ones: Int, bytes: [u8] }
 
 pub inline fn Stretch.get(self, position: Position) -> Bool {
   if not @form.is_coded() { return (@bytes[position / 8] >> (position % 8)) & 1 == 1 }
 
-  counts = @counts()
-  count = counts[position / block.size]
-  if block.is_uniform(count) { return count != 0 }
-
-  (code, _) = @read_block(counts, position / block.size)
-  piece = code.piece_at(position % block.size)
-  (piece.bits >> (position % 16)) & 1 == 1
+  (bits, _) = @read_block(position / block.size)
+  ((bits >> (position % block.size)) & 1 == 1) != @form.is_flipped()
 }
 
 // Returns the number of ones before a position.
 pub inline fn Stretch.rank(self, position: Position) -> Int {
   if not @form.is_coded() { return @plain_rank(position) }
 
-  (code, ones_before) = @read_block(@counts(), position / block.size)
-  if block.is_uniform(code.count) { return ones_before + min(code.count, position % block.size) }
-
-  piece = code.piece_at(position % block.size)
-  ones_before + piece.ones_before + broadword.rank(piece.bits, position % 16)
+  (bits, before) = @read_block(position / block.size)
+  stored = before + broadword.rank(bits, position % block.size)
+  matching(not @form.is_flipped(), position, stored)
 }
 
+// Counts from whichever end is nearer, so that it loads only half of the stretch.
 inline fn Stretch.plain_rank(self, position: Position) -> Int {
-  quarter = position / quarter_size
-  bytes = @quarter_bytes(quarter)
-  index = position % quarter_size / 64
+  half = position / (size / 2)
+  bytes = @bytes[half * 64..][..64]
+  in_half = position % (size / 2)
+  flip = broadword.filled(half == 1)
+  var words = [u64(0); 8], ones = 0
+  for w in 0..8 {
+    below = min(max(in_half - 64 * w, 0), 64)
+    mask = if below == 64 { u64.max_value() } else { ~(u64.max_value() <<% below) }
+    words[w] = bytes.load_le64(8 * w) & (mask ^ flip)
+  }
 
-  // Counting every word is quicker than a loop whose end can't be predicted.
-  var ones = @form.ones_before_quarter(quarter)
-  for k in 0..quarter_blocks - 1 { ones += bytes.load_le64(8 * k).count_ones() * Int(k < index) }
-  ones + broadword.rank(bytes.load_le64(8 * index), position % 64)
+  for w in 0..8 { ones += words[w].count_ones() }
+  matching(half == 0, @ones, ones)
 }
 
 // Returns the position of the bit that equals `bit` and has n such bits before it. There has to be
@@ -170,34 +168,53 @@ inline fn Stretch.plain_rank(self, position: Position) -> Int {
 pub inline fn Stretch.select(self, bit: Bool, n: Position) -> Int {
   if not @form.is_coded() { return @plain_select(bit, n) }
 
-  counts = @counts()
-  index = find_block(counts, bit, n)
-  (code, ones_before) = @read_block(counts, index)
-  in_block = n - matching(bit, index * block.size, ones_before)
-  if block.is_uniform(code.count) { return index * block.size + in_block }
+  // From here on, the bits to count are those that equal `bit` once they're flipped back.
+  flip = broadword.filled(bit == @form.is_flipped())
+  stored = @counts()
+  var counts = [u8(0); blocks]
+  for b in 0..blocks {
+    counts[b] = (stored[b] ^ u8.wrap(flip)) +% (u8.wrap(flip) & (block.size + 1))
+  }
 
-  piece = code.find_piece((start, ones) => matching(bit, start, ones) <= in_block)
-  in_piece = in_block - matching(bit, piece.start, piece.ones_before)
-  index * block.size + piece.start + broadword.select(broadword.matches(piece.bits, bit), in_piece)
+  // Find the right eight blocks, by their running totals. Widths are summed in the same numbers.
+  count_words = as_words(counts)
+  width_words = as_words(block.number_widths(stored))
+  sums = sums_of_eights(count_words, width_words)
+  totals = running_totals(sums)
+  limit = (u64(n) << 32) | u64(u32.max_value())
+  var passed = u32(0), earlier = [u64(0); 8]
+  for e in 0..8 {
+    passed |= if totals[e] <= limit { u32(1) << e } else { 0 }
+  }
+
+  for e in 0..8 { earlier[e] = totals[e] -% sums[e] }
+  eight = passed.count_ones()
+
+  // Then find the block among them.
+  in_eight = n - Int(earlier[eight] >> 32)
+  found = broadword.find_byte(count_words[eight], in_eight)
+  at = Int(u32.wrap(earlier[eight])) + broadword.sum_before(width_words[eight], found.start)
+  index = 8 * eight + found.start / 8
+  bits = @decode(stored[index], at) ^ u16.wrap(flip)
+  index * block.size + broadword.select_in_block(bits, in_eight - found.before)
 }
 
 inline fn Stretch.plain_select(self, bit: Bool, n: Position) -> Int {
-  var quarter = 0
-  for q in 1..4 {
-    quarter += Int(matching(bit, q * quarter_size, @form.ones_before_quarter(q)) <= n)
+  bytes = @bytes[..plain_bytes]
+  var counts = [u32(0); word_count], passed = u32(0), earlier = [u32(0); word_count]
+  for w in 0..word_count {
+    counts[w] = u32(broadword.matches(bytes.load_le64(8 * w), bit).count_ones())
   }
 
-  bytes = @quarter_bytes(quarter)
-  in_quarter = n - matching(bit, quarter * quarter_size, @form.ones_before_quarter(quarter))
-  var index = 0, before = 0, total = 0
-  for k in 0..quarter_blocks - 1 {
-    total += broadword.matches(bytes.load_le64(8 * k), bit).count_ones()
-    index += Int(total <= in_quarter)
-    before = if total <= in_quarter { total } else { before }
+  totals = running_totals_16(counts)
+  for w in 0..word_count {
+    passed |= if totals[w] <= u32(n) { u32(1) << w } else { 0 }
   }
 
-  found = broadword.select(broadword.matches(bytes.load_le64(8 * index), bit), in_quarter - before)
-  quarter * quarter_size + index * 64 + found
+  for w in 0..word_count { earlier[w] = totals[w] -% counts[w] }
+  index = passed.count_ones()
+  word = broadword.matches(bytes.load_le64(8 * index), bit)
+  64 * index + broadword.select(word, n - earlier[index])
 }
 
 // Returns how many of `length` bits equal `bit`, given how many are ones.
@@ -205,77 +222,95 @@ pub inline fn matching(bit: Bool, length: Int, ones: Int) -> Int {
   if bit { ones } else { length - ones }
 }
 
-// Returns the block that holds the bit which `select` is looking for.
-inline fn find_block(counts: [u8; blocks], bit: Bool, n: Position) -> Int {
-  var totals = [u16(0); blocks]
-  for b in 0..blocks {
-    totals[b] = if bit { counts[b] } else { block.size -% counts[b] }
+inline fn Stretch.counts(self) -> Row {
+  planes = @bytes[..max_planes * plane_bytes]
+  var counts = [u8(0); blocks]
+  for p in 0..max_planes {
+    plane = planes.load_le64(p * plane_bytes)
+    for b in 0..blocks {
+      counts[b] = if plane & (u64(1) << b) != 0 { counts[b] +% (u8(1) << p) } else { counts[b] }
+    }
   }
 
-  // Five steps turn the counts into running totals. None is over 2,048, so they never wrap.
-  totals = add_earlier(add_earlier(add_earlier(totals, 1), 2), 4)
-  totals = add_earlier(add_earlier(totals, 8), 16)
-
-  var passed = u32(0)
-  for b in 0..blocks {
-    passed |= if totals[b] <= u16(n) { u32(1) << b } else { 0 }
-  }
-
-  passed.count_ones()
+  // What was read beyond the stretch's own planes is dropped.
+  for b in 0..blocks { counts[b] &= (u8(1) << @form.planes()) - 1 }
+  counts
 }
 
-inline fn add_earlier(totals: [u16; blocks], distance: Int) -> [u16; blocks] {
-  var sums = [u16(0); blocks]
+// Returns a block's bits, and the number of ones in the blocks before it, both as they're stored.
+inline fn Stretch.read_block(self, index: Int) -> (u16, Int) {
+  require 0 <= index < blocks
+
+  // A count of 0 has a number of no bits, so the later blocks add nothing to either sum.
+  counts = @counts()
+  var earlier = [u8(0); blocks], total = u64(0)
   for b in 0..blocks {
-    sums[b] = totals[b] +% (if b >= distance { totals[b - distance] } else { 0 })
+    earlier[b] = if u8(b) < u8(index) { counts[b] } else { 0 }
+  }
+
+  sums = sums_of_eights(as_words(earlier), as_words(block.number_widths(earlier)))
+  for e in 0..8 { total +%= sums[e] }
+  (@decode(counts[index], Int(u32.wrap(total))), Int(total >> 32))
+}
+
+// Returns the block whose number starts `at` bits after the counts.
+inline fn Stretch.decode(self, count: u8, at: Size) -> u16 {
+  bits = @bytes.load_le32(@form.count_bytes() + at / 8) >> (at % 8)
+  number = bits & ((u32(1) << Int(block.number_width(count))) - 1)
+  block.decode(block.Code { count, number: u16(number) })
+}
+
+inline fn as_words(row: Row) -> [u64; 8] {
+  var words = [u64(0); 8]
+  for e in 0..8 { words[e] = row.load_le64(8 * e) }
+  words
+}
+
+// For each eight blocks, returns the sum of their counts times 2^32, plus the sum of their widths.
+inline fn sums_of_eights(counts: [u64; 8], widths: [u64; 8]) -> [u64; 8] {
+  var sums = [u64(0); 8]
+  for e in 0..8 {
+    sums[e] = (sum_of_bytes(counts[e]) << 32) | sum_of_bytes(widths[e])
   }
 
   sums
 }
 
-inline fn Stretch.quarter_bytes(self, quarter: Int) -> [u8] {
-  @bytes[quarter * quarter_size / 8..][..quarter_size / 8]
+// Written out like this, it's one vector instruction.
+inline fn sum_of_bytes(word: u64) -> u64 {
+  (word & 255)
+    + ((word >> 8) & 255)
+    + ((word >> 16) & 255)
+    + ((word >> 24) & 255)
+    + ((word >> 32) & 255)
+    + ((word >> 40) & 255)
+    + ((word >> 48) & 255)
+    + (word >> 56)
 }
 
-inline fn Stretch.counts(self) -> [u8; blocks] {
-  planes = @bytes[..7 * plane_bytes]
-  var counts = [u8(0); blocks]
-  for p in reverse 0..@form.planes() {
-    plane = planes.load_le32(p * plane_bytes)
-    for b in 0..blocks {
-      counts[b] = counts[b] +% counts[b] +% (if plane & (u32(1) << b) != 0 { u8(1) } else { u8(0) })
-    }
+// No total is over a stretch's size, so these sums never wrap. A plain + would add a guard.
+inline fn running_totals(row: [u64; 8]) -> [u64; 8] {
+  add_earlier(add_earlier(add_earlier(row, 1), 2), 4)
+}
+
+inline fn add_earlier(row: [u64; 8], distance: Int) -> [u64; 8] {
+  var sums = [u64(0); 8]
+  for k in 0..8 {
+    sums[k] = row[k] +% (if k >= distance { row[k - distance] } else { 0 })
   }
 
-  // No count is over 64, so these sums never wrap. A plain + would put a guard in the vector code.
-  for b in 0..blocks { counts[b] +%= @form.least_count() }
-  counts
+  sums
 }
 
-// Returns a block's code, and the number of ones in the blocks before it.
-inline fn Stretch.read_block(self, counts: [u8; blocks], index: Int) -> (block.Code, Int) {
-  require 0 <= index < blocks
+inline fn running_totals_16(row: [u32; 16]) -> [u32; 16] {
+  add_earlier_16(add_earlier_16(add_earlier_16(add_earlier_16(row, 1), 2), 4), 8)
+}
 
-  // A count of 0 has a number of no bits, so the later blocks add nothing to either sum.
-  var earlier = [u8(0); blocks]
-  for b in 0..blocks {
-    earlier[b] = if u8(b) < u8(index) { counts[b] } else { 0 }
+inline fn add_earlier_16(row: [u32; 16], distance: Int) -> [u32; 16] {
+  var sums = [u32(0); 16]
+  for k in 0..16 {
+    sums[k] = row[k] +% (if k >= distance { row[k - distance] } else { 0 })
   }
 
-  widths = block.number_widths(earlier)
-
-  var ones_before = 0, at = 8 * @form.count_bytes()
-  for b in 0..blocks { ones_before += earlier[b] }
-  for b in 0..blocks { at += widths[b] }
-
-  count = Int(counts[index])
-  number = read_bits(@bytes, at, block.number_width(count))
-  (block.Code { count, number }, ones_before)
-}
-
-// A number has up to 61 bits and may start late in a byte, so it can reach into a ninth.
-inline fn read_bits(bytes: [u8], at: Size, width: Int) -> Int {
-  nine = bytes[at / 8..][..9]
-  bits = (nine.load_le64(0) >> (at % 8)) | ((u64(nine[8]) << 1) <<% (63 - at % 8))
-  Int(bits & ((u64(1) << width) - 1))
+  sums
 }

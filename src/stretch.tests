@@ -1,17 +1,19 @@
 import ./rows { Texture, row, to_words }
 
 fn stored(bits: [Bool]) -> (Form, List<u8>) {
-  var words = [u64(0); blocks], bytes = List<u8>()
-  for b, word in to_words(bits) { words[b] = word }
-  form = write(words, bits.size, edit bytes)
+  var words = [u64(0); word_count], bytes = List<u8>()
+  for w, word in to_words(bits) { words[w] = word }
+  form = write(words, bits.count(bit => bit), bits.size, edit bytes)
   (form, bytes)
 }
 
-// What follows a stretch mustn't affect it, so this puts ones there.
+// What follows a stretch mustn't affect it, so this puts ones there. The exception is a short plain
+// stretch, which is the last in its vector, and counts on the zeros that follow that.
 fn expect_scan_agrees(bits: [Bool]) {
   (form, bytes) = stored(bits)
-  padded = bytes + List.filled(padding, u8(0xff))
-  stretch = Stretch { form, bytes: padded }
+  zeros = if form.is_coded() { 0 } else { plain_bytes - bytes.size }
+  padded = bytes + List.filled(zeros, u8(0)) + List.filled(padding, u8(0xff))
+  stretch = Stretch { form, ones: bits.count(bit => bit), bytes: padded[..padding] }
   var ones = 0
   for position, bit in bits {
     expect stretch.get(position) == bit and stretch.rank(position) == ones
@@ -22,17 +24,19 @@ fn expect_scan_agrees(bits: [Bool]) {
 
 // The size of the coded form, worked out from the format's description alone.
 fn coded_bytes(bits: [Bool]) -> Int {
-  counts = bits.chunks(64).map(chunk => chunk.count(bit => bit)).sorted()
+  whole = bits + List.filled(1024 - bits.size, false)
+  rare_bit = bits.count(bit => bit) <= 512
+  counts = whole.chunks(16).map(chunk => chunk.count(bit => bit == rare_bit))
   var planes = 0, number_bits = 0
-  while counts[counts.size - 1] - counts[0] >= 1 << planes { planes += 1 }
+  while counts.any(count => count >= 1 << planes) { planes += 1 }
   for count in counts {
-    var patterns = i128(1), width = 0
-    for k in 0..count { patterns = patterns * (64 - k) / (k + 1) }
+    var patterns = 1, width = 0
+    for k in 0..count { patterns = patterns * (16 - k) / (k + 1) }
     while patterns > 1 << width { width += 1 }
     number_bits += width
   }
 
-  4 * planes + number_bits.ceil_div(8)
+  8 * planes + number_bits.ceil_div(8)
 }
 
 fn expect_smaller_form(bits: [Bool]) {
@@ -42,15 +46,18 @@ fn expect_smaller_form(bits: [Bool]) {
 }
 
 test "a coded stretch, worked by hand" {
-  // Blocks 0 and 9 have a count of 1, so there's one plane. Their numbers are 1 and 63.
-  (form, bytes) = stored(List.filled_by(size, i => i == 49 or i == 9 * 64 + 15))
-  expect form == Form.coded(0, 1)
-  expect bytes == [0b1, 0b10, 0, 0, 0b11_000001, 0b1111]
+  // Block 0 has a count of 1 and the number 5. Block 9 has a count of 2 and the number 119.
+  is_flipped = each(false, true)
+  bits = List.filled_by(size, i => (i == 5 or i == 9 * 16 + 14 or i == 9 * 16 + 15) != is_flipped)
+  (form, bytes) = stored(bits)
+  expect form == Form.coded(is_flipped, 2)
+  expect bytes[..16] == [0b1, 0, 0, 0, 0, 0, 0, 0, 0, 0b10, 0, 0, 0, 0, 0, 0]
+  expect bytes[16..] == [0b0111_0101, 0b111]
 }
 
 test "a plain stretch, worked by hand" {
   (form, bytes) = stored([true, false, true, true, false, false, false, false, true])
-  expect form == Form.plain(4, 0, 0) and bytes == [0b1101, 0b1]
+  expect form == plain_form and bytes == [0b1101, 0b1]
 }
 
 test "a stretch of all zeros or all ones takes no bytes" {
@@ -59,9 +66,9 @@ test "a stretch of all zeros or all ones takes no bytes" {
 }
 
 test "a tie stays plain" {
-  // One block with a count of 1 is coded in a byte.
-  expect not stored(List.filled_by(8, i => i == 0)).0.is_coded()
-  expect stored(List.filled_by(9, i => i == 0)).0.is_coded()
+  // One block with a count of 2 is coded in 17 bytes.
+  expect not stored(List.filled_by(8 * 17, i => i < 2)).0.is_coded()
+  expect stored(List.filled_by(8 * 17 + 1, i => i < 2)).0.is_coded()
 }
 
 test "the smaller form is chosen" (texture: Texture, length: Length, seed: u8) {
@@ -69,28 +76,38 @@ test "the smaller form is chosen" (texture: Texture, length: Length, seed: u8) {
 }
 
 test "the smaller form is chosen where the two are close" {
-  for percent in 35..=65 { expect_smaller_form(row(:scattered(percent), size, percent)) }
+  for percent in 25..=75 { expect_smaller_form(row(:scattered(percent), size, percent)) }
 }
 
 test "queries match a scan" (texture: Texture, length: Length, seed: u8) {
   expect_scan_agrees(row(texture, length, seed))
 }
 
-test "queries match a scan with each number of planes" {
-  planes = each(0..=7)
-  most = min((1 << planes) - 1, 64)
-  bits = List.filled_by(size, i => i * 37 % 64 < most * (i / 64 % 4) / 3)
-  expect stored(bits).0 == Form.coded(0, planes)
+test "queries match a scan with each number of planes, flipped or not" {
+  planes = each(0..=5)
+  is_flipped = each(false, true)
+  most = min((1 << planes) - 1, 16)
+  bits = List.filled_by(size, i => (i * 5 % 16 < most * (i / 16 % 5 % 4) / 3) != is_flipped)
+  expect stored(bits).0 == Form.coded(is_flipped, planes)
   expect_scan_agrees(bits)
 }
 
+// Numbers of 14 and 7 bits take turns.
 test "queries match a scan when the widest numbers start at every bit of a byte" {
-  bits = row(:alternating, size, 0)
-  expect stored(bits).0 == Form.coded(32, 0)
+  bits = List.filled_by(size, i => i % 16 >= (if i / 16 % 2 == 0 { 8 } else { 14 }))
+  expect stored(bits).0 == Form.coded(false, 4)
   expect_scan_agrees(bits)
 }
 
-test "queries match a scan when a plain stretch has a block of all zeros or all ones" {
+// Their running total is then as large as a search by bytes allows.
+test "queries match a scan when eight blocks in a row are all ones" {
+  start = each(0, 16, 128, 896)
+  bits = List.filled_by(size, i => start <= i < start + 128)
+  expect stored(bits).0 == Form.coded(false, 5)
+  expect_scan_agrees(bits)
+}
+
+test "queries match a scan when a plain stretch has a word of all zeros or all ones" {
   bits = List.filled(64, each(false, true)) + row(:alternating, size - 64, 0)
   expect not stored(bits).0.is_coded()
   expect_scan_agrees(bits)
