@@ -108,7 +108,7 @@ pub fn BitVector.report(self) -> Report {
   }
 
   var end = @bytes.size - stretch.padding
-  for index in reverse 0..@samples.count() {
+  for index in reverse 0..@samples.count {
     entry = @samples.entry(index)
     if entry.form.is_coded() {
       report.coded_stretches += 1
@@ -126,9 +126,8 @@ pub fn BitVector.report(self) -> Report {
 }
 
 inline fn BitVector.select(self, hints: Hints, bit: Bool, n: Size) -> Size {
-  index = hints.find_stretch(@samples, bit, n)
-  in_stretch = n - @samples.before(bit, index)
-  index * stretch.size + @stretch(@samples.entry(index)).select(bit, in_stretch)
+  entry = hints.find_stretch(@samples, bit, n)
+  entry.index * stretch.size + @stretch(entry).select(bit, n - entry.before(bit))
 }
 
 inline fn BitVector.stretch(self, entry: Entry) -> Stretch {
@@ -250,8 +249,8 @@ fn Written.finish(take self, size: Size) -> BitVector {
   @bytes.reserve_exact(stretch.padding)
   @bytes.grow_by(stretch.padding, 0)
   @bytes.shrink_to_fit()
-  @samples.shrink_to_fit()
-  ones = @samples.total_ones()
+  @samples.finish()
+  ones = @samples.ones
   one_hints = Hints.new(@samples, true, ones)
   zero_hints = Hints.new(@samples, false, size - ones)
   BitVector { size, ones, samples: @samples, one_hints, zero_hints, bytes: @bytes }

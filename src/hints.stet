@@ -2,57 +2,56 @@
 // one, or every 2^k-th zero, with k chosen so that they take the same small share of space at any
 // density.
 
-import ./samples { Samples }
+import hint
+import ./samples { Entry, Samples, window }
 
 // Hints are at least this many stretches apart, on average.
-const spacing = 40
-
-// A select tries this many stretches around its guess, before it searches them all.
-const window = 4
+const spacing = 16
 
 type Shift = Int where 0 <= it < 63
 
 // Item i of `stretches` holds the bit with i << shift like it before it. The last stretch ends the
-// list, so every such bit lies between two items.
-pub type Hints { shift: Shift, stretches: List<Size> }
+// list, so every such bit lies between two items. If the list is empty, a select searches all the
+// samples.
+pub type Hints { shift: Shift = 0, stretches: List<u32> = [] }
 
-// `total` is the number of bits that equal `bit`.
+// `total` is the number of bits that equal `bit`. A vector gets no hints if it's too short to need
+// them, or too long for them to number its stretches.
 pub fn Hints.new(samples: Samples, bit: Bool, total: Size) -> Hints {
-  if total == 0 { return Hints { shift: 0, stretches: [] } }
+  if total == 0 or samples.count <= window or samples.count > 1 << 32 { return Hints {} }
 
-  shift = u64((total - 1) / samples.count().ceil_div(spacing)).bit_width()
-  var stretches = List<Size>(), index = 0
+  shift = u64((total - 1) / samples.count.ceil_div(spacing)).bit_width()
+  var stretches = List<u32>(), index = 0
+  stretches.reserve_exact(total.ceil_div(1 << shift) + 1)
   for n in 0..total by 1 << shift {
-    while index + 1 < samples.count() and samples.before(bit, index + 1) <= n { index += 1 }
-    stretches.push(index)
+    while index + 1 < samples.count and samples.entry(index + 1).before(bit) <= n { index += 1 }
+    stretches.push(u32(index))
   }
 
-  stretches.push(samples.count() - 1)
-  stretches.shrink_to_fit()
+  stretches.push(u32(samples.count - 1))
   Hints { shift, stretches }
 }
 
-pub fn Hints.byte_count(self) -> Size { 8 * @stretches.size }
+pub fn Hints.byte_count(self) -> Size { 4 * @stretches.size }
 
 // Returns the stretch that holds the bit with n like it before it. There has to be one.
-pub inline fn Hints.find_stretch(self, samples: Samples, bit: Bool, n: Size) -> Size {
-  var first = @stretches[n >> @shift]
-  var candidates = @stretches[(n >> @shift) + 1] - first + 1
+pub inline fn Hints.find_stretch(self, samples: Samples, bit: Bool, n: Size) -> Entry {
+  var first: Size = 0, last: Size = 0, start: Size = 0
+  at = n >> @shift
+  if at + 1 < @stretches.size {
+    (first, last) = (@stretches[at], @stretches[at + 1])
 
-  // Where the bits are spread evenly, n's place between its hints says roughly where to look.
-  if candidates > window {
-    sixty_fourths = (n << 6 >> @shift) % 64
-    start = first + (candidates * sixty_fourths / 64 - window / 2).clamp(0, candidates - window - 1)
-    var passed = 0
-    for k in 0..=window { passed += Int(samples.before(bit, start + k) <= n) }
-    if 1 <= passed <= window { return start + passed - 1 }
+    // Where the bits are spread evenly, n's place between its hints says roughly where to look.
+    fraction = (u64(n) << 1) <<% (63 - @shift)
+    guess = first + Int(fraction.mul_high(u64(last - first)))
+    start = max(min(guess - window / 2, last - window), first)
+  } else {
+    last = samples.count - 1
   }
 
-  while candidates > 1 {
-    half = candidates / 2
-    first += half * Int(samples.before(bit, first + half) <= n)
-    candidates -= half
-  }
+  entry = samples.entry(min(samples.search_window(bit, n, start), last))
+  if entry.holds(bit, n) { return entry }
 
-  first
+  hint.cold_path()
+  samples.entry(samples.search(bit, n, first, last))
 }
