@@ -235,12 +235,11 @@ fn Written.new() -> Written { Written { samples: Samples.new(), bytes: [] } }
 simd fn Written.add(edit self, words: [u64], length: stretch.Length) {
   require words.size == stretch.word_count
 
-  var row = [u64(0); stretch.word_count], ones = 0
+  var row = [u64(0); stretch.word_count]
   for w in 0..stretch.word_count { row[w] = words[w] }
-  for w in 0..stretch.word_count { ones += row[w].count_ones() }
   start = @bytes.size
-  form = stretch.write(row, ones, length, edit @bytes)
-  @samples.push(ones, start, form)
+  form = stretch.write(row, length, edit @bytes)
+  @samples.push(stretch.count_ones(row), start, form)
 }
 
 fn Written.finish(take self, size: Size) -> BitVector {

@@ -12,7 +12,7 @@ test "the first and last bit of every stretch are found, however uneven the row"
   has_hints: Bool,
 ) {
   var unused = List<u8>()
-  form = stretch.write([0; 16], 0, 1024, edit unused)
+  form = stretch.write([0; 16], 1024, edit unused)
   counts = plateaus.flat_map(plateau => List.filled(plateau.stretches, plateau.ones))
   var all = Samples.new(), ones = 0
   for count in counts {
@@ -40,7 +40,7 @@ test "a window finds the first and last bit of each of its stretches" (
 ) {
   even = each(none, some(0), some(1024))
   var unused = List<u8>(), all = Samples.new()
-  form = stretch.write([0; 16], 0, 1024, edit unused)
+  form = stretch.write([0; 16], 1024, edit unused)
   for count in counts { all.push(even else count, 0, form) }
   all.finish()
   for index in 0..counts.size {

@@ -8,7 +8,10 @@
 //            block b's count
 //   numbers  each block's pattern number, in as many bits as its count calls for, lowest bit first
 //
-// Both forms are padded with zeros to a whole byte. A stretch that has more ones than zeros is
+// Where at most four blocks have a count of 1 and the rest have 0, a coded stretch just lists those
+// blocks. Each takes 2 bytes: 16 times its index, plus its pattern number.
+//
+// Every form is padded with zeros to a whole byte. A stretch that has more ones than zeros is
 // flipped before it's coded, which keeps its counts small.
 //
 // A query has no branch that depends on these bytes. They usually have to come from main memory,
@@ -25,6 +28,7 @@ pub const word_count = size / 64
 const plain_bytes = size / 8
 const plane_bytes = blocks / 8
 const max_planes = 5
+const max_listed = 4
 
 // Queries load this many bytes from a stretch's start, however short it is, so that many have to
 // follow the last stretch. They have to be zeros, since a short plain stretch is counted as if it
@@ -40,39 +44,60 @@ pub type Words = [u64; word_count]
 type Row = [u8; blocks]
 
 // How a stretch is stored, in five bits that are kept in its sample. The top one is set if it's
-// flipped, and the low three are its number of planes, or 7 if it's plain.
+// flipped. The other four are its number of listed blocks, or 8 plus its number of planes, or 15 if
+// it's plain.
 pub type Form { pub bits: FormBits }
 pub type FormBits = Int where 0 <= it < 32
 
 type Planes = Int where 0 <= it <= max_planes
+type Listed = Int where 0 <= it <= max_listed
 
-const plain_form = Form { bits: 7 }
+const plain_form = Form { bits: 15 }
 
-fn Form.coded(is_flipped: Bool, planes: Planes) -> Form {
-  tested claim result.is_coded() and result.is_flipped() == is_flipped and result.planes() == planes
+fn Form.listed(is_flipped: Bool, listed: Listed) -> Form {
+  tested claim result.is_coded() and result.is_listed()
+  tested claim result.is_flipped() == is_flipped and result.parts() == listed
 
-  Form { bits: 16 * Int(is_flipped) + planes }
+  Form { bits: 16 * Int(is_flipped) + listed }
+}
+
+fn Form.with_planes(is_flipped: Bool, planes: Planes) -> Form {
+  tested claim result.is_coded() and not result.is_listed()
+  tested claim result.is_flipped() == is_flipped and result.parts() == planes
+
+  Form { bits: 16 * Int(is_flipped) + 8 + planes }
 }
 
 pub fn Form.is_coded(self) -> Bool { @bits != plain_form.bits }
+fn Form.is_listed(self) -> Bool { @bits & 8 == 0 }
 fn Form.is_flipped(self) -> Bool { @bits >= 16 }
-fn Form.planes(self) -> Int { @bits % 8 }
 
-// The size of a coded stretch's first part.
-pub fn Form.count_bytes(self) -> Size { @planes() * plane_bytes }
+// A coded stretch's number of listed blocks, or of planes.
+fn Form.parts(self) -> Int { @bits % 8 }
 
-// Appends the first `length` bits of `words` to `out`. The bits after those have to be zeros, and
-// `ones` is the number of ones.
-pub inline fn write(words: Words, ones: Ones, length: Length, edit out: List<u8>) -> Form {
+// The bytes that a coded stretch spends on its counts. That's one of each listed block's two.
+pub fn Form.count_bytes(self) -> Size {
+  if @is_listed() { @parts() } else { @parts() * plane_bytes }
+}
+
+// Appends the first `length` bits of `words` to `out`. The bits after those have to be zeros.
+pub inline fn write(words: Words, length: Length, edit out: List<u8>) -> Form {
   // Eight bits for each byte written are fewer than the stretch has, so rounding can't hide a loss.
   tested claim if result.is_coded() { 8 * (out.size - old out.size) < length }
   tested claim if not result.is_coded() { out.size - old out.size == length.ceil_div(8) }
 
+  ones = count_ones(words)
   is_flipped = ones > size / 2
   stored = to_bytes(words, is_flipped)
   var counts = [u8(0); blocks], all_counts = u8(0), number_bits = 0
   for b in 0..blocks { counts[b] = u8(stored.load_le16(2 * b).count_ones()) }
   for b in 0..blocks { all_counts |= counts[b] }
+
+  listed = matching(not is_flipped, size, ones)
+  if all_counts <= 1 and listed <= max_listed and 2 * listed < length.ceil_div(8) {
+    write_list(stored, counts, listed, edit out)
+    return Form.listed(is_flipped, listed)
+  }
 
   widths = block.number_widths(counts)
   for b in 0..blocks { number_bits += widths[b] }
@@ -84,11 +109,25 @@ pub inline fn write(words: Words, ones: Ones, length: Length, edit out: List<u8>
     return plain_form
   }
 
-  if planes != 0 {
-    out.extend(pack(stored, counts, widths, planes)[..coded_bytes])
-  }
+  out.extend(pack(stored, counts, widths, planes)[..coded_bytes])
+  Form.with_planes(is_flipped, planes)
+}
 
-  Form.coded(is_flipped, planes)
+pub inline fn count_ones(words: Words) -> Ones {
+  var ones = 0
+  for w in 0..word_count { ones += words[w].count_ones() }
+  ones
+}
+
+inline fn write_list(stored: [u8; plain_bytes], counts: Row, listed: Listed, edit out: List<u8>) {
+  tested claim out.size == old out.size + 2 * listed
+
+  var rest = masks.bitmask_x64(b => counts[b] != 0)
+  for _ in 0..listed {
+    index = masks.first_set_bit(rest)
+    out.put_le16(u16(index * block.size) + block.encode(stored.load_le16(2 * index)).number)
+    rest = masks.clear_first_set_bit(rest)
+  }
 }
 
 inline fn to_bytes(words: Words, is_flipped: Bool) -> [u8; plain_bytes] {
@@ -131,6 +170,11 @@ inline fn pack(
 pub data Stretch { form: Form, ones: Int, bytes: [u8] }
 
 pub inline fn Stretch.get(self, position: Position) -> Bool {
+  if @form.is_listed() {
+    is_in_list = @count_listed(position + 1, 0) != @count_listed(position, 0)
+    return is_in_list != @form.is_flipped()
+  }
+
   if not @form.is_coded() { return (@bytes[position / 8] >> (position % 8)) & 1 == 1 }
 
   (bits, _) = @read_block(position / block.size)
@@ -139,6 +183,10 @@ pub inline fn Stretch.get(self, position: Position) -> Bool {
 
 // Returns the number of ones before a position.
 pub inline fn Stretch.rank(self, position: Position) -> Int {
+  if @form.is_listed() {
+    return matching(not @form.is_flipped(), position, @count_listed(position, 0))
+  }
+
   if not @form.is_coded() { return @plain_rank(position) }
 
   (bits, before) = @read_block(position / block.size)
@@ -166,6 +214,7 @@ inline fn Stretch.plain_rank(self, position: Position) -> Int {
 // Returns the position of the bit that equals `bit` and has n such bits before it. There has to be
 // one in the stretch.
 pub inline fn Stretch.select(self, bit: Bool, n: Position) -> Int {
+  if @form.is_listed() { return @listed_select(bit, n) }
   if not @form.is_coded() { return @plain_select(bit, n) }
 
   // From here on, the bits to count are those that equal `bit` once they're flipped back.
@@ -198,6 +247,33 @@ pub inline fn Stretch.select(self, bit: Bool, n: Position) -> Int {
   bits = @decode(stored[index], at) ^ u16.wrap(flip)
   index * block.size + broadword.select_in_block(bits, in_eight - found.before)
 }
+
+inline fn Stretch.listed_select(self, bit: Bool, n: Position) -> Int {
+  if bit != @form.is_flipped() { return @bytes.load_le16(2 * n) }
+
+  // The listed bit with k before it comes first if at most n of the other bits come before it.
+  n + @count_listed(n + 1, 0x0003_0002_0001_0000)
+}
+
+// Returns how many items of a list are below `limit` plus their own 16 bits of `extras`.
+//
+// A block with one one has that one's place as its pattern number, so an item is also a position
+// in the stretch.
+inline fn Stretch.count_listed(self, limit: Ones, extras: u64) -> Int {
+  // Taking an item from 2^15 - 1 + limit leaves the top bit set if it's below the limit. The bytes
+  // after the list can't affect the items, since a borrow only goes upward.
+  limits = u64(0x7fff + limit) * 0x0001_0001_0001_0001 + extras
+  ((limits -% @bytes.load_le64(0)) & top_of_items[@form.parts()]).count_ones()
+}
+
+// Item k has the top bit of each of the first k items of a list.
+const top_of_items: [u64; max_listed + 1] = [
+  0,
+  0x8000,
+  0x8000_8000,
+  0x8000_8000_8000,
+  0x8000_8000_8000_8000,
+]
 
 inline fn Stretch.plain_select(self, bit: Bool, n: Position) -> Int {
   bytes = @bytes[..plain_bytes]
@@ -233,7 +309,7 @@ inline fn Stretch.counts(self) -> Row {
   }
 
   // What was read beyond the stretch's own planes is dropped.
-  for b in 0..blocks { counts[b] &= (u8(1) << @form.planes()) - 1 }
+  for b in 0..blocks { counts[b] &= (u8(1) << @form.parts()) - 1 }
   counts
 }
 
@@ -255,7 +331,7 @@ inline fn Stretch.read_block(self, index: Int) -> (u16, Int) {
 
 // Returns the block whose number starts `at` bits after the counts.
 inline fn Stretch.decode(self, count: u8, at: Size) -> u16 {
-  bits = @bytes.load_le32(@form.count_bytes() + at / 8) >> (at % 8)
+  bits = @bytes.load_le32(@form.parts() * plane_bytes + at / 8) >> (at % 8)
   number = bits & ((u32(1) << Int(block.number_width(count))) - 1)
   block.decode(block.Code { count, number: u16(number) })
 }

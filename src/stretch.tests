@@ -3,7 +3,7 @@ import ./rows { Texture, row, to_words }
 fn stored(bits: [Bool]) -> (Form, List<u8>) {
   var words = [u64(0); word_count], bytes = List<u8>()
   for w, word in to_words(bits) { words[w] = word }
-  form = write(words, bits.count(bit => bit), bits.size, edit bytes)
+  form = write(words, bits.size, edit bytes)
   (form, bytes)
 }
 
@@ -27,6 +27,8 @@ fn coded_bytes(bits: [Bool]) -> Int {
   whole = bits + List.filled(1024 - bits.size, false)
   rare_bit = bits.count(bit => bit) <= 512
   counts = whole.chunks(16).map(chunk => chunk.count(bit => bit == rare_bit))
+  if counts.all(count => count <= 1) and counts.sum() <= 4 { return 2 * counts.sum() }
+
   var planes = 0, number_bits = 0
   while counts.any(count => count >= 1 << planes) { planes += 1 }
   for count in counts {
@@ -50,9 +52,15 @@ test "a coded stretch, worked by hand" {
   is_flipped = each(false, true)
   bits = List.filled_by(size, i => (i == 5 or i == 9 * 16 + 14 or i == 9 * 16 + 15) != is_flipped)
   (form, bytes) = stored(bits)
-  expect form == Form.coded(is_flipped, 2)
+  expect form == Form.with_planes(is_flipped, 2)
   expect bytes[..16] == [0b1, 0, 0, 0, 0, 0, 0, 0, 0, 0b10, 0, 0, 0, 0, 0, 0]
   expect bytes[16..] == [0b0111_0101, 0b111]
+}
+
+test "a listed stretch, worked by hand" {
+  is_flipped = each(false, true)
+  (form, bytes) = stored(List.filled_by(size, i => (i == 5 or i == 63 * 16 + 15) != is_flipped))
+  expect form == Form.listed(is_flipped, 2) and bytes == [0x05, 0x00, 0xff, 0x03]
 }
 
 test "a plain stretch, worked by hand" {
@@ -66,6 +74,10 @@ test "a stretch of all zeros or all ones takes no bytes" {
 }
 
 test "a tie stays plain" {
+  // One listed block takes 2 bytes.
+  expect not stored(List.filled_by(16, i => i == 0)).0.is_coded()
+  expect stored(List.filled_by(17, i => i == 0)).0.is_coded()
+
   // One block with a count of 2 is coded in 17 bytes.
   expect not stored(List.filled_by(8 * 17, i => i < 2)).0.is_coded()
   expect stored(List.filled_by(8 * 17 + 1, i => i < 2)).0.is_coded()
@@ -84,18 +96,31 @@ test "queries match a scan" (texture: Texture, length: Length, seed: u8) {
 }
 
 test "queries match a scan with each number of planes, flipped or not" {
-  planes = each(0..=5)
+  planes = each(1..=5)
   is_flipped = each(false, true)
   most = min((1 << planes) - 1, 16)
   bits = List.filled_by(size, i => (i * 5 % 16 < most * (i / 16 % 5 % 4) / 3) != is_flipped)
-  expect stored(bits).0 == Form.coded(is_flipped, planes)
+  expect stored(bits).0 == Form.with_planes(is_flipped, planes)
+  expect_scan_agrees(bits)
+}
+
+// The places are at the ends, side by side in two blocks, and side by side in one.
+test "queries match a scan with each choice of up to six rare bits, listed or not" {
+  is_flipped = each(false, true)
+  places = [0, 15, 16, 500, 1007, 1008, 1023]
+  choice = each(0..127)
+  bits = List.filled_by(size, i => {
+    (places.find(i) is some(k) and (choice >> k) & 1 == 1) != is_flipped
+  })
+
+  expect_smaller_form(bits)
   expect_scan_agrees(bits)
 }
 
 // Numbers of 14 and 7 bits take turns.
 test "queries match a scan when the widest numbers start at every bit of a byte" {
   bits = List.filled_by(size, i => i % 16 >= (if i / 16 % 2 == 0 { 8 } else { 14 }))
-  expect stored(bits).0 == Form.coded(false, 4)
+  expect stored(bits).0 == Form.with_planes(false, 4)
   expect_scan_agrees(bits)
 }
 
@@ -103,7 +128,7 @@ test "queries match a scan when the widest numbers start at every bit of a byte"
 test "queries match a scan when eight blocks in a row are all ones" {
   start = each(0, 16, 128, 896)
   bits = List.filled_by(size, i => start <= i < start + 128)
-  expect stored(bits).0 == Form.coded(false, 5)
+  expect stored(bits).0 == Form.with_planes(false, 5)
   expect_scan_agrees(bits)
 }
 
