@@ -9,7 +9,7 @@ pub module
 import masks
 import ./src/hints { Hints }
 import ./src/report as space
-import ./src/samples { Entry, Samples }
+import ./src/samples { Entry, SampleWriter, Samples }
 import ./src/stretch { Stretch }
 
 pub type Report = space.Report
@@ -21,7 +21,7 @@ pub type BitVector {
   one_hints: Hints,
   zero_hints: Hints,
   bytes: List<u8>,
-} where ones <= size
+} where ones <= size and samples.count == size.ceil_div(stretch.size)
 
 pub fn BitVector.of_bools(bits: [Bool]) -> BitVector {
   tested claim result.size == bits.size
@@ -61,7 +61,7 @@ pub simd fn BitVector.get(self, position: Int) -> Bool? {
   tested claim (result is none) == (position < 0 or position >= @size)
 
   if position < 0 or position >= @size { return none }
-  @stretch(@samples.entry(position / stretch.size)).get(position % stretch.size)
+  @stretch(@entry_at(position)).get(position & (stretch.size - 1))
 }
 
 // Returns the number of ones before a position, not counting the bit that's there.
@@ -69,8 +69,8 @@ pub simd fn BitVector.rank_ones(self, position: Int) -> Size {
   require 0 <= position <= @size
 
   if position == @size { return @ones }
-  entry = @samples.entry(position / stretch.size)
-  entry.ones_before + @stretch(entry).rank(position % stretch.size)
+  entry = @entry_at(position)
+  entry.ones_before + @stretch(entry).rank(position & (stretch.size - 1))
 }
 
 // Returns the number of zeros before a position, not counting the bit that's there.
@@ -126,12 +126,34 @@ pub fn BitVector.report(self) -> Report {
 }
 
 inline fn BitVector.select(self, hints: Hints, bit: Bool, n: Size) -> Size {
-  entry = hints.find_stretch(@samples, bit, n)
+  candidates = hints.candidates(@samples, n)
+  @prefetch(@samples.guess_start(candidates.likely))
+  entry = candidates.find_stretch(@samples, bit, n)
   entry.index * stretch.size + @stretch(entry).select(bit, n - entry.before(bit))
 }
 
+// A sample often isn't in the cache either, so the stretch's bytes are sent for before it's read.
+inline fn BitVector.entry_at(self, position: Size) -> Entry {
+  index = position / stretch.size
+  @prefetch(@samples.guess_start(index))
+  @samples.entry(index)
+}
+
 inline fn BitVector.stretch(self, entry: Entry) -> Stretch {
-  Stretch { form: entry.form, ones: entry.ones, bytes: @bytes[entry.start..][..stretch.padding] }
+  @prefetch(entry.start)
+  Stretch {
+    form: entry.form,
+    ones: entry.ones,
+    bytes: @bytes[entry.start..entry.start + stretch.padding],
+  }
+}
+
+// Starts to load every cache line that a stretch could reach. Otherwise its pattern number would
+// only be sent for once its counts had come.
+inline fn BitVector.prefetch(self, start: Int) {
+  @bytes.prefetch(start)
+  @bytes.prefetch(start + 64)
+  @bytes.prefetch(start + 127)
 }
 
 // Makes a BitVector from bits that are added in order. It compresses them as they come, so the
@@ -227,9 +249,9 @@ fn set_range(edit words: stretch.Words, start: stretch.Position, end: stretch.Le
 }
 
 // The stretches that have been stored so far.
-type Written { samples: Samples, bytes: List<u8> }
+type Written { samples: SampleWriter, bytes: List<u8> }
 
-fn Written.new() -> Written { Written { samples: Samples.new(), bytes: [] } }
+fn Written.new() -> Written { Written { samples: SampleWriter.new(), bytes: [] } }
 
 // Stores the first `length` bits of `words`. The bits after those have to be zeros.
 simd fn Written.add(edit self, words: [u64], length: stretch.Length) {
@@ -245,12 +267,12 @@ simd fn Written.add(edit self, words: [u64], length: stretch.Length) {
 fn Written.finish(take self, size: Size) -> BitVector {
   tested claim result.size == size
 
+  ones = @samples.ones
+  all = @samples.finish(@bytes.size)
   @bytes.reserve_exact(stretch.padding)
   @bytes.grow_by(stretch.padding, 0)
   @bytes.shrink_to_fit()
-  @samples.finish()
-  ones = @samples.ones
-  one_hints = Hints.new(@samples, true, ones)
-  zero_hints = Hints.new(@samples, false, size - ones)
-  BitVector { size, ones, samples: @samples, one_hints, zero_hints, bytes: @bytes }
+  one_hints = Hints.new(all, true, ones)
+  zero_hints = Hints.new(all, false, size - ones)
+  BitVector { size, ones, samples: all, one_hints, zero_hints, bytes: @bytes }
 }

@@ -168,15 +168,15 @@ test "a report, worked by hand" {
       plain stretches               3 bytes    1.2%
       sampled totals               28 bytes   10.8%
       select hints                  0 bytes    0.0%
-      padding                     196 bytes   75.7%
-      total                       245 bytes   94.6%
+      padding                     212 bytes   81.9%
+      total                       261 bytes  100.8%
       uncompressed                259 bytes  100.0%
     """
 }
 
 test "an empty vector's report has only padding, and no percentages" {
   report = BitVector.of_bools([]).report()
-  expect report == Report { bits: 0, padding_bytes: 196 } and not "{report}".contains("%")
+  expect report == Report { bits: 0, padding_bytes: 212 } and not "{report}".contains("%")
 }
 
 test "a report accounts for every byte, and coding never costs space" (parts: [Part; 4]) {

@@ -1,3 +1,4 @@
+import ./samples { SampleWriter }
 import ./stretch
 
 // Stretches in a row that have the same number of ones. Only their samples are made, so a test can
@@ -6,29 +7,31 @@ type Stretches = Int where 1 <= it <= 120
 type Ones = Int where 0 <= it <= 1024
 type Plateau { stretches: Stretches, ones: Ones }
 
+// Each stretch is said to take 100 bytes.
+fn samples_of(counts: [Int]) -> Samples {
+  var unused = List<u8>(), writer = SampleWriter.new()
+  form = stretch.write([0; 16], 1024, edit unused)
+  for index, count in counts { writer.push(count, 100 * index, form) }
+  writer.finish(100 * counts.size)
+}
+
 test "the first and last bit of every stretch are found, however uneven the row" (
   plateaus: [Plateau; 5],
   bit: Bool,
   has_hints: Bool,
 ) {
-  var unused = List<u8>()
-  form = stretch.write([0; 16], 1024, edit unused)
   counts = plateaus.flat_map(plateau => List.filled(plateau.stretches, plateau.ones))
-  var all = Samples.new(), ones = 0
-  for count in counts {
-    all.push(count, 0, form)
-    ones += count
-  }
-
-  all.finish()
-  made = Hints.new(all, bit, if bit { ones } else { 1024 * counts.size - ones })
+  all = samples_of(counts)
+  made = Hints.new(all, bit, stretch.matching(bit, 1024 * counts.size, counts.sum()))
   hints = if has_hints { made } else { Hints {} }
   var before = 0
   for index, count in counts {
     here = if bit { count } else { 1024 - count }
     if here == 0 { continue }
-    expect hints.find_stretch(all, bit, before).index == index
-    expect hints.find_stretch(all, bit, before + here - 1).index == index
+    for n in [before, before + here - 1] {
+      expect hints.candidates(all, n).find_stretch(all, bit, n).index == index
+    }
+
     before += here
   }
 }
@@ -39,17 +42,27 @@ test "a window finds the first and last bit of each of its stretches" (
   bit: Bool,
 ) {
   even = each(none, some(0), some(1024))
-  var unused = List<u8>(), all = Samples.new()
-  form = stretch.write([0; 16], 1024, edit unused)
-  for count in counts { all.push(even else count, 0, form) }
-  all.finish()
+  all = samples_of(counts.map(count => even else count))
   for index in 0..counts.size {
     entry = all.entry(index)
-    here = stretch.matching(bit, 1024, entry.ones)
+    here = entry.count(bit)
     if here == 0 { continue }
     for start in max(index - window, 0)..=index {
       expect all.search_window(bit, entry.before(bit), start) == index
       expect all.search_window(bit, entry.before(bit) + here - 1, start) == index
     }
   }
+}
+
+// These guesses only affect speed, too.
+test "in an even row, a bit's stretch and that stretch's start are guessed exactly" {
+  all = samples_of(List.filled(128, 300))
+  hints = Hints.new(all, true, 128 * 300)
+
+  // The last hint is at the row's end, which is nearer than the others are to each other.
+  for index in 0..100 {
+    expect hints.candidates(all, 300 * index + 150).likely == index
+  }
+
+  for index in 0..128 { expect all.guess_start(index) == 100 * index }
 }

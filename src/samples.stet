@@ -15,11 +15,14 @@ const start_shift = 5
 // What a sample's ones are counted modulo. It's more than a group can have before its last stretch.
 const ones_range = 1 << (32 - ones_shift)
 
-type Start = Int where 0 <= it < 1 << (ones_shift - start_shift)
-type Group { ones_before: Size, start: Size }
-
 // A select compares this many samples at once.
 pub const window = 16
+
+// The bytes that follow the last stretch's group and sample.
+pub const padding = 16 + 4 * window
+
+type StartInGroup = Int where 0 <= it < 1 << (ones_shift - start_shift)
+type Group { ones_before: Size, start: Size }
 
 // What the samples say about a stretch. `start` is the offset of its first byte.
 pub data Entry { index: Size, ones_before: Int, ones: Int, start: Int, form: Form }
@@ -29,35 +32,23 @@ pub inline fn Entry.before(self, bit: Bool) -> Int {
   stretch.matching(bit, @index * stretch.size, @ones_before)
 }
 
+// Returns how many of the stretch's own bits equal `bit`, as if it were whole.
+pub inline fn Entry.count(self, bit: Bool) -> Int { stretch.matching(bit, stretch.size, @ones) }
+
 // Whether the stretch holds the bit that equals `bit` and has n such bits before it.
-pub inline fn Entry.holds(self, bit: Bool, n: Size) -> Bool {
-  0 <= n - @before(bit) < stretch.matching(bit, stretch.size, @ones)
-}
+pub inline fn Entry.holds(self, bit: Bool, n: Size) -> Bool { 0 <= n - @before(bit) < @count(bit) }
 
-// Samples with the total of ones follow the last stretch's. There's always one, so that every
-// stretch's ones are a difference, and `finish` makes them a whole window.
-pub type Samples {
-  pub readonly count: Size = 0,
-  pub readonly ones: Size = 0,
-  groups: List<Group> = [],
-  samples: List<u32> = [0],
-}
+// One more group follows the last, and a window of samples, so that a query can always look ahead.
+// They have the totals of the whole vector.
+pub type Samples { pub readonly count: Size, groups: List<Group>, samples: List<u32> }
+  where samples.size == count + window and groups.size == count.ceil_div(group_stretches) + 1
 
-pub fn Samples.new() -> Samples { Samples {} }
-
-// Adds the next stretch. Each one before it must have taken no more bytes than a plain one.
-pub inline fn Samples.push(edit self, ones: stretch.Ones, start: Size, form: Form) {
-  index = @count
-  if index % group_stretches == 0 { @groups.push(Group { ones_before: @ones, start }) }
-
-  in_group: Start = start - @groups[index / group_stretches].start
-  @samples[index] |= u32((in_group << start_shift) | form.bits)
-  @count += 1
-  @ones += ones
-  @samples.push(u32((@ones % ones_range) << ones_shift))
-}
+// A Group takes 16 bytes, and a sample takes 4.
+pub fn Samples.byte_count(self) -> Size { 16 * (@groups.size - 1) + 4 * @count }
 
 pub inline fn Samples.entry(self, index: Size) -> Entry {
+  require index < @count
+
   group = @groups[index / group_stretches]
   sample = @samples[index]
   ones_before = Int(sample >> ones_shift)
@@ -70,24 +61,30 @@ pub inline fn Samples.entry(self, index: Size) -> Entry {
   }
 }
 
-// A Group takes 16 bytes, and a sample takes 4.
-pub fn Samples.byte_count(self) -> Size { 16 * @groups.size + 4 * @count }
+// Returns where a stretch would start if all of its group's were the same size. That needs only the
+// groups, which are few enough to stay in the cache.
+pub inline fn Samples.guess_start(self, index: Size) -> Int {
+  require index < @count
 
-// The bytes that follow the last stretch's sample.
-pub const padding = 4 * window
+  start = @groups[index / group_stretches].start
+  group_bytes = @groups[index / group_stretches + 1].start - start
+  start + ((group_bytes * (index % group_stretches)) >> 5)
+}
 
 // Guesses which stretch holds the bit that equals `bit` and has n such bits before it. The guess is
 // right if that's stretch `start` or one of the next `window`, and otherwise means nothing.
 pub inline fn Samples.search_window(self, bit: Bool, n: Size, start: Size) -> Size {
+  require start < @count
+
   // A window's totals are all within half of `ones_range` of n. So their low bits are enough to
-  // compare them, by the sign of a difference that wraps.
-  next = @samples[start + 1..][..window]
+  // compare them, by the sign of a difference that wraps. The rest of a sample can't change that.
+  next = @samples[start + 1..start + 1 + window]
   var passed = u32(0)
   for k in 0..window {
     difference = if bit {
-      ~(u32.wrap(~n) <<% ones_shift) -% next[k]
+      ((u32.wrap(n) <<% ones_shift) | ((1 << ones_shift) - 1)) -% next[k]
     } else {
-      next[k] +% (u32.wrap(n - start * stretch.size) <<% ones_shift) -% steps[k]
+      next[k] +% (u32.wrap(n - start * stretch.size) <<% ones_shift) -% sizes_so_far[k]
     }
 
     passed |= if i32.wrap(difference) >= 0 { u32(1) << k } else { 0 }
@@ -96,9 +93,10 @@ pub inline fn Samples.search_window(self, bit: Bool, n: Size, start: Size) -> Si
   start + passed.count_ones()
 }
 
-const steps: [u32; window] = steps_of_window()
+// Item k is the size of k + 1 stretches, lined up with a sample's ones.
+const sizes_so_far: [u32; window] = add_up_sizes()
 
-fn steps_of_window() -> [u32; window] {
+fn add_up_sizes() -> [u32; window] {
   var found = [u32(0); window]
   for k in 0..window { found[k] = u32((k + 1) * stretch.size) << ones_shift }
   found
@@ -116,10 +114,34 @@ pub fn Samples.search(self, bit: Bool, n: Size, first: Size, last: Size) -> Size
   found
 }
 
-// Ends the samples. No more can be pushed.
-pub fn Samples.finish(edit self) {
-  @samples.reserve_exact(window - 1)
-  @samples.grow_by(window - 1, @samples[@count])
-  @groups.shrink_to_fit()
-  @samples.shrink_to_fit()
+// Collects the samples, as the stretches are written.
+pub type SampleWriter {
+  pub readonly ones: Size = 0,
+  groups: List<Group> = [],
+  samples: List<u32> = [],
 }
+
+pub fn SampleWriter.new() -> SampleWriter { SampleWriter {} }
+
+// Adds the next stretch. Each one before it must have taken no more bytes than a plain one.
+pub inline fn SampleWriter.push(edit self, ones: stretch.Ones, start: Size, form: Form) {
+  if @samples.size % group_stretches == 0 { @groups.push(Group { ones_before: @ones, start }) }
+
+  in_group: StartInGroup = start - @groups[@samples.size / group_stretches].start
+  @samples.push(@ones_field() | u32((in_group << start_shift) | form.bits))
+  @ones += ones
+}
+
+// `end` is the offset of the byte after the last stretch.
+pub fn SampleWriter.finish(take self, end: Size) -> Samples {
+  count = @samples.size
+  @groups.reserve_exact(1)
+  @groups.push(Group { ones_before: @ones, start: end })
+  @groups.shrink_to_fit()
+  @samples.reserve_exact(window)
+  @samples.grow_by(window, @ones_field())
+  @samples.shrink_to_fit()
+  Samples { count, groups: @groups, samples: @samples }
+}
+
+inline fn SampleWriter.ones_field(self) -> u32 { u32((@ones % ones_range) << ones_shift) }
