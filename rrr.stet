@@ -6,6 +6,7 @@
 
 pub module
 
+import hint
 import masks
 import ./src/hints { Hints }
 import ./src/report as space
@@ -126,9 +127,24 @@ pub fn BitVector.report(self) -> Report {
 }
 
 inline fn BitVector.select(self, hints: Hints, bit: Bool, n: Size) -> Size {
-  candidates = hints.candidates(@samples, n)
-  @prefetch(@samples.guess_start(candidates.likely))
-  entry = candidates.find_stretch(@samples, bit, n)
+  guess = hints.guess_stretch(n)
+  @prefetch(@samples.guess_start(guess))
+  index = @samples.search_window(bit, n, max(guess - samples.window / 2, 0))
+  if index < @samples.count {
+    entry = @samples.entry(index)
+    if entry.holds(bit, n) { return @select_in(entry, bit, n) }
+  }
+
+  @select_far_from_guess(hints, bit, n)
+}
+
+// This is seldom needed, and would slow the usual path down if it were inlined there.
+simd fn BitVector.select_far_from_guess(self, hints: Hints, bit: Bool, n: Size) -> Size {
+  hint.no_inline()
+  @select_in(@samples.entry(hints.find_stretch(@samples, bit, n)), bit, n)
+}
+
+inline fn BitVector.select_in(self, entry: Entry, bit: Bool, n: Size) -> Size {
   entry.index * stretch.size + @stretch(entry).select(bit, n - entry.before(bit))
 }
 

@@ -72,6 +72,24 @@ test "rows with long gaps between their ones, or their zeros, match a scan" {
   expect_holds(bits.map(bit => bit != is_flipped))
 }
 
+// A select's guess is then too far out for a window of samples. Their low bits repeat after 32
+// stretches of ones, so only the full total shows that.
+test "rows whose clusters mislead a select's first guess match a scan" {
+  bit = each(false, true)
+  var builder = Builder.new(), starts = List<Int>()
+  for gap in [700_000, 3, 2_000_000, 40_000] {
+    builder.add_run(not bit, gap)
+    starts.push(builder.size)
+    builder.add_run(bit, 70_000)
+  }
+
+  vector = builder.finish()
+  for n in 0..4 * 70_000 by 97 {
+    found = if bit { vector.select_one(n) } else { vector.select_zero(n) }
+    expect found == starts[n / 70_000] + n % 70_000
+  }
+}
+
 test "words give the same vector as Bools, whatever follows the last bit" (
   parts: [Part; 2],
   cut: u8,

@@ -43,7 +43,7 @@ pub inline fn encode(bits: u16) -> Code {
   Code { count: bits.count_ones(), number: numbers[bits] }
 }
 
-pub inline fn decode(code: Code) -> u16 { patterns[starts[code.count] + code.number] }
+pub inline fn decode(code: Code) -> u16 { patterns[Int(starts[code.count]) + code.number] }
 
 // The rest of this file makes the tables, when the package is built.
 

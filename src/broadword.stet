@@ -5,8 +5,12 @@ pub type Position = Int where 0 <= it < 64
 const each_byte: u64 = 0x0101_0101_0101_0101
 const top_of_each_byte: u64 = 0x8080_8080_8080_8080
 
+// Item k masks the first k + 1 bytes of a word, or the first k + 1 bits of a block.
+const first_bytes: [u64; 8] = mask_first_bytes()
+const first_bits: [u16; 16] = mask_first_bits()
+
 // Item 8 * byte + n is the position of that byte's one that has n ones before it.
-const positions_in_byte: List<u8> = List.filled_by(256 * 8, i => u8(slow_select(u8(i / 8), i % 8)))
+const positions_in_byte: [u8; 256 * 8] = select_in_every_byte()
 
 // Returns the number of ones before a position.
 pub inline fn rank(word: u64, position: Position) -> Int {
@@ -14,23 +18,25 @@ pub inline fn rank(word: u64, position: Position) -> Int {
 }
 
 // Returns the position of the one that has n ones before it. There has to be one.
-pub inline fn select(word: u64, n: Position) -> Int {
-  pairs = word - ((word >> 1) & 0x5555_5555_5555_5555)
-  nibbles = (pairs & 0x3333_3333_3333_3333) + ((pairs >> 2) & 0x3333_3333_3333_3333)
-  bytes = (nibbles + (nibbles >> 4)) & 0x0f0f_0f0f_0f0f_0f0f
+pub inline fn select(word: u64, n: Int) -> Int {
+  var passed = u32(0)
+  for k in 0..8 {
+    passed |= if (word & first_bytes[k]).count_ones() <= n { u32(1) << k } else { 0 }
+  }
 
-  found = find_byte(bytes, n)
-  found.start + select_in_byte(u8.wrap(word >> found.start), n - found.before)
+  start = 8 * passed.count_ones()
+  start + positions_in_byte[8 * Int(u8.wrap(word >> start)) + n - rank(word, start)]
 }
 
 // The same for 16 bits.
-pub inline fn select_in_block(bits: u16, n: Int) -> Int {
-  low = u8.wrap(bits).count_ones()
-  is_high = Int(n >= low)
-  8 * is_high + select_in_byte(u8.wrap(bits >> (8 * is_high)), n - low * is_high)
-}
+pub inline fn select_in_block(bits: u16, n: u16) -> Int {
+  var passed = u32(0)
+  for k in 0..16 {
+    passed |= if u16((bits & first_bits[k]).count_ones()) <= n { u32(1) << k } else { 0 }
+  }
 
-inline fn select_in_byte(byte: u8, n: Int) -> Int { positions_in_byte[8 * Int(byte) + n] }
+  passed.count_ones()
+}
 
 // The bit at which a byte starts in its word, and the sum of the bytes before it.
 pub data Byte { start: Position, before: Int }
@@ -61,8 +67,28 @@ pub inline fn matches(word: u64, bit: Bool) -> u64 {
   if bit { word } else { ~word }
 }
 
+// The rest of this file makes the tables, when the package is built.
+
+fn mask_first_bytes() -> [u64; 8] {
+  var found = [u64(0); 8]
+  for k in 0..8 { found[k] = u64.max_value() >> (56 - 8 * k) }
+  found
+}
+
+fn mask_first_bits() -> [u16; 16] {
+  var found = [u16(0); 16]
+  for k in 0..16 { found[k] = u16.max_value() >> (15 - k) }
+  found
+}
+
 fn slow_select(byte: u8, n: Int) -> Int {
   var rest = byte
   for _ in 0..n { rest &= rest -% 1 }
   rest.trailing_zeros()
+}
+
+fn select_in_every_byte() -> [u8; 256 * 8] {
+  var found = [u8(0); 256 * 8]
+  for i in 0..256 * 8 { found[i] = u8(slow_select(u8(i / 8), i % 8)) }
+  found
 }

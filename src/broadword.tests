@@ -27,7 +27,7 @@ test "every block matches a scan" {
   for bits in 0..1 << 16 {
     var rest = u16(bits)
     for n in 0..bits.count_ones() {
-      expect select_in_block(u16(bits), n) == rest.trailing_zeros()
+      expect select_in_block(u16(bits), u16(n)) == rest.trailing_zeros()
       rest &= rest - 1
     }
   }

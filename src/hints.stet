@@ -2,8 +2,7 @@
 // or every 2^k-th zero, with k chosen so that they take the same small share of space at any
 // density.
 
-import hint
-import ./samples { Entry, Samples, window }
+import ./samples { Samples, window }
 
 // Hints are at least this many stretches apart, on average.
 const spacing = 16
@@ -38,29 +37,22 @@ pub fn Hints.new(samples: Samples, bit: Bool, total: Size) -> Hints {
 
 pub fn Hints.byte_count(self) -> Size { 4 * @places.size }
 
-// The stretches from `first` to `last` are sure to hold a bit, and `likely` is the best guess.
-pub data Candidates { first: Size, likely: Size, last: Size }
-
-// Returns where to look for the bit with n like it before it. There has to be one.
-pub inline fn Hints.candidates(self, samples: Samples, n: Size) -> Candidates {
+// Returns the stretch that's likeliest to hold the bit with n like it before it. There has to be
+// such a bit.
+pub inline fn Hints.guess_stretch(self, n: Size) -> Size {
   at = n >> @shift
-  if at + 1 >= @places.size {
-    return Candidates { first: 0, likely: 0, last: samples.count - 1 }
-  }
+  if at + 1 >= @places.size { return 0 }
 
   // Where the bits are spread evenly, n's place between its hints says roughly where to look.
-  (before, after) = (@places[at], @places[at + 1])
-  fraction = (u64(n) << 1) <<% (63 - @shift)
-  place = before + u32(fraction.mul_high(after - before))
-  Candidates { first: before / parts, likely: place / parts, last: after / parts }
+  // Rotating n makes that a fraction of 2^64, with an error that's too small to matter.
+  (before, after) = (u64(@places[at]), u64(@places[at + 1]))
+  fraction = u64(n).rotate_right(@shift)
+  Int((before + fraction.mul_high(after - before)) / parts)
 }
 
-// Returns the stretch that holds that bit.
-pub inline fn Candidates.find_stretch(self, samples: Samples, bit: Bool, n: Size) -> Entry {
-  start = max(min(@likely - window / 2, @last - window), @first)
-  entry = samples.entry(min(samples.search_window(bit, n, start), @last))
-  if entry.holds(bit, n) { return entry }
-
-  hint.cold_path()
-  samples.entry(samples.search(bit, n, @first, @last))
+// Returns the stretch that does hold it, however uneven the row.
+pub fn Hints.find_stretch(self, samples: Samples, bit: Bool, n: Size) -> Size {
+  at = n >> @shift
+  if at + 1 >= @places.size { return samples.search(bit, n, 0, samples.count - 1) }
+  samples.search(bit, n, @places[at] / parts, @places[at + 1] / parts)
 }

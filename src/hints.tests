@@ -28,9 +28,7 @@ test "the first and last bit of every stretch are found, however uneven the row"
   for index, count in counts {
     here = if bit { count } else { 1024 - count }
     if here == 0 { continue }
-    for n in [before, before + here - 1] {
-      expect hints.candidates(all, n).find_stretch(all, bit, n).index == index
-    }
+    for n in [before, before + here - 1] { expect hints.find_stretch(all, bit, n) == index }
 
     before += here
   }
@@ -60,9 +58,7 @@ test "in an even row, a bit's stretch and that stretch's start are guessed exact
   hints = Hints.new(all, true, 128 * 300)
 
   // The last hint is at the row's end, which is nearer than the others are to each other.
-  for index in 0..100 {
-    expect hints.candidates(all, 300 * index + 150).likely == index
-  }
+  for index in 0..100 { expect hints.guess_stretch(300 * index + 150) == index }
 
   for index in 0..128 { expect all.guess_start(index) == 100 * index }
 }

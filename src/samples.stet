@@ -22,10 +22,11 @@ pub const window = 16
 pub const padding = 16 + 4 * window
 
 type StartInGroup = Int where 0 <= it < 1 << (ones_shift - start_shift)
+type Offset = Int where it >= 0
 type Group { ones_before: Size, start: Size }
 
 // What the samples say about a stretch. `start` is the offset of its first byte.
-pub data Entry { index: Size, ones_before: Int, ones: Int, start: Int, form: Form }
+pub data Entry { index: Size, ones_before: Int, ones: Int, start: Offset, form: Form }
 
 // Returns how many of the bits before the stretch equal `bit`.
 pub inline fn Entry.before(self, bit: Bool) -> Int {

@@ -196,19 +196,28 @@ pub inline fn Stretch.rank(self, position: Position) -> Int {
 
 // Counts from whichever end is nearer, so that it loads only half of the stretch.
 inline fn Stretch.plain_rank(self, position: Position) -> Int {
-  half = position / (size / 2)
-  bytes = @bytes[half * 64..][..64]
-  in_half = position % (size / 2)
-  flip = broadword.filled(half == 1)
-  var words = [u64(0); 8], ones = 0
-  for w in 0..8 {
-    below = min(max(in_half - 64 * w, 0), 64)
-    mask = if below == 64 { u64.max_value() } else { ~(u64.max_value() <<% below) }
-    words[w] = bytes.load_le64(8 * w) & (mask ^ flip)
+  index = position / 64
+  half = @bytes[index / 8 * 64..][..64]
+  var words = [u64(0); 8], outer_ones = 0
+  for w in 0..8 { words[w] = half.load_le64(8 * w) & outer_words[index][w] }
+  for w in 0..8 { outer_ones += words[w].count_ones() }
+  before_word = if index < 8 { outer_ones } else { @ones - outer_ones }
+  before_word + broadword.rank(@bytes.load_le64(8 * index), position % 64)
+}
+
+// Item i masks the half of a stretch that has word i. It keeps the words between the start of that
+// word and the nearer end of the stretch.
+const outer_words: [[u64; 8]; word_count] = mask_outer_words()
+
+fn mask_outer_words() -> [[u64; 8]; word_count] {
+  var found = [[u64(0); 8]; word_count]
+  for i in 0..word_count {
+    for w in 0..8 {
+      found[i][w] = broadword.filled(if i < 8 { w < i } else { 8 + w >= i })
+    }
   }
 
-  for w in 0..8 { ones += words[w].count_ones() }
-  matching(half == 0, @ones, ones)
+  found
 }
 
 // Returns the position of the bit that equals `bit` and has n such bits before it. There has to be
@@ -245,7 +254,7 @@ pub inline fn Stretch.select(self, bit: Bool, n: Position) -> Int {
   at = Int(u32.wrap(earlier[eight])) + broadword.sum_before(width_words[eight], found.start)
   index = 8 * eight + found.start / 8
   bits = @decode(stored[index], at) ^ u16.wrap(flip)
-  index * block.size + broadword.select_in_block(bits, in_eight - found.before)
+  index * block.size + broadword.select_in_block(bits, u16(in_eight - found.before))
 }
 
 inline fn Stretch.listed_select(self, bit: Bool, n: Position) -> Int {
@@ -309,9 +318,11 @@ inline fn Stretch.counts(self) -> Row {
   }
 
   // What was read beyond the stretch's own planes is dropped.
-  for b in 0..blocks { counts[b] &= (u8(1) << @form.parts()) - 1 }
+  for b in 0..blocks { counts[b] &= low_bits[@form.parts()] }
   counts
 }
+
+const low_bits: [u8; 8] = [0, 1, 3, 7, 15, 31, 63, 127]
 
 // Returns a block's bits, and the number of ones in the blocks before it, both as they're stored.
 inline fn Stretch.read_block(self, index: Int) -> (u16, Int) {
