@@ -34,25 +34,34 @@ pub fn BitVector.of_bools(bits: [Bool]) -> BitVector {
 
 // Takes the first `size` bits of some words. Bit i is bit i % 64 of word i / 64, counting from the
 // lowest.
-pub fn BitVector.of_words(words: [u64], size: Size) -> BitVector {
+pub simd fn BitVector.of_words(words: [u64], size: Size) -> BitVector {
   require size <= 64 * words.size
   tested claim result.size == size
 
-  var written = Written.new()
-  whole = size / stretch.size
-  for index in 0..whole {
-    written.add(words[index * stretch.word_count..][..stretch.word_count], stretch.size)
-  }
-
-  length = size % stretch.size
-  if length != 0 {
-    var last = [u64(0); stretch.word_count]
-    set_range(edit last, 0, length)
-    for w in 0..length.ceil_div(64) { last[w] &= words[whole * stretch.word_count + w] }
-    written.add(last, length)
-  }
-
+  // Measuring first is quicker than moving the bytes afterward, and never holds them twice.
+  var written = Written.new(), byte_count = 0
+  each_stretch(words, size, (row, length) => { byte_count += stretch.plan(row, length).byte_count })
+  written.bytes.reserve_exact(byte_count + stretch.padding)
+  each_stretch(words, size, (row, length) => written.add(row, length))
+  written.pad()
   written.finish(size)
+}
+
+// Visits the first `size` bits of `words`, a stretch at a time. The last is filled out with zeros.
+inline fn each_stretch(words: [u64], size: Size, visit: fn(stretch.Words, stretch.Length)) {
+  for start in 0..size by stretch.size {
+    length = min(size - start, stretch.size)
+    rest = words[start / 64..]
+    var row = [u64(0); stretch.word_count]
+    if length == stretch.size {
+      row.copy_from(rest[..stretch.word_count])
+    } else {
+      set_range(edit row, 0, length)
+      for w in 0..length.ceil_div(64) { row[w] &= rest[w] }
+    }
+
+    visit(row, length)
+  }
 }
 
 pub fn BitVector.zeros(self) -> Size { @size - @ones }
@@ -239,6 +248,8 @@ pub fn Builder.finish(take self) -> BitVector {
   tested claim result.size == old @size
 
   if @size % stretch.size != 0 { @write_pending(@size % stretch.size) }
+  @written.pad()
+  @written.bytes.shrink_to_fit()
   @written.finish(@size)
 }
 
@@ -270,24 +281,23 @@ type Written { samples: SampleWriter, bytes: List<u8> }
 fn Written.new() -> Written { Written { samples: SampleWriter.new(), bytes: [] } }
 
 // Stores the first `length` bits of `words`. The bits after those have to be zeros.
-simd fn Written.add(edit self, words: [u64], length: stretch.Length) {
-  require words.size == stretch.word_count
-
-  var row = [u64(0); stretch.word_count]
-  for w in 0..stretch.word_count { row[w] = words[w] }
+simd fn Written.add(edit self, words: stretch.Words, length: stretch.Length) {
   start = @bytes.size
-  form = stretch.write(row, length, edit @bytes)
-  @samples.push(stretch.count_ones(row), start, form)
+  form = stretch.write(words, length, edit @bytes)
+  @samples.push(stretch.count_ones(words), start, form)
+}
+
+// Ends the bytes, which has to be done before `finish`.
+fn Written.pad(edit self) {
+  @bytes.reserve_exact(stretch.padding)
+  @bytes.grow_by(stretch.padding, 0)
 }
 
 fn Written.finish(take self, size: Size) -> BitVector {
   tested claim result.size == size
 
   ones = @samples.ones
-  all = @samples.finish(@bytes.size)
-  @bytes.reserve_exact(stretch.padding)
-  @bytes.grow_by(stretch.padding, 0)
-  @bytes.shrink_to_fit()
+  all = @samples.finish(@bytes.size - stretch.padding)
   one_hints = Hints.new(all, true, ones)
   zero_hints = Hints.new(all, false, size - ones)
   BitVector { size, ones, samples: all, one_hints, zero_hints, bytes: @bytes }

@@ -80,37 +80,58 @@ pub fn Form.count_bytes(self) -> Size {
   if @is_listed() { @parts() } else { @parts() * plane_bytes }
 }
 
-// Appends the first `length` bits of `words` to `out`. The bits after those have to be zeros.
+// How a stretch is to be stored, and the number of bytes that it will take.
+pub data Plan { form: Form, byte_count: Size }
+
+// Chooses a form for the first `length` bits of `words`. The bits after those have to be zeros.
+pub inline fn plan(words: Words, length: Length) -> Plan {
+  ones = count_ones(words)
+  is_flipped = ones > size / 2
+  counts = count_blocks(to_bytes(words, is_flipped))
+  var all_counts = u8(0), number_bits = 0
+  for b in 0..blocks { all_counts |= counts[b] }
+
+  listed = matching(not is_flipped, size, ones)
+  if all_counts <= 1 and listed <= max_listed {
+    return or_plain(Plan { form: Form.listed(is_flipped, listed), byte_count: 2 * listed }, length)
+  }
+
+  widths = block.number_widths(counts)
+  for b in 0..blocks { number_bits += widths[b] }
+  planes = u64(all_counts).bit_width()
+  byte_count = planes * plane_bytes + (number_bits + 7) / 8
+  or_plain(Plan { form: Form.with_planes(is_flipped, planes), byte_count }, length)
+}
+
+// A stretch is coded only if that saves a byte.
+inline fn or_plain(coded: Plan, length: Length) -> Plan {
+  byte_count = (length + 7) / 8
+  if coded.byte_count < byte_count { coded } else { Plan { form: plain_form, byte_count } }
+}
+
+// Appends those bits to `out`, as `plan` says.
 pub inline fn write(words: Words, length: Length, edit out: List<u8>) -> Form {
   // Eight bits for each byte written are fewer than the stretch has, so rounding can't hide a loss.
   tested claim if result.is_coded() { 8 * (out.size - old out.size) < length }
   tested claim if not result.is_coded() { out.size - old out.size == length.ceil_div(8) }
 
-  ones = count_ones(words)
-  is_flipped = ones > size / 2
-  stored = to_bytes(words, is_flipped)
-  var counts = [u8(0); blocks], all_counts = u8(0), number_bits = 0
+  Plan { form, byte_count } = plan(words, length)
+  stored = to_bytes(words, form.is_flipped())
+  if form.is_listed() {
+    write_list(stored, form.parts(), edit out)
+  } else if form.is_coded() {
+    out.extend(pack(stored, form.parts())[..byte_count])
+  } else {
+    out.extend(stored[..byte_count])
+  }
+
+  form
+}
+
+inline fn count_blocks(stored: [u8; plain_bytes]) -> Row {
+  var counts = [u8(0); blocks]
   for b in 0..blocks { counts[b] = u8(stored.load_le16(2 * b).count_ones()) }
-  for b in 0..blocks { all_counts |= counts[b] }
-
-  listed = matching(not is_flipped, size, ones)
-  if all_counts <= 1 and listed <= max_listed and 2 * listed < length.ceil_div(8) {
-    write_list(stored, counts, listed, edit out)
-    return Form.listed(is_flipped, listed)
-  }
-
-  widths = block.number_widths(counts)
-  for b in 0..blocks { number_bits += widths[b] }
-
-  planes = u64(all_counts).bit_width()
-  coded_bytes = planes * plane_bytes + number_bits.ceil_div(8)
-  if coded_bytes >= length.ceil_div(8) {
-    out.extend(to_bytes(words, false)[..length.ceil_div(8)])
-    return plain_form
-  }
-
-  out.extend(pack(stored, counts, widths, planes)[..coded_bytes])
-  Form.with_planes(is_flipped, planes)
+  counts
 }
 
 pub inline fn count_ones(words: Words) -> Ones {
@@ -119,10 +140,10 @@ pub inline fn count_ones(words: Words) -> Ones {
   ones
 }
 
-inline fn write_list(stored: [u8; plain_bytes], counts: Row, listed: Listed, edit out: List<u8>) {
+inline fn write_list(stored: [u8; plain_bytes], listed: Listed, edit out: List<u8>) {
   tested claim out.size == old out.size + 2 * listed
 
-  var rest = masks.bitmask_x64(b => counts[b] != 0)
+  var rest = masks.bitmask_x64(b => stored.load_le16(2 * b) != 0)
   for _ in 0..listed {
     index = masks.first_set_bit(rest)
     out.put_le16(u16(index * block.size) + block.encode(stored.load_le16(2 * index)).number)
@@ -138,12 +159,9 @@ inline fn to_bytes(words: Words, is_flipped: Bool) -> [u8; plain_bytes] {
 }
 
 // Returns a stretch's counts and numbers, which have to be smaller than its plain bits.
-inline fn pack(
-  stored: [u8; plain_bytes],
-  counts: Row,
-  widths: Row,
-  planes: Planes,
-) -> [u8; plain_bytes + 8] {
+inline fn pack(stored: [u8; plain_bytes], planes: Planes) -> [u8; plain_bytes + 8] {
+  counts = count_blocks(stored)
+  widths = block.number_widths(counts)
   var packed = [u8(0); plain_bytes + 8]
   for p in 0..max_planes {
     packed.store_le64(p * plane_bytes, masks.bitmask_x64(b => counts[b] & (u8(1) << p) != 0))
