@@ -25,7 +25,7 @@ pub type BitVector {
 } where ones <= size and samples.count == size.ceil_div(stretch.size)
 
 pub fn BitVector.of_bools(bits: [Bool]) -> BitVector {
-  tested claim result.size == bits.size
+  claim result.size == bits.size
 
   var builder = Builder.new()
   for bit in bits { builder.add(bit) }
@@ -36,7 +36,7 @@ pub fn BitVector.of_bools(bits: [Bool]) -> BitVector {
 // lowest.
 pub simd fn BitVector.of_words(words: [u64], size: Size) -> BitVector {
   require size <= 64 * words.size
-  tested claim result.size == size
+  claim result.size == size
 
   // Measuring first is quicker than moving the bytes afterward, and never holds them twice.
   var written = Written.new(), byte_count = 0
@@ -68,7 +68,7 @@ pub fn BitVector.zeros(self) -> Size { @size - @ones }
 
 // Returns the bit at a position, or none if the position is outside the vector.
 pub simd fn BitVector.get(self, position: Int) -> Bool? {
-  tested claim (result is none) == (position < 0 or position >= @size)
+  claim (result is none) == (position < 0 or position >= @size)
 
   if position < 0 or position >= @size { return none }
   @stretch(@entry_at(position)).get(position & (stretch.size - 1))
@@ -86,7 +86,7 @@ pub simd fn BitVector.rank_ones(self, position: Int) -> Size {
 // Returns the number of zeros before a position, not counting the bit that's there.
 pub fn BitVector.rank_zeros(self, position: Int) -> Size {
   require 0 <= position <= @size
-  tested claim result + @rank_ones(position) == position
+  claim result + @rank_ones(position) == position
 
   position - @rank_ones(position)
 }
@@ -94,7 +94,7 @@ pub fn BitVector.rank_zeros(self, position: Int) -> Size {
 // Returns the position of the one that has n ones before it, so `select_one(0)` finds the first.
 // Returns none if there's no such one.
 pub simd fn BitVector.select_one(self, n: Int) -> Size? {
-  tested claim (result is none) == (n < 0 or n >= @ones)
+  claim (result is none) == (n < 0 or n >= @ones)
 
   if n < 0 or n >= @ones { return none }
   @select(@one_hints, true, n)
@@ -102,7 +102,7 @@ pub simd fn BitVector.select_one(self, n: Int) -> Size? {
 
 // Returns the position of the zero that has n zeros before it, or none if there's no such zero.
 pub simd fn BitVector.select_zero(self, n: Int) -> Size? {
-  tested claim (result is none) == (n < 0 or n >= @size - @ones)
+  claim (result is none) == (n < 0 or n >= @size - @ones)
 
   if n < 0 or n >= @zeros() { return none }
   @select(@zero_hints, false, n)
@@ -193,7 +193,7 @@ pub type Builder {
 }
 
 pub fn Builder.new() -> Builder {
-  tested claim result.size == 0
+  claim result.size == 0
 
   Builder {
     size: 0,
@@ -204,7 +204,7 @@ pub fn Builder.new() -> Builder {
 }
 
 pub inline fn Builder.add(edit self, bit: Bool) {
-  tested claim @size == old @size + 1
+  claim @size == old @size + 1
 
   at = @size % stretch.size
   @size += 1
@@ -215,7 +215,7 @@ pub inline fn Builder.add(edit self, bit: Bool) {
 // Adds the low `count` bits of a word, lowest first, and ignores the rest.
 pub inline fn Builder.add_bits(edit self, word: u64, count: Int) {
   require 0 <= count <= 64
-  tested claim @size == old @size + count
+  claim @size == old @size + count
 
   if count == 0 { return }
   bits = word & (u64.max_value() >> (64 - count))
@@ -232,7 +232,7 @@ pub inline fn Builder.add_bits(edit self, word: u64, count: Int) {
 
 // Adds `count` copies of a bit.
 pub fn Builder.add_run(edit self, bit: Bool, count: Size) {
-  tested claim @size == old @size + count
+  claim @size == old @size + count
 
   end = @size + count
   while @size < end {
@@ -245,7 +245,7 @@ pub fn Builder.add_run(edit self, bit: Bool, count: Size) {
 }
 
 pub fn Builder.finish(take self) -> BitVector {
-  tested claim result.size == old @size
+  claim result.size == old @size
 
   if @size % stretch.size != 0 { @write_pending(@size % stretch.size) }
   @written.pad()
@@ -294,7 +294,7 @@ fn Written.pad(edit self) {
 }
 
 fn Written.finish(take self, size: Size) -> BitVector {
-  tested claim result.size == size
+  claim result.size == size
 
   ones = @samples.ones
   all = @samples.finish(@bytes.size - stretch.padding)

@@ -55,15 +55,15 @@ type Listed = Int where 0 <= it <= max_listed
 const plain_form = Form { bits: 15 }
 
 fn Form.listed(is_flipped: Bool, listed: Listed) -> Form {
-  tested claim result.is_coded() and result.is_listed()
-  tested claim result.is_flipped() == is_flipped and result.parts() == listed
+  claim result.is_coded() and result.is_listed()
+  claim result.is_flipped() == is_flipped and result.parts() == listed
 
   Form { bits: 16 * Int(is_flipped) + listed }
 }
 
 fn Form.with_planes(is_flipped: Bool, planes: Planes) -> Form {
-  tested claim result.is_coded() and not result.is_listed()
-  tested claim result.is_flipped() == is_flipped and result.parts() == planes
+  claim result.is_coded() and not result.is_listed()
+  claim result.is_flipped() == is_flipped and result.parts() == planes
 
   Form { bits: 16 * Int(is_flipped) + 8 + planes }
 }
@@ -112,8 +112,8 @@ inline fn or_plain(coded: Plan, length: Length) -> Plan {
 // Appends those bits to `out`, as `plan` says.
 pub inline fn write(words: Words, length: Length, edit out: List<u8>) -> Form {
   // Eight bits for each byte written are fewer than the stretch has, so rounding can't hide a loss.
-  tested claim if result.is_coded() { 8 * (out.size - old out.size) < length }
-  tested claim if not result.is_coded() { out.size - old out.size == length.ceil_div(8) }
+  claim if result.is_coded() { 8 * (out.size - old out.size) < length }
+  claim if not result.is_coded() { out.size - old out.size == length.ceil_div(8) }
 
   Plan { form, byte_count } = plan(words, length)
   stored = to_bytes(words, form.is_flipped())
@@ -141,7 +141,7 @@ pub inline fn count_ones(words: Words) -> Ones {
 }
 
 inline fn write_list(stored: [u8; plain_bytes], listed: Listed, edit out: List<u8>) {
-  tested claim out.size == old out.size + 2 * listed
+  claim out.size == old out.size + 2 * listed
 
   var rest = masks.bitmask_x64(b => stored.load_le16(2 * b) != 0)
   for _ in 0..listed {
