@@ -71,7 +71,7 @@ pub simd fn BitVector.get(self, position: Int) -> Bool? {
   claim (result is none) == (position < 0 or position >= @size)
 
   if position < 0 or position >= @size { return none }
-  @stretch(@entry_at(position)).get(position & (stretch.size - 1))
+  @stretch(@entry_at(position)).get(position % stretch.size)
 }
 
 // Returns the number of ones before a position, not counting the bit that's there.
@@ -80,7 +80,7 @@ pub simd fn BitVector.rank_ones(self, position: Int) -> Size {
 
   if position == @size { return @ones }
   entry = @entry_at(position)
-  entry.ones_before + @stretch(entry).rank(position & (stretch.size - 1))
+  entry.ones_before + @stretch(entry).rank(position % stretch.size)
 }
 
 // Returns the number of zeros before a position, not counting the bit that's there.

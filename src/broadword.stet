@@ -49,7 +49,7 @@ pub inline fn find_byte(counts: u64, n: Int) -> Byte {
   // Each byte of `totals` is the sum up to its own end. Subtracting it from 128 + n leaves the top
   // bit set just in the bytes that come before the answer.
   totals = counts *% each_byte
-  passed = (((u64(n) * each_byte) | top_of_each_byte) -% totals) & top_of_each_byte
+  passed = (((u64(n) * each_byte) | top_of_each_byte) - totals) & top_of_each_byte
   start = 8 * passed.count_ones()
   Byte { start, before: u8.wrap((totals <<% 8) >> start) }
 }

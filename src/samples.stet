@@ -8,7 +8,8 @@
 
 import ./stretch { Form }
 
-const group_stretches = 32
+const group_shift = 5
+const group_stretches = 1 << group_shift
 const ones_shift = 17
 const start_shift = 5
 
@@ -69,7 +70,7 @@ pub inline fn Samples.guess_start(self, index: Size) -> Int {
 
   start = @groups[index / group_stretches].start
   group_bytes = @groups[index / group_stretches + 1].start - start
-  start + ((group_bytes * (index % group_stretches)) >> 5)
+  start + ((group_bytes * (index % group_stretches)) >> group_shift)
 }
 
 // Guesses which stretch holds the bit that equals `bit` and has n such bits before it. The guess is

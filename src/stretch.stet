@@ -14,8 +14,9 @@
 // Every form is padded with zeros to a whole byte. A stretch that has more ones than zeros is
 // flipped before it's coded, which keeps its counts small.
 //
-// A query has no branch that depends on these bytes. They usually have to come from main memory,
-// and the processor can only start on the next query meanwhile if it knows the way there.
+// Guards aside, a query has no branch that depends on these bytes. They usually have to come from
+// main memory, and the processor can only start on the next query meanwhile if it knows the way
+// there.
 
 import masks
 import ./block
@@ -172,7 +173,7 @@ inline fn pack(stored: [u8; plain_bytes], planes: Planes) -> [u8; plain_bytes + 
   for w in 0..word_count {
     var width = at % 8
     for b in 4 * w..4 * w + 4 {
-      rest |= u64(block.encode(stored.load_le16(2 * b)).number) <<% width
+      rest |= u64(block.encode(stored.load_le16(2 * b)).number) << width
       width += widths[b]
     }
 
@@ -244,7 +245,8 @@ pub inline fn Stretch.select(self, bit: Bool, n: Position) -> Int {
   if @form.is_listed() { return @listed_select(bit, n) }
   if not @form.is_coded() { return @plain_select(bit, n) }
 
-  // From here on, the bits to count are those that equal `bit` once they're flipped back.
+  // From here on, the bits to count are those that equal `bit` once they're flipped back. If
+  // those are the stored zeros, a count becomes 16 - count, which in a byte is ~count + 17.
   flip = broadword.filled(bit == @form.is_flipped())
   stored = @counts()
   var counts = [u8(0); blocks]
@@ -263,7 +265,7 @@ pub inline fn Stretch.select(self, bit: Bool, n: Position) -> Int {
     passed |= if totals[e] <= limit { u32(1) << e } else { 0 }
   }
 
-  for e in 0..8 { earlier[e] = totals[e] -% sums[e] }
+  for e in 0..8 { earlier[e] = totals[e] - sums[e] }
   eight = passed.count_ones()
 
   // Then find the block among them.
@@ -314,7 +316,7 @@ inline fn Stretch.plain_select(self, bit: Bool, n: Position) -> Int {
     passed |= if totals[w] <= u32(n) { u32(1) << w } else { 0 }
   }
 
-  for w in 0..word_count { earlier[w] = totals[w] -% counts[w] }
+  for w in 0..word_count { earlier[w] = totals[w] - counts[w] }
   index = passed.count_ones()
   word = broadword.matches(bytes.load_le64(8 * index), bit)
   64 * index + broadword.select(word, n - earlier[index])
@@ -331,7 +333,7 @@ inline fn Stretch.counts(self) -> Row {
   for p in 0..max_planes {
     plane = planes.load_le64(p * plane_bytes)
     for b in 0..blocks {
-      counts[b] = if plane & (u64(1) << b) != 0 { counts[b] +% (u8(1) << p) } else { counts[b] }
+      counts[b] = if plane & (u64(1) << b) != 0 { counts[b] + (u8(1) << p) } else { counts[b] }
     }
   }
 
@@ -354,7 +356,7 @@ inline fn Stretch.read_block(self, index: Int) -> (u16, Int) {
   }
 
   sums = sums_of_eights(as_words(earlier), as_words(block.number_widths(earlier)))
-  for e in 0..8 { total +%= sums[e] }
+  for e in 0..8 { total += sums[e] }
   (@decode(counts[index], Int(u32.wrap(total))), Int(total >> 32))
 }
 
@@ -393,7 +395,6 @@ inline fn sum_of_bytes(word: u64) -> u64 {
     + (word >> 56)
 }
 
-// No total is over a stretch's size, so these sums never wrap. A plain + would add a guard.
 inline fn running_totals(row: [u64; 8]) -> [u64; 8] {
   add_earlier(add_earlier(add_earlier(row, 1), 2), 4)
 }
@@ -401,7 +402,7 @@ inline fn running_totals(row: [u64; 8]) -> [u64; 8] {
 inline fn add_earlier(row: [u64; 8], distance: Int) -> [u64; 8] {
   var sums = [u64(0); 8]
   for k in 0..8 {
-    sums[k] = row[k] +% (if k >= distance { row[k - distance] } else { 0 })
+    sums[k] = row[k] + (if k >= distance { row[k - distance] } else { 0 })
   }
 
   sums
@@ -414,7 +415,7 @@ inline fn running_totals_16(row: [u32; 16]) -> [u32; 16] {
 inline fn add_earlier_16(row: [u32; 16], distance: Int) -> [u32; 16] {
   var sums = [u32(0); 16]
   for k in 0..16 {
-    sums[k] = row[k] +% (if k >= distance { row[k - distance] } else { 0 })
+    sums[k] = row[k] + (if k >= distance { row[k - distance] } else { 0 })
   }
 
   sums
