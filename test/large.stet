@@ -18,7 +18,10 @@ fn next_word(edit rng: random.Rng, index: Int) -> u64 {
     3 => u64(1) << rng.below(64)
     4 => ~(u64(1) << rng.below(64))
     5 => if rng.below(2) == 0 { 0 } else { u64.max_value() }
-    6..=10 => 0
+    6 => if rng.below(12) == 0 { u64(1) << rng.below(64) } else { 0 }
+    7 => if rng.below(12) == 0 { ~(u64(1) << rng.below(64)) } else { u64.max_value() }
+    8 => rng.next() & rng.next()
+    9..=12 => 0
     else => u64.max_value()
   }
 }
@@ -52,7 +55,27 @@ fn check_report(vector: BitVector) {
   check(0 <= measured - measured_empty - reported < 5 * 4096, "the report's total")
 }
 
+// The other ways to build a vector, on enough of the row to have each texture.
+fn check_other_builders() {
+  var rng = random.new(2), by_bit = Builder.new()
+  row = List.filled_by(16 * 100_003, index => next_word(edit rng, index))
+  size = 64 * row.size - 37
+  for i in 0..size { by_bit.add((row[i / 64] >> (i % 64)) & 1 == 1) }
+
+  for vector in [BitVector.of_words(row, size), by_bit.finish()] {
+    var ones = 0
+    for index, word in row[..row.size - 1] {
+      if index % 97 == 0 { check_word(vector, word, 64 * index, ones) }
+      ones += word.count_ones()
+    }
+
+    check_report(vector)
+  }
+}
+
 fn main() {
+  check_other_builders()
+
   var rng = random.new(1), builder = Builder.new()
   for index in 0..words { builder.add_bits(next_word(edit rng, index), 64) }
   vector = builder.finish()
