@@ -17,4 +17,6 @@
 - A stretch that would take as many bytes coded as plain stays plain. Its sample is the same size
   either way, so it isn't part of the comparison.
 - A report's percentages are of the uncompressed size, and an empty vector's report has none.
+- Where a stretch lists its blocks, a report puts one of each block's two bytes under counts, and the
+  other under pattern numbers.
 - A report's total leaves out the BitVector record, the allocator's rounding and the shared tables.

@@ -36,18 +36,20 @@ demo/main.stet is a longer example. `stet build demo/main.stet -o tmp/demo` buil
 | `report()` | The bytes spent on counts, pattern numbers, plain stretches, sampled totals, select hints and padding. Print it, or read its fields. |
 
 ## How it's stored
-A block of 64 bits is stored as its count of ones, and its number among all the patterns with that count (RRR coding). A stretch of 32 blocks is stored that way if it saves at least a byte, and otherwise stays plain. The sampled totals and select hints add 3.3 to 3.8% of the uncompressed size, so a vector of random bits ends up that much larger than it began. A vector also has up to about 120 bytes of fixed costs on the heap, and all vectors share about 340 KB of tables.
+A block of 16 bits is stored as its count of ones, and its number among all the patterns with that count (RRR coding). A stretch of 64 blocks is stored that way if it saves at least a byte, and otherwise stays plain. Its counts take as few bits as the largest needs, and if it has only a few ones, or only a few zeros, it may just list the blocks that have them. The sampled totals and select hints add 3.5 to 3.9% of the uncompressed size, so a vector of random bits ends up that much larger than it began. A vector also has about 230 bytes of fixed costs on the heap, and all vectors share about 260 KB of tables.
 
-`get` and the ranks take constant time. A select also searches the samples between two hints, which takes logarithmic time at worst. These are nanoseconds for a query at a random place, from bench/main.stet on one core of a 2 GHz Xeon. Building runs at 4 to 9 billion bits a second.
+`get` and the ranks take constant time. A select guesses where to look, and if that fails it searches the samples, which takes logarithmic time at worst. These are nanoseconds for a query at a random place, from bench/main.stet on one core of a 2.7 GHz Xeon with AVX-512. Building from words runs at 7 billion bits a second or more.
 
 | Ones | Size, against uncompressed | Rank, 4 million bits | Select a one | Rank, 1 billion bits | Select a one |
 |-|-:|-:|-:|-:|-:|
-| 1 in 2 (stays plain) | 104% | 13 | 38 | 100 | 190 |
-| 1 in 4 | 86% | 40 | 93 | 280 | 460 |
-| 1 in 16 | 39% | 38 | 90 | 270 | 420 |
-| 1 in 128 | 12% | 24 | 78 | 140 | 350 |
-| 1 in 1,024 | 6% | 15 | 86 | 50 | 290 |
-| Runs of about 2,000 | 13% | 21 | 52 | 120 | 250 |
+| 1 in 2 (stays plain) | 104% | 8 | 16 | 44 | 82 |
+| 1 in 4 | 94% | 12 | 26 | 69 | 140 |
+| 1 in 16 | 43% | 11 | 25 | 54 | 115 |
+| 1 in 128 | 15% | 10 | 28 | 34 | 82 |
+| 1 in 1,024 | 5.5% | 4 | 8 | 14 | 24 |
+| Runs of about 2,000 | 17% | 9 | 19 | 27 | 48 |
+
+bench/index.stet times a whole job. It builds five rows of 200 million bits, which take 73 MB, and asks them 30 million questions, in about 1.6 seconds. Much of that is spent waiting for memory, so it takes up to twice as long when other programs compete for the cache.
 
 ## What's proved
 These hold for every call that returns.
@@ -59,7 +61,7 @@ These hold for every call that returns.
 
 ## What's only tested
 - Every bit, rank and select matches a plain scan. That's tested at every position of all rows of up to 9 bits, of generated rows of mixed densities, and of rows that end at each kind of boundary. It's also tested at about two million positions of a row of 9.6 billion bits.
-- A block decodes to the bits that were coded, and its number is below the count of such patterns.
+- A block decodes to the bits that were coded, and its number is below the count of such patterns. That's tested for all 65,536 blocks.
 - A stretch is coded whenever that saves a byte, by a separate calculation of both sizes.
 - The report accounts for every byte, and agrees with the runtime's measure of the vector's memory.
 - No valid call panics.

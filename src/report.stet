@@ -14,7 +14,7 @@ pub data Report {
   sample_bytes: Size = 0,
   // The hints that tell a select where to start.
   hint_bytes: Size = 0,
-  // Zeros after the last stretch, which let a query load several words at once.
+  // What follows the last stretch and the last sample, to let a query load several words at once.
   padding_bytes: Size = 0,
 }
 
