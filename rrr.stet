@@ -6,7 +6,6 @@
 
 pub module
 
-import hint
 import masks
 import ./src/hints { Hints }
 import ./src/report as space
@@ -147,9 +146,8 @@ inline fn BitVector.select(self, hints: Hints, bit: Bool, n: Size) -> Size {
   @select_far_from_guess(hints, bit, n)
 }
 
-// This is seldom needed, and would slow the usual path down if it were inlined there.
+// This is seldom needed, so it's kept out of the usual path, which then needs fewer registers.
 simd fn BitVector.select_far_from_guess(self, hints: Hints, bit: Bool, n: Size) -> Size {
-  hint.no_inline()
   @select_in(@samples.entry(hints.find_stretch(@samples, bit, n)), bit, n)
 }
 

@@ -3,8 +3,6 @@
 // The number is the block's position among all blocks with that count, in order of value. Blocks
 // are short enough for each direction to be one look in a table.
 
-import arrays
-
 pub const size = 16
 
 pub type Count = Int where 0 <= it <= size
@@ -17,7 +15,7 @@ const pattern_count = 1 << size
 const choose: [Int; size + 1] = row_of_pascals_triangle()
 
 // The bits that a pattern number needs, for each count.
-const widths: [u8; size + 1] = arrays.map(choose, total => u8(u64(total - 1).bit_width()))
+const widths: [u8; size + 1] = widths_of_counts()
 
 // Every pattern, by count and then by value. Those with k ones begin at starts[k].
 const patterns: [u16; pattern_count] = patterns_in_order()
@@ -51,6 +49,12 @@ fn row_of_pascals_triangle() -> [Int; size + 1] {
   var row = [1; size + 1]
   for k in 1..=size { row[k] = row[k - 1] * (size + 1 - k) / k }
   row
+}
+
+fn widths_of_counts() -> [u8; size + 1] {
+  var found = [u8(0); size + 1]
+  for k in 0..=size { found[k] = u8(u64(choose[k] - 1).bit_width()) }
+  found
 }
 
 fn first_widths() -> [u8; size] {
