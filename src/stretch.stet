@@ -18,6 +18,8 @@
 // main memory, and the processor can only start on the next query meanwhile if it knows the way
 // there.
 
+part layout, proofs/counting, proofs/writing
+
 import masks
 import ./block
 import ./broadword
@@ -43,6 +45,9 @@ pub type Words = [u64; word_count]
 
 // A byte for each block.
 type Row = [u8; blocks]
+
+// Planes and numbers, with room to store a whole word at their end.
+type Packed = [u8; plain_bytes + 8]
 
 // How a stretch is stored, in five bits that are kept in its sample. The top one is set if it's
 // flipped. The other four are its number of listed blocks, or 8 plus its number of planes, or 15 if
@@ -84,22 +89,42 @@ pub fn Form.count_bytes(self) -> Size {
 // How a stretch is to be stored, and the number of bytes that it will take.
 pub data Plan { form: Form, byte_count: Size }
 
-// Chooses a form for the first `length` bits of `words`. The bits after those have to be zeros.
+// Chooses a form for the first `length` bits of `words`.
 pub inline fn plan(words: Words, length: Length) -> Plan {
+  claim never panics
+  claim if result.form.is_coded() {
+    can_code(result.form, words)
+      and result.byte_count == bytes_in(result.form, words)
+      and 8 * result.byte_count < length
+  } else {
+    result.byte_count == (length + 7) / 8
+  }
+
   ones = count_ones(words)
   is_flipped = ones > size / 2
-  counts = count_blocks(to_bytes(words, is_flipped))
+  counts = count_blocks(words, is_flipped)
   var all_counts = u8(0), number_bits = 0
-  for b in 0..blocks { all_counts |= counts[b] }
+  for b in 0..blocks {
+    invariant all_counts < 32 and every c in 0..b { counts[c] <= all_counts }
 
+    all_counts |= counts[b]
+  }
+
+  proof counts_add_up(words, size)
   listed = matching(not is_flipped, size, ones)
   if all_counts <= 1 and listed <= max_listed {
     return or_plain(Plan { form: Form.listed(is_flipped, listed), byte_count: 2 * listed }, length)
   }
 
   widths = block.number_widths(counts)
-  for b in 0..blocks { number_bits += widths[b] }
+  for b in 0..blocks {
+    invariant number_bits == widths_to(words, not is_flipped, b)
+
+    number_bits += widths[b]
+  }
+
   planes = u64(all_counts).bit_width()
+  prove planes <= max_planes and all_counts <= low_bits[planes] by bits
   byte_count = planes * plane_bytes + (number_bits + 7) / 8
   or_plain(Plan { form: Form.with_planes(is_flipped, planes), byte_count }, length)
 }
@@ -112,77 +137,184 @@ inline fn or_plain(coded: Plan, length: Length) -> Plan {
 
 // Appends those bits to `out`, as `plan` says.
 pub inline fn write(words: Words, length: Length, edit out: List<u8>) -> Form {
+  proved require is_zeros_from(words, length)
+  claim never panics
+  claim (old out).is_prefix_of(out) and is_written(out[old out.size..], result, words, length)
+
   // Eight bits for each byte written are fewer than the stretch has, so rounding can't hide a loss.
   claim if result.is_coded() { 8 * (out.size - old out.size) < length }
   claim if not result.is_coded() { out.size - old out.size == length.ceil_div(8) }
 
   Plan { form, byte_count } = plan(words, length)
-  stored = to_bytes(words, form.is_flipped())
   if form.is_listed() {
-    write_list(stored, form.parts(), edit out)
+    write_list(words, form.is_flipped(), form.parts(), edit out)
+    proof unfold is_stored(out[old out.size..], form, words)
   } else if form.is_coded() {
-    out.extend(pack(stored, form.parts())[..byte_count])
+    packed = pack(words, form.is_flipped(), form.parts())
+    proof {
+      unfold is_stored(packed, form, words)
+      stays_stored(packed, packed[..byte_count], form, words)
+    }
+
+    out.extend(packed[..byte_count])
+    prove out[old out.size..] == packed[..byte_count]
   } else {
-    out.extend(stored[..byte_count])
+    bytes = to_bytes(words, false)
+    proof zeros_can_be_left_out(bytes, words, byte_count)
+    out.extend(bytes[..byte_count])
+    prove out[old out.size..] == bytes[..byte_count]
   }
 
   form
 }
 
-inline fn count_blocks(stored: [u8; plain_bytes]) -> Row {
+inline fn count_blocks(words: Words, is_flipped: Bool) -> Row {
+  claim every b in 0..blocks { result[b] == block_count(words, not is_flipped, b) }
+
+  stored = to_bytes(words, is_flipped)
   var counts = [u8(0); blocks]
-  for b in 0..blocks { counts[b] = u8(stored.load_le16(2 * b).count_ones()) }
+  for b in 0..blocks {
+    invariant every c in 0..b { counts[c] == block_count(words, not is_flipped, c) }
+
+    proof count_of_block(words, not is_flipped, b)
+    prove stored.load_le16(2 * b) == block_of(words, not is_flipped, b)
+    counts[b] = u8(stored.load_le16(2 * b).count_ones())
+  }
+
   counts
 }
 
 pub inline fn count_ones(words: Words) -> Ones {
+  claim result == count_to(words, true, size)
+
   var ones = 0
-  for w in 0..word_count { ones += words[w].count_ones() }
+  for w in 0..word_count {
+    invariant ones == count_to(words, true, 64 * w)
+
+    proof count_of_word(words, w)
+    ones += words[w].count_ones()
+  }
+
   ones
 }
 
-inline fn write_list(stored: [u8; plain_bytes], listed: Listed, edit out: List<u8>) {
+inline fn write_list(words: Words, is_flipped: Bool, listed: Listed, edit out: List<u8>) {
+  spec bit = not is_flipped
+  proved require listed == count_to(words, bit, size)
+  proved require every b in 0..blocks { block_count(words, bit, b) <= 1 }
+  claim never panics
   claim out.size == old out.size + 2 * listed
+  claim (old out).is_prefix_of(out) and is_list(out[old out.size..], words, bit, listed)
 
+  stored = to_bytes(words, is_flipped)
   var rest = masks.bitmask_x64(b => stored.load_le16(2 * b) != 0)
-  for _ in 0..listed {
+  spec var done = 0
+  spec var list: [u8] = []
+  for _k in 0..listed {
+    invariant 0 <= done <= blocks and count_to(words, bit, 16 * done) == _k
+    invariant every b in 0..blocks {
+      has_bit(rest, b) == (b >= done and block_of(words, bit, b) != 0)
+    }
+
+    invariant out == old out + list and list.size == 2 * _k and is_list(list, words, bit, _k)
+
     index = masks.first_set_bit(rest)
-    out.put_le16(u16(index * block.size) + block.encode(stored.load_le16(2 * index)).number)
+    proof next_listed_block(words, bit, rest, done, index)
+    prove stored.load_le16(2 * index) == block_of(words, bit, index)
+    item = u16(index * block.size) + block.encode(stored.load_le16(2 * index)).number
+    proof list_grows(list, words, bit, _k, item)
+    out.put_le16(item)
     rest = masks.clear_first_set_bit(rest)
+    spec list = list + [u8.wrap(item), u8.wrap(item >> 8)]
+    spec done = index + 1
   }
+
+  prove out[old out.size..] == list
 }
 
 inline fn to_bytes(words: Words, is_flipped: Bool) -> [u8; plain_bytes] {
+  claim every b in 0..blocks {
+    result.load_le16(2 * b) == block_of(words, not is_flipped, b)
+  }
+
+  claim is_flipped or is_plain(result, words)
+
   flip = broadword.filled(is_flipped)
   var bytes = [u8(0); plain_bytes]
-  for w in 0..word_count { bytes.store_le64(8 * w, words[w] ^ flip) }
+  for w in 0..word_count {
+    invariant has_words(bytes, words, not is_flipped, w)
+
+    prove words[w] ^ flip == if is_flipped { ~words[w] } else { words[w] }
+    bytes.store_le64(8 * w, words[w] ^ flip)
+  }
+
+  proof words_as_bytes(bytes, words, not is_flipped)
   bytes
 }
 
-// Returns a stretch's counts and numbers, which have to be smaller than its plain bits.
-inline fn pack(stored: [u8; plain_bytes], planes: Planes) -> [u8; plain_bytes + 8] {
-  counts = count_blocks(stored)
+// Returns a stretch's counts and numbers.
+inline fn pack(words: Words, is_flipped: Bool, planes: Planes) -> Packed {
+  spec bit = not is_flipped
+  spec end = blocks * planes + widths_to(words, bit, blocks)
+  proved require end <= size
+  claim never panics
+  claim is_packed(result, words, bit, planes, end)
+
+  stored = to_bytes(words, is_flipped)
+  counts = count_blocks(words, is_flipped)
   widths = block.number_widths(counts)
   var packed = [u8(0); plain_bytes + 8]
   for p in 0..max_planes {
-    packed.store_le64(p * plane_bytes, masks.bitmask_x64(b => counts[b] & (u8(1) << p) != 0))
+    invariant is_packed(packed, words, bit, planes, blocks * min(p, planes))
+
+    spec before = packed
+    plane = masks.bitmask_x64(b => counts[b] & (u8(1) << p) != 0)
+    store_word(edit packed, p * plane_bytes, plane)
+    proof plane_is_stored(before, packed, plane, words, bit, planes, p)
   }
 
   // Four numbers have at most 56 bits, so they fit in a word with what's left of the last byte.
   var at = 8 * planes * plane_bytes, rest = u64(0)
+  proof empty_buffer(words, bit, planes, at)
   for w in 0..word_count {
+    invariant at == blocks * planes + widths_to(words, bit, 4 * w)
+    invariant is_packed(packed, words, bit, planes, at)
+    invariant is_buffer(rest, words, bit, planes, at / 8 * 8, at % 8)
+
     var width = at % 8
     for b in 4 * w..4 * w + 4 {
+      invariant 0 <= width <= 7 + 14 * (b - 4 * w)
+      invariant at / 8 * 8 + width == blocks * planes + widths_to(words, bit, b)
+      invariant is_buffer(rest, words, bit, planes, at / 8 * 8, width)
+
+      proof buffer_takes_number(rest, words, bit, planes, at / 8 * 8, width, b)
+      prove stored.load_le16(2 * b) == block_of(words, bit, b)
       rest |= u64(block.encode(stored.load_le16(2 * b)).number) << width
       width += widths[b]
     }
 
-    packed.store_le64(at / 8, rest)
+    spec before = packed
+    proof widths_grow(words, bit, 4 * w, blocks)
+    store_word(edit packed, at / 8, rest)
+    proof {
+      buffer_is_stored(before, packed, rest, words, bit, planes, at / 8, width)
+      buffer_drops_bits(rest, words, bit, planes, at / 8 * 8, width, width / 8 * 8)
+    }
+
     rest >>= width / 8 * 8
     at = at / 8 * 8 + width
   }
 
   packed
+}
+
+inline fn store_word(edit packed: Packed, at: Int, word: u64) {
+  proved require 0 <= at <= plain_bytes
+  claim never panics
+  claim has_stored(old packed, packed, at, word)
+
+  packed.store_le64(at, word)
+  proof unfold has_stored(old packed, packed, at, word)
 }
 
 // A stretch that `write` has stored. Its bytes run on past its end, to make `padding` of them.
