@@ -164,11 +164,8 @@ inline fn BitVector.entry_at(self, position: Size) -> Entry {
 
 inline fn BitVector.stretch(self, entry: Entry) -> Stretch {
   @prefetch(entry.start)
-  Stretch {
-    form: entry.form,
-    ones: entry.ones,
-    bytes: @bytes[entry.start..entry.start + stretch.padding],
-  }
+  bytes = @bytes[entry.start..entry.start + stretch.padding]
+  Stretch.new(entry.form, entry.ones, bytes, proof_only([0; stretch.word_count]))
 }
 
 // Starts to load every cache line that a stretch could reach. Otherwise its pattern number would

@@ -77,6 +77,10 @@ pub inline fn select_in_block(bits: u16, n: u16) -> Int {
 
 // The sum of a word's first `count` bytes.
 pub spec fn bytes_total(word: u64, count: Int) -> Int {
+  opaque
+
+  claim 0 <= result <= 8 * 255
+
   (if count > 0 { Int(word & 255) } else { 0 })
     + (if count > 1 { Int((word >> 8) & 255) } else { 0 })
     + (if count > 2 { Int((word >> 16) & 255) } else { 0 })

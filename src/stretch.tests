@@ -1,9 +1,14 @@
 import ./rows { Texture, row, to_words }
 
-fn stored(bits: [Bool]) -> (Form, List<u8>) {
-  var words = [u64(0); word_count], bytes = List<u8>()
+fn words_of(bits: [Bool]) -> Words {
+  var words = [u64(0); word_count]
   for w, word in to_words(bits) { words[w] = word }
-  form = write(words, bits.size, edit bytes)
+  words
+}
+
+fn stored(bits: [Bool]) -> (Form, List<u8>) {
+  var bytes = List<u8>()
+  form = write(words_of(bits), bits.size, edit bytes)
   (form, bytes)
 }
 
@@ -13,7 +18,7 @@ fn expect_scan_agrees(bits: [Bool]) {
   (form, bytes) = stored(bits)
   zeros = if form.is_coded() { 0 } else { plain_bytes - bytes.size }
   padded = bytes + List.filled(zeros, u8(0)) + List.filled(padding, u8(0xff))
-  stretch = Stretch { form, ones: bits.count(bit => bit), bytes: padded[..padding] }
+  stretch = Stretch.new(form, bits.count(bit => bit), padded[..padding], proof_only(words_of(bits)))
   var ones = 0
   for position, bit in bits {
     expect stretch.get(position) == bit and stretch.rank(position) == ones
