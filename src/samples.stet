@@ -6,6 +6,9 @@
 //   the next 12  where it starts, counted from the start of its group
 //   the low 5    its form
 
+part proofs/samples
+
+import ./broadword
 import ./stretch { Form }
 
 const group_shift = 5
@@ -21,6 +24,9 @@ pub const window = 16
 
 // The bytes that follow the last stretch's group and sample.
 pub const padding = 16 + 4 * window
+
+// The stretches of the longest vector, whose size is the largest Size.
+pub const max_stretches = (1 << 56) / stretch.size
 
 type StartInGroup = Int where 0 <= it < 1 << (ones_shift - start_shift)
 type Offset = Int where it >= 0
@@ -44,12 +50,91 @@ pub inline fn Entry.holds(self, bit: Bool, n: Size) -> Bool { 0 <= n - @before(b
 // They have the totals of the whole vector.
 pub type Samples { pub readonly count: Size, groups: List<Group>, samples: List<u32> }
   where samples.size == count + window and groups.size == count.ceil_div(group_stretches) + 1
+  claim are_samples(@groups, @samples, @count, @groups[@groups.size - 1].ones_before)
+
+// Whether the totals start at 0 and rise by at most a stretch's size at a time, and each sample has
+// the low bits of its own. There are `count` stretches, which have `ones` ones in all.
+spec fn are_samples(groups: [Group], samples: [u32], count: Int, ones: Int) -> Bool {
+  count <= max_stretches
+    and total_at(groups, samples, count, ones, 0) == 0
+    and (every i in 0..count {
+      0
+        <= total_at(groups, samples, count, ones, i + 1) - total_at(groups, samples, count, ones, i)
+        <= stretch.size
+    })
+    and every i in 0..samples.size {
+      samples[i] >> ones_shift == total_at(groups, samples, count, ones, i) % ones_range
+    }
+}
+
+spec fn total_at(groups: [Group], samples: [u32], count: Int, ones: Int, index: Int) -> Int {
+  opaque
+  if index < 0 or index >= min(count, samples.size) or index / group_stretches >= groups.size {
+    return ones
+  }
+
+  first = groups[index / group_stretches].ones_before
+  first + ((Int(samples[index] >> ones_shift) - first) & (ones_range - 1))
+}
+
+spec fn start_at(groups: [Group], samples: [u32], index: Int) -> Int {
+  opaque
+  if index < 0 or index >= samples.size or index / group_stretches >= groups.size { return 0 }
+  groups[index / group_stretches].start + start_in_group(samples[index])
+}
+
+spec fn start_in_group(sample: u32) -> Int { sample % (1 << ones_shift) / (1 << start_shift) }
+
+spec fn form_at(samples: [u32], index: Int) -> Form {
+  opaque
+  Form { bits: if 0 <= index < samples.size { samples[index] % (1 << start_shift) } else { 0 } }
+}
+
+// What the samples say, as claims put it. Beyond the last stretch, the total is the vector's.
+pub spec fn Samples.total(self, index: Int) -> Int {
+  total_at(@groups, @samples, @count, @groups[@groups.size - 1].ones_before, index)
+}
+
+pub spec fn Samples.start(self, index: Int) -> Int { start_at(@groups, @samples, index) }
+pub spec fn Samples.form(self, index: Int) -> Form { form_at(@samples, index) }
+
+pub spec fn Samples.before(self, bit: Bool, index: Int) -> Int {
+  if bit { @total(index) } else { index * stretch.size - @total(index) }
+}
+
+pub spec fn Samples.holds(self, bit: Bool, n: Int, index: Int) -> Bool {
+  @before(bit, index) <= n < @before(bit, index + 1)
+}
+
+spec fn Samples.is_in_window(self, bit: Bool, n: Int, start: Int) -> Bool {
+  @before(bit, start) <= n < @before(bit, start + window + 1)
+}
+
+// All that's in the two lists.
+pub spec fn Samples.stored_bytes(self) -> Int { 16 * @groups.size + 4 * @samples.size }
 
 // A Group takes 16 bytes, and a sample takes 4.
-pub fn Samples.byte_count(self) -> Size { 16 * (@groups.size - 1) + 4 * @count }
+pub fn Samples.byte_count(self) -> Size {
+  claim never panics
+  claim result + padding == @stored_bytes()
+
+  16 * (@groups.size - 1) + 4 * @count
+}
 
 pub inline fn Samples.entry(self, index: Size) -> Entry {
   require index < @count
+  claim never panics
+  claim result.index == index and result.start == @start(index) and result.form == @form(index)
+  claim result.ones_before == @total(index) and result.ones == @total(index + 1) - @total(index)
+  claim 0 <= result.ones_before <= index * stretch.size and 0 <= result.ones <= stretch.size
+
+  proof {
+    unfold total_at(@groups, @samples, @count, @groups[@groups.size - 1].ones_before, index)
+    unfold start_at(@groups, @samples, index)
+    unfold form_at(@samples, index)
+    before_grows(self, true, 0, index)
+    low_bits_give_distance(@total(index), @total(index + 1))
+  }
 
   group = @groups[index / group_stretches]
   sample = @samples[index]
@@ -67,6 +152,7 @@ pub inline fn Samples.entry(self, index: Size) -> Entry {
 // groups, which are few enough to stay in the cache.
 pub inline fn Samples.guess_start(self, index: Size) -> Int {
   require index < @count
+  claim -(1 << 60) < result < 1 << 60
 
   start = @groups[index / group_stretches].start
   group_bytes = @groups[index / group_stretches + 1].start - start
@@ -77,21 +163,32 @@ pub inline fn Samples.guess_start(self, index: Size) -> Int {
 // right if that's stretch `start` or one of the next `window`, and otherwise means nothing.
 pub inline fn Samples.search_window(self, bit: Bool, n: Size, start: Size) -> Size {
   require start < @count
+  claim never panics
+  claim if @is_in_window(bit, n, start) { @holds(bit, n, result) }
 
   // A window's totals are all within half of `ones_range` of n. So their low bits are enough to
   // compare them, by the sign of a difference that wraps. The rest of a sample can't change that.
   next = @samples[start + 1..start + 1 + window]
   var passed = u32(0)
   for k in 0..window {
+    invariant if @is_in_window(bit, n, start) {
+      every j in 0..32 {
+        has_bit32(passed, j) == (j < k and @before(bit, start + j + 1) <= n)
+      }
+    }
+
     difference = if bit {
       ((u32.wrap(n) <<% ones_shift) | ((1 << ones_shift) - 1)) -% next[k]
     } else {
       next[k] +% (u32.wrap(n - start * stretch.size) <<% ones_shift) -% sizes_so_far[k]
     }
 
+    prove difference == difference_of(@samples[start + k + 1], bit, n, start, k + 1)
+    proof if @is_in_window(bit, n, start) { window_compares_well(self, bit, n, start, k + 1) }
     passed |= if i32.wrap(difference) >= 0 { u32(1) << k } else { 0 }
   }
 
+  proof if @is_in_window(bit, n, start) { passed_samples_come_first(self, bit, n, start, passed) }
   start + passed.count_ones()
 }
 
@@ -106,9 +203,17 @@ fn add_up_sizes() -> [u32; window] {
 
 // Returns the stretch that holds that bit, which has to be from `first` to `last`.
 pub fn Samples.search(self, bit: Bool, n: Size, first: Size, last: Size) -> Size {
+  proved require first <= last < @count and @before(bit, first) <= n < @before(bit, last + 1)
+  claim never panics
+  claim result < @count and @holds(bit, n, result)
+
   var found = first, candidates = last - first + 1
   while candidates > 1 {
+    invariant candidates >= 1 and found + candidates <= @count
+    invariant @before(bit, found) <= n < @before(bit, found + candidates)
+
     half = candidates / 2
+    proof before_grows(self, bit, found + half, found + candidates - half)
     found += half * Int(@entry(found + half).before(bit) <= n)
     candidates -= half
   }
@@ -122,28 +227,94 @@ pub type SampleWriter {
   groups: List<Group> = [],
   samples: List<u32> = [],
 }
+  claim @groups.size == (@samples.size + group_stretches - 1) / group_stretches
+  claim are_samples(@groups, @samples, @samples.size, @ones)
+    and @ones <= @samples.size * stretch.size
+  // The last group is no fuller than its stretches so far could make it, so the next sample fits.
+  claim @samples.size == 0
+    or has_room(
+      @groups[@groups.size - 1],
+      @samples[@samples.size - 1],
+      (@samples.size - 1) % group_stretches,
+      @ones,
+    )
 
-pub fn SampleWriter.new() -> SampleWriter { SampleWriter {} }
+spec fn has_room(group: Group, last: u32, earlier: Int, ones: Int) -> Bool {
+  0 <= ones - group.ones_before <= (earlier + 1) * stretch.size
+    and start_in_group(last) <= earlier * stretch.plain_bytes
+}
 
-// Adds the next stretch. Each one before it must have taken no more bytes than a plain one.
+pub spec fn SampleWriter.count(self) -> Int { @samples.size }
+pub spec fn SampleWriter.start(self, index: Int) -> Int { start_at(@groups, @samples, index) }
+pub spec fn SampleWriter.form(self, index: Int) -> Form { form_at(@samples, index) }
+
+pub spec fn SampleWriter.total(self, index: Int) -> Int {
+  total_at(@groups, @samples, @samples.size, @ones, index)
+}
+
+pub fn SampleWriter.new() -> SampleWriter {
+  claim result.count() == 0 and result.ones == 0
+
+  SampleWriter {}
+}
+
+// Adds the next stretch.
 pub inline fn SampleWriter.push(edit self, ones: stretch.Ones, start: Size, form: Form) {
+  spec was = old self
+  spec index = was.count()
+  proved require index < max_stretches
+  proved require index == 0 or 0 <= start - was.start(index - 1) <= stretch.plain_bytes
+  claim never panics
+  claim @count() == index + 1 and @ones == was.ones + ones
+  claim @total(index) == was.ones and @start(index) == start and @form(index) == form
+  claim every i in 0..index { @total(i) == was.total(i) }
+  claim every i in 0..index { @start(i) == was.start(i) }
+  claim every i in 0..index { @form(i) == was.form(i) }
+
+  proof unfold start_at(@groups, @samples, index - 1)
+  ones_field = @ones_field()
   if @samples.size % group_stretches == 0 { @groups.push(Group { ones_before: @ones, start }) }
 
+  spec group = @groups[index / group_stretches]
+  prove 0 <= start - group.start <= index % group_stretches * stretch.plain_bytes
+  prove 0 <= @ones - group.ones_before <= index % group_stretches * stretch.size
   in_group: StartInGroup = start - @groups[@samples.size / group_stretches].start
-  @samples.push(@ones_field() | u32((in_group << start_shift) | form.bits))
+  proof {
+    fields_come_apart(@ones % ones_range, in_group, form.bits)
+    low_bits_give_distance(group.ones_before, @ones)
+  }
+
+  @samples.push(ones_field | u32((in_group << start_shift) | form.bits))
   @ones += ones
+  proof {
+    unfold total_at(@groups, @samples, index + 1, @ones, index)
+    unfold start_at(@groups, @samples, index)
+    unfold form_at(@samples, index)
+    earlier_samples_stay(was.groups, was.samples, was.ones, @groups, @samples, index + 1, @ones)
+    one_more_sample(was.groups, was.samples, was.ones, @groups, @samples, @ones)
+  }
 }
 
 // `end` is the offset of the byte after the last stretch.
 pub fn SampleWriter.finish(take self, end: Size) -> Samples {
-  count = @samples.size
-  @groups.reserve_exact(1)
-  @groups.push(Group { ones_before: @ones, start: end })
-  @groups.shrink_to_fit()
-  @samples.reserve_exact(window)
-  @samples.grow_by(window, @ones_field())
-  @samples.shrink_to_fit()
-  Samples { count, groups: @groups, samples: @samples }
+  spec was = old self
+  claim never panics
+  claim result.count == was.count() and result.total(result.count) == was.ones
+  claim every i in 0..result.count { result.total(i) == was.total(i) }
+  claim every i in 0..result.count { result.start(i) == was.start(i) }
+  claim every i in 0..result.count { result.form(i) == was.form(i) }
+
+  (count, ones, last) = (@samples.size, @ones, @ones_field())
+  var groups = take @groups, samples = take @samples
+  groups.reserve_exact(1)
+  groups.push(Group { ones_before: ones, start: end })
+  groups.shrink_to_fit()
+  samples.reserve_exact(window)
+  samples.grow_by(window, last)
+  samples.shrink_to_fit()
+  proof padding_keeps_samples(was.groups, was.samples, groups, samples, ones)
+  proof earlier_samples_stay(was.groups, was.samples, ones, groups, samples, count, ones)
+  Samples { count, groups, samples }
 }
 
 inline fn SampleWriter.ones_field(self) -> u32 { u32((@ones % ones_range) << ones_shift) }
