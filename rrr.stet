@@ -6,13 +6,19 @@
 
 pub module
 
+part src/written, src/proofs/building
+
 import masks
 import ./src/hints { Hints }
 import ./src/report as space
 import ./src/samples { Entry, SampleWriter, Samples }
-import ./src/stretch { Stretch }
+import ./src/scan
+import ./src/stretch { Form, Stretch, Words, bit_of }
 
 pub type Report = space.Report
+
+// The most bits that a vector can have, which is the largest Size.
+pub const max_size = 1 << 56
 
 pub type BitVector {
   pub readonly size: Size,
@@ -21,13 +27,40 @@ pub type BitVector {
   one_hints: Hints,
   zero_hints: Hints,
   bytes: List<u8>,
+  // The bits that were put in, and each stretch's words. Only proofs have these, so they're free.
+  pub readonly bits: ProofOnly<List<Bool>>,
+  rows: ProofOnly<List<Words>>,
 } where ones <= size and samples.count == size.ceil_div(stretch.size)
+  claim @size == @bits.size and @ones == @bits.count_of(true)
+  // The samples and the hints are those of the bits.
+  claim @rows.size == @samples.count and @samples.total(@samples.count) == @ones
+  claim every i in 0..@rows.size { is_row(@bits, i, @rows[i], @samples.total(i)) }
+  claim @one_hints.are_for(@samples, true) and @zero_hints.are_for(@samples, false)
+  // The bytes are the stretches, end to end, and then a padding of zeros.
+  claim @bytes.size >= stretch.padding and end_of(@samples, @bytes, -1) == 0
+  claim every i in 0..@rows.size {
+    is_between(
+      @bytes,
+      @samples.start(i),
+      end_of(@samples, @bytes, i),
+      @samples.form(i),
+      @rows[i],
+      length_of(@size, i),
+    )
+  }
+  claim every i in @bytes.size - stretch.padding..@bytes.size { @bytes[i] == 0 }
 
 pub fn BitVector.of_bools(bits: [Bool]) -> BitVector {
-  claim result.size == bits.size
+  claim never panics
+  claim result.size == bits.size and result.bits == bits
 
   var builder = Builder.new()
-  for bit in bits { builder.add(bit) }
+  for _done, bit in bits {
+    invariant builder.bits == bits[.._done]
+
+    builder.add(bit)
+  }
+
   builder.finish()
 }
 
@@ -35,32 +68,74 @@ pub fn BitVector.of_bools(bits: [Bool]) -> BitVector {
 // lowest.
 pub simd fn BitVector.of_words(words: [u64], size: Size) -> BitVector {
   require size <= 64 * words.size
+  claim never panics
   claim result.size == size
+  claim every i in 0..size { result.bits[i] == has_bit(words[i / 64], i % 64) }
 
   // Measuring first is quicker than moving the bytes afterward, and never holds them twice.
+  count = size.ceil_div(stretch.size)
   var written = Written.new(), byte_count = 0
-  each_stretch(words, size, (row, length) => { byte_count += stretch.plan(row, length).byte_count })
+  for index in 0..count {
+    invariant 0 <= byte_count <= index * stretch.plain_bytes
+
+    length = min(size - index * stretch.size, stretch.size)
+    byte_count += stretch.plan(cut_stretch(words, index, length), length).byte_count
+  }
+
   written.bytes.reserve_exact(byte_count + stretch.padding)
-  each_stretch(words, size, (row, length) => written.add(row, length))
-  written.pad()
+  spec bits = range_list(0, size).map(i => has_bit(words[i / 64], i % 64))
+  for index in 0..count {
+    invariant written.bits == bits[..min(index * stretch.size, size)]
+
+    length = min(size - index * stretch.size, stretch.size)
+    written.add(
+      cut_stretch(words, index, length),
+      length,
+      proof_only(bits[..index * stretch.size + length]),
+    )
+  }
+
   written.finish(size)
 }
 
-// Visits the first `size` bits of `words`, a stretch at a time. The last is filled out with zeros.
-inline fn each_stretch(words: [u64], size: Size, visit: fn(stretch.Words, stretch.Length)) {
-  for start in 0..size by stretch.size {
-    length = min(size - start, stretch.size)
-    rest = words[start / 64..]
-    var row = [u64(0); stretch.word_count]
-    if length == stretch.size {
-      row.copy_from(rest[..stretch.word_count])
-    } else {
-      set_range(edit row, 0, length)
-      for w in 0..length.ceil_div(64) { row[w] &= rest[w] }
+// Returns `length` bits of `words`, from the start of a stretch, filled out with zeros.
+inline fn cut_stretch(words: [u64], index: Size, length: stretch.Length) -> Words {
+  spec start = index * stretch.size
+  proved require start + length <= 64 * words.size
+  claim never panics
+  claim every p in 0..stretch.size {
+    bit_of(result, p) == (p < length and has_bit(words[(start + p) / 64], (start + p) % 64))
+  }
+
+  rest = words[index * stretch.word_count..]
+  var row = [u64(0); stretch.word_count]
+  if length == stretch.size {
+    row.copy_from(rest[..stretch.word_count])
+    prove every p in 0..stretch.size { bit_of(row, p) == has_bit(rest[p / 64], p % 64) } by {
+      unfold bit_of(row, p)
+    }
+  } else {
+    proof zero_words_have_no_bits(row)
+    set_range(edit row, 0, length)
+    spec mask = row
+    for w in 0..length.ceil_div(64) {
+      invariant every v in 0..stretch.word_count {
+        row[v] == if v < w { mask[v] & rest[v] } else { mask[v] }
+      }
+
+      row[w] &= rest[w]
     }
 
-    visit(row, length)
+    prove every p in 0..stretch.size {
+      bit_of(row, p) == (p < length and has_bit(rest[p / 64], p % 64))
+    } by {
+      if p / 64 < rest.size { combined_bit(mask[p / 64], rest[p / 64], p % 64) }
+      unfold bit_of(row, p)
+      unfold bit_of(mask, p)
+    }
   }
+
+  row
 }
 
 pub fn BitVector.zeros(self) -> Size { @size - @ones }
@@ -180,120 +255,191 @@ inline fn BitVector.prefetch(self, start: Int) {
 // plain bits never have to be in memory all at once.
 pub type Builder {
   pub readonly size: Size,
-  // The bits since the last whole stretch are in one of these two, and the rest of both is zeros.
-  // Those that came singly get a byte each, since storing a byte is quicker than changing a word.
-  pending: stretch.Words,
-  singles: [u8; stretch.size],
+  pending: Pending,
   written: Written,
+  // The bits that have been added. Only proofs have these.
+  pub readonly bits: ProofOnly<List<Bool>>,
 }
+  claim @size == @bits.size and @written.bits.size == @size - @size % stretch.size
+  claim @written.bits.is_prefix_of(@bits) and @pending.holds(@bits, @written.bits.size)
 
-pub fn Builder.new() -> Builder {
-  claim result.size == 0
+// The bits since the last whole stretch. Each is in one of the two fields. Those that came singly
+// get a byte each, since storing a byte is quicker than changing a word.
+type Pending { words: Words, singles: [u8; stretch.size] }
 
-  Builder {
-    size: 0,
-    pending: [0; stretch.word_count],
-    singles: [0; stretch.size],
-    written: Written.new(),
+// Whether these are a row's bits from `start` on, and then zeros.
+spec fn Pending.holds(self, bits: [Bool], start: Int) -> Bool {
+  every p in 0..stretch.size {
+    (bit_of(@words, p) or @singles[p] != 0) == scan.bit_at(bits, start + p)
   }
 }
 
+pub fn Builder.new() -> Builder {
+  claim result.size == 0 and result.bits == []
+
+  pending = Pending { words: [0; stretch.word_count], singles: [0; stretch.size] }
+  proof zero_words_have_no_bits(pending.words)
+  Builder { size: 0, pending, written: Written.new(), bits: proof_only([]) }
+}
+
 pub inline fn Builder.add(edit self, bit: Bool) {
-  claim @size == old @size + 1
+  require @size < max_size
+  claim never panics
+  claim @size == old @size + 1 and @bits == old @bits + [bit]
 
   at = @size % stretch.size
   @size += 1
-  @singles[at] = u8(Int(bit))
-  if at == stretch.size - 1 { @write_pending(stretch.size) }
+  @bits = proof_only(@bits + [bit])
+  @pending.singles[at] = u8(Int(bit))
+  prove @pending.holds(@bits, @written.bits.size)
+  if at == stretch.size - 1 { @pending.write(stretch.size, edit @written, @bits) }
 }
 
 // Adds the low `count` bits of a word, lowest first, and ignores the rest.
 pub inline fn Builder.add_bits(edit self, word: u64, count: Int) {
-  require 0 <= count <= 64
-  claim @size == old @size + count
+  require 0 <= count <= 64, @size + count <= max_size
+  spec all = old @bits + range_list(0, count).map(k => has_bit(word, k))
+  claim never panics
+  claim @size == old @size + count and @bits == all
 
   if count == 0 { return }
   bits = word & (u64.max_value() >> (64 - count))
   at = @size % stretch.size
-  @pending[at / 64] |= bits <<% (at % 64)
+  spec fitted = all[..@size + min(count, 64 - at % 64)]
+  proof low_bits_are_kept(word, count)
+  prove ends_with_word(all, @size, bits)
+  spec before = @pending
+  @pending.words[at / 64] |= bits <<% (at % 64)
+  proof pending_takes_word(before, @pending, @bits, all, fitted, bits)
   @size += count
-  if at + count >= stretch.size { @write_pending(stretch.size) }
+  @bits = proof_only(all)
+  if at + count >= stretch.size {
+    @pending.write(stretch.size, edit @written, proof_only(fitted))
+  }
+
+  prove @pending.holds(fitted, @written.bits.size) and @written.bits.is_prefix_of(all)
+  prove @written.bits.size == fitted.size - fitted.size % stretch.size
 
   // What didn't fit starts the next word, which may be the first of a new stretch.
   if at % 64 + count > 64 {
-    @pending[(at / 64 + 1) % stretch.word_count] = bits >> (64 - at % 64)
+    spec partly = @pending
+    @pending.words[(at / 64 + 1) % stretch.word_count] = bits >> (64 - at % 64)
+    prove (at / 64 + 1) % stretch.word_count == fitted.size % stretch.size / 64
+    proof pending_takes_rest(partly, @pending, fitted, all, bits, 64 - at % 64)
+  } else {
+    prove fitted == all
   }
 }
 
 // Adds `count` copies of a bit.
 pub fn Builder.add_run(edit self, bit: Bool, count: Size) {
-  claim @size == old @size + count
+  require @size + count <= max_size
+  claim never panics
+  claim @size == old @size + count and (old @bits).is_prefix_of(@bits)
+  claim every i in old @size..@size { @bits[i] == bit }
 
   end = @size + count
   while @size < end {
-    at = @size % stretch.size
-    length = min(end - @size, stretch.size - at)
-    if bit { set_range(edit @pending, at, at + length) }
-    @size += length
-    if at + length == stretch.size { @write_pending(stretch.size) }
+    invariant @size <= end and (old @bits).is_prefix_of(@bits)
+    invariant every i in old @size..@size { @bits[i] == bit }
+    decreases end - @size
+
+    @add_short_run(bit, min(end - @size, stretch.size - @size % stretch.size))
   }
+}
+
+// Adds a run that doesn't go beyond the end of the stretch.
+inline fn Builder.add_short_run(edit self, bit: Bool, length: stretch.Length) {
+  proved require @size % stretch.size + length <= stretch.size and @size + length <= max_size
+  claim never panics
+  claim @bits == old @bits + range_list(0, length).map(_ => bit)
+
+  at = @size % stretch.size
+  if bit { set_range(edit @pending.words, at, at + length) }
+  @size += length
+  @bits = proof_only(@bits + range_list(0, length).map(_ => bit))
+  prove @pending.holds(@bits, @written.bits.size)
+  if at + length == stretch.size { @pending.write(stretch.size, edit @written, @bits) }
 }
 
 pub fn Builder.finish(take self) -> BitVector {
-  claim result.size == old @size
+  claim never panics
+  claim result.size == old @size and result.bits == old @bits
 
-  if @size % stretch.size != 0 { @write_pending(@size % stretch.size) }
-  @written.pad()
-  @written.bytes.shrink_to_fit()
-  @written.finish(@size)
+  if @size % stretch.size != 0 { @pending.write(@size % stretch.size, edit @written, @bits) }
+  var vector = @written.finish(@size)
+  vector.bytes.shrink_to_fit()
+  vector
 }
 
-simd fn Builder.write_pending(edit self, length: stretch.Length) {
-  var words = [u64(0); stretch.word_count]
-  for w in 0..stretch.word_count {
-    words[w] = @pending[w] | masks.bitmask_x64(k => @singles[64 * w + k] != 0)
+// Moves the first `length` bits to `written`, after which its whole row is `bits`.
+simd fn Pending.write(
+  edit self,
+  length: stretch.Length,
+  edit written: Written,
+  bits: ProofOnly<List<Bool>>,
+) {
+  proved require written.bits.size % stretch.size == 0 and written.bits.is_prefix_of(bits)
+  proved require bits.size == written.bits.size + length and bits.size <= max_size
+  proved require @holds(bits, written.bits.size)
+  claim never panics
+  claim written.bits == bits and @holds(bits, bits.size)
+
+  words = @merged()
+  @words.fill(0)
+  @singles.fill(0)
+  proof zero_words_have_no_bits(@words)
+  written.add(words, length, bits)
+}
+
+inline fn Pending.merged(self) -> Words {
+  claim every p in 0..stretch.size {
+    bit_of(result, p) == (bit_of(@words, p) or @singles[p] != 0)
+  } by {
+    unfold bit_of(result, p)
   }
 
-  @pending.fill(0)
-  @singles.fill(0)
-  @written.add(words, length)
+  var words = [u64(0); stretch.word_count]
+  for w in 0..stretch.word_count {
+    invariant every p in 0..64 * w {
+      has_bit(words[p / 64], p % 64) == (bit_of(@words, p) or @singles[p] != 0)
+    }
+
+    singles = masks.bitmask_x64(k => @singles[64 * w + k] != 0)
+    prove every p in 64 * w..64 * w + 64 {
+      has_bit(@words[w] | singles, p % 64) == (bit_of(@words, p) or @singles[p] != 0)
+    } by {
+      combined_bit(@words[w], singles, p % 64)
+      prove p / 64 == w and has_bit(singles, p % 64) == (@singles[64 * w + p % 64] != 0)
+      unfold bit_of(@words, p)
+    }
+
+    words[w] = @words[w] | singles
+  }
+
+  words
 }
 
 // Sets the bits from `start` up to `end`.
-fn set_range(edit words: stretch.Words, start: stretch.Position, end: stretch.Length) {
+fn set_range(edit words: Words, start: stretch.Position, end: stretch.Length) {
+  proved require start < end
+  claim every p in 0..stretch.size {
+    bit_of(words, p) == (bit_of(old words, p) or start <= p < end)
+  } by {
+    range_is_set(old words, words, start, end, p)
+  }
+
   first = start / 64
   last = (end - 1) / 64
-  for w in first..=last {
+  for w in first..last + 1 {
+    invariant every v in 0..stretch.word_count {
+      words[v]
+        == if first <= v < w { (old words)[v] | range_mask(start, end, v) } else { (old words)[v] }
+    }
+
+    proof unfold range_mask(start, end, w)
     from_start = if w == first { u64.max_value() <<% (start % 64) } else { u64.max_value() }
     up_to_end = if w == last { u64.max_value() >> (63 - (end - 1) % 64) } else { u64.max_value() }
     words[w] |= from_start & up_to_end
   }
-}
-
-// The stretches that have been stored so far.
-type Written { samples: SampleWriter, bytes: List<u8> }
-
-fn Written.new() -> Written { Written { samples: SampleWriter.new(), bytes: [] } }
-
-// Stores the first `length` bits of `words`. The bits after those have to be zeros.
-simd fn Written.add(edit self, words: stretch.Words, length: stretch.Length) {
-  start = @bytes.size
-  form = stretch.write(words, length, edit @bytes)
-  @samples.push(stretch.count_ones(words), start, form)
-}
-
-// Ends the bytes, which has to be done before `finish`.
-fn Written.pad(edit self) {
-  @bytes.reserve_exact(stretch.padding)
-  @bytes.grow_by(stretch.padding, 0)
-}
-
-fn Written.finish(take self, size: Size) -> BitVector {
-  claim result.size == size
-
-  ones = @samples.ones
-  all = @samples.finish(@bytes.size - stretch.padding)
-  one_hints = Hints.new(all, true, ones)
-  zero_hints = Hints.new(all, false, size - ones)
-  BitVector { size, ones, samples: all, one_hints, zero_hints, bytes: @bytes }
 }

@@ -21,6 +21,12 @@ fn expect_scan_agrees(vector: BitVector, bits: [Bool]) {
 
 fn expect_holds(bits: [Bool]) { expect_scan_agrees(BitVector.of_bools(bits), bits) }
 
+// A vector has fields that only proofs can read, so `==` can't compare two whole ones.
+fn expect_same(a: BitVector, b: BitVector) {
+  expect a.size == b.size and a.ones == b.ones and a.bytes == b.bytes and a.samples == b.samples
+  expect a.one_hints == b.one_hints and a.zero_hints == b.zero_hints
+}
+
 fn parsed(digits: Str) -> List<Bool> { digits.bytes.map(digit => digit == '1') }
 
 test "ranks, worked by hand" {
@@ -96,7 +102,7 @@ test "words give the same vector as Bools, whatever follows the last bit" (
 ) {
   bits = joined(parts)
   size = max(bits.size - cut, 0)
-  expect BitVector.of_words(to_words(bits), size) == BitVector.of_bools(bits[..size])
+  expect_same(BitVector.of_words(to_words(bits), size), BitVector.of_bools(bits[..size]))
 }
 
 type BitCount = Int where 0 <= it <= 64
@@ -131,7 +137,7 @@ test "a word can cross the end of a stretch at any bit" {
     var builder = Builder.new()
     builder.add_run(true, lead)
     builder.add_bits(word, 64)
-    expect builder.finish() == BitVector.of_bools(row(:ones, lead, 0) + word_bits)
+    expect_same(builder.finish(), BitVector.of_bools(row(:ones, lead, 0) + word_bits))
   }
 }
 
@@ -143,7 +149,7 @@ test "a run can start and end on either side of the edge of a word or a stretch"
       builder.add_run(true, count)
       builder.add(false)
       bits = row(:zeros, lead, 0) + row(:ones, count, 0) + [false]
-      expect builder.finish() == BitVector.of_bools(bits)
+      expect_same(builder.finish(), BitVector.of_bools(bits))
     }
   }
 }

@@ -1,0 +1,206 @@
+// Lemmas about adding bits to a row.
+
+part of rrr
+
+proof fn new_row(bits: [Bool], more: [Bool], index: Int, words: Words) {
+  require bits.size == index * stretch.size,
+    bits.is_prefix_of(more),
+    more.size <= bits.size + stretch.size
+  require scan.is_part(words, more, bits.size)
+
+  spec before = scan.rank(bits, true, bits.size)
+  claim is_row(more, index, words, before)
+  claim scan.rank(more, true, more.size) == before + stretch.count_to(words, true, stretch.size)
+
+  scan.later_bits_keep_rank(bits, more, bits.size)
+  scan.rank_in_part(words, more, true, bits.size, stretch.size)
+  scan.rank_grows(more, true, more.size, bits.size + stretch.size)
+  unfold is_row(more, index, words, before)
+}
+
+proof fn row_stays(bits: [Bool], more: [Bool], index: Int, words: Words, ones_before: Int) {
+  require bits.is_prefix_of(more),
+    (index + 1) * stretch.size <= bits.size,
+    is_row(bits, index, words, ones_before)
+  claim is_row(more, index, words, ones_before)
+
+  scan.later_bits_keep_rank(bits, more, index * stretch.size)
+  unfold is_row(bits, index, words, ones_before)
+  unfold is_row(more, index, words, ones_before)
+}
+
+proof fn stays_between(
+  bytes: [u8],
+  more: [u8],
+  start: Int,
+  end: Int,
+  form: Form,
+  words: Words,
+  length: Int,
+) {
+  require bytes.is_prefix_of(more), is_between(bytes, start, end, form, words, length)
+  claim is_between(more, start, end, form, words, length)
+
+  prove more[start..end] == bytes[start..end]
+
+  unfold is_between(bytes, start, end, form, words, length)
+  unfold is_between(more, start, end, form, words, length)
+}
+
+proof fn zero_words_have_no_bits(words: Words) {
+  require every w in 0..stretch.word_count { words[w] == 0 }
+  claim every p in 0..stretch.size { not bit_of(words, p) } by {
+    zero_has_no_bits()
+    unfold bit_of(words, p)
+  }
+}
+
+proof fn combined_bit(a: u64, b: u64, k: Int) {
+  require 0 <= k < 64
+  claim has_bit(a | b, k) == (has_bit(a, k) or has_bit(b, k)) by bits
+  claim has_bit(a & b, k) == (has_bit(a, k) and has_bit(b, k)) by bits
+}
+
+proof fn shifted_bit(word: u64, shift: Int, k: Int) {
+  require 0 <= shift < 64, 0 <= k < 64
+  claim has_bit(word >> shift, k) == has_bit(word, k + shift) by bits
+  claim has_bit(word <<% shift, k) == has_bit(word, k - shift) by bits
+  claim has_bit(u64.max_value() >> shift, k) == (k + shift < 64) by bits
+  claim has_bit(u64.max_value() <<% shift, k) == (k >= shift) by bits
+}
+
+// What `set_range` adds to word w.
+spec fn range_mask(start: Int, end: Int, w: Int) -> u64 {
+  opaque
+  if start < 0 or end < 1 or w < start / 64 or w > (end - 1) / 64 { return 0 }
+  from_start = if w == start / 64 { u64.max_value() <<% (start % 64) } else { u64.max_value() }
+  from_start
+    & if w == (end - 1) / 64 { u64.max_value() >> (63 - (end - 1) % 64) } else { u64.max_value() }
+}
+
+proof fn range_is_set(before: Words, after: Words, start: Int, end: Int, p: Int) {
+  require 0 <= start < end <= stretch.size, 0 <= p < stretch.size
+  require after[p / 64] == before[p / 64] | range_mask(start, end, p / 64)
+  claim bit_of(after, p) == (bit_of(before, p) or start <= p < end)
+
+  spec low = if p / 64 == start / 64 { start % 64 } else { 0 }
+  spec high = if p / 64 == (end - 1) / 64 { 63 - (end - 1) % 64 } else { 0 }
+  prove has_bit(range_mask(start, end, p / 64), p % 64) == (start <= p < end) by {
+    unfold range_mask(start, end, p / 64)
+    if start / 64 <= p / 64 <= (end - 1) / 64 {
+      prove range_mask(start, end, p / 64) == (u64.max_value() <<% low) & (u64.max_value() >> high)
+      shifted_bit(0, low, p % 64)
+      shifted_bit(0, high, p % 64)
+      combined_bit(u64.max_value() <<% low, u64.max_value() >> high, p % 64)
+    }
+  }
+
+  combined_bit(before[p / 64], range_mask(start, end, p / 64), p % 64)
+  unfold bit_of(before, p)
+  unfold bit_of(after, p)
+}
+
+proof fn low_bits_are_kept(word: u64, count: Int) {
+  require 1 <= count <= 64
+  claim every k in 0..64 {
+    has_bit(word & (u64.max_value() >> (64 - count)), k) == (k < count and has_bit(word, k))
+  } by {
+    shifted_bit(0, 64 - count, k)
+    combined_bit(word, u64.max_value() >> (64 - count), k)
+  }
+}
+
+// As much of a word as fits is added at `at`.
+proof fn word_is_added(before: Words, after: Words, at: Int, word: u64) {
+  require 0 <= at < stretch.size
+  require every w in 0..stretch.word_count {
+    after[w] == if w == at / 64 { before[w] | (word <<% (at % 64)) } else { before[w] }
+  }
+
+  claim every p in 0..stretch.size {
+    bit_of(after, p) == (bit_of(before, p) or (p / 64 == at / 64 and has_bit(word, p - at)))
+  } by {
+    shifted_bit(word, at % 64, p % 64)
+    combined_bit(before[p / 64], word <<% (at % 64), p % 64)
+    unfold bit_of(before, p)
+    unfold bit_of(after, p)
+  }
+}
+
+// What's left of a word, after its first `used` bits, becomes word `index`.
+proof fn word_is_carried(before: Words, after: Words, index: Int, word: u64, used: Int) {
+  require 0 <= used < 64
+  require every w in 0..stretch.word_count {
+    after[w] == if w == index { word >> used } else { before[w] }
+  }
+
+  claim every p in 0..stretch.size {
+    bit_of(after, p)
+      == if p / 64 == index { has_bit(word, p % 64 + used) } else { bit_of(before, p) }
+  } by {
+    shifted_bit(word, used, p % 64)
+    unfold bit_of(before, p)
+    unfold bit_of(after, p)
+  }
+}
+
+// Whether a row's bits from `start` on are those of a word.
+spec fn ends_with_word(bits: [Bool], start: Int, word: u64) -> Bool {
+  bits.size <= start + 64 and every k in 0..64 { has_bit(word, k) == scan.bit_at(bits, start + k) }
+}
+
+proof fn pending_takes_word(
+  before: Pending,
+  after: Pending,
+  bits: [Bool],
+  all: [Bool],
+  fitted: [Bool],
+  word: u64,
+) {
+  spec at = bits.size % stretch.size
+
+  require before.holds(bits, bits.size - at), after.singles == before.singles
+  require bits.is_prefix_of(all), ends_with_word(all, bits.size, word)
+  require fitted == all[..min(all.size, bits.size + 64 - at % 64)]
+  require every w in 0..stretch.word_count {
+    after.words[w]
+      == if w == at / 64 { before.words[w] | (word <<% (at % 64)) } else { before.words[w] }
+  }
+
+  claim after.holds(fitted, bits.size - at)
+
+  word_is_added(before.words, after.words, at, word)
+  prove every p in 0..stretch.size {
+    scan.bit_at(fitted, bits.size - at + p)
+      == (scan.bit_at(bits, bits.size - at + p) or (p / 64 == at / 64 and has_bit(word, p - at)))
+  }
+}
+
+proof fn pending_takes_rest(
+  before: Pending,
+  after: Pending,
+  fitted: [Bool],
+  all: [Bool],
+  word: u64,
+  used: Int,
+) {
+  spec at = fitted.size % stretch.size
+
+  require before.holds(fitted, fitted.size - at), after.singles == before.singles, at % 64 == 0
+  require 0 <= used < 64, fitted.is_prefix_of(all), ends_with_word(all, fitted.size - used, word)
+  require every w in 0..stretch.word_count {
+    after.words[w] == if w == at / 64 { word >> used } else { before.words[w] }
+  }
+
+  claim after.holds(all, fitted.size - at)
+
+  word_is_carried(before.words, after.words, at / 64, word, used)
+  prove every p in 0..stretch.size {
+    scan.bit_at(all, fitted.size - at + p)
+      == if p / 64 == at / 64 {
+        has_bit(word, p % 64 + used)
+      } else {
+        scan.bit_at(fitted, fitted.size - at + p)
+      }
+  }
+}

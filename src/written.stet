@@ -1,0 +1,154 @@
+// Stores a row a stretch at a time, and says what a vector's lists have to hold.
+
+part of rrr
+
+// The stretches that have been stored so far. Proofs also remember their bits, and their words.
+type Written {
+  samples: SampleWriter,
+  bytes: List<u8>,
+  bits: ProofOnly<List<Bool>>,
+  rows: ProofOnly<List<Words>>,
+}
+  claim @rows.size == @samples.count()
+    and @rows.size == (@bits.size + stretch.size - 1) / stretch.size
+  claim @samples.ones == scan.rank(@bits, true, @bits.size)
+  claim (if @rows.size == 0 { @bytes.size } else { @samples.start(0) }) == 0
+  claim every i in 0..@rows.size { is_row(@bits, i, @rows[i], @samples.total(i)) }
+  claim every i in 0..@rows.size {
+    is_between(
+      @bytes,
+      @samples.start(i),
+      if i + 1 < @rows.size { @samples.start(i + 1) } else { @bytes.size },
+      @samples.form(i),
+      @rows[i],
+      length_of(@bits.size, i),
+    )
+  }
+
+// The length of a stretch, in a row of this size.
+spec fn length_of(size: Int, index: Int) -> Int { min(size - index * stretch.size, stretch.size) }
+
+// Whether these are a stretch's words, and the number of ones before it.
+spec fn is_row(bits: [Bool], index: Int, words: Words, ones_before: Int) -> Bool {
+  opaque
+  scan.is_part(words, bits, index * stretch.size)
+    and ones_before == scan.rank(bits, true, index * stretch.size)
+}
+
+// Whether a stretch is stored from `start` up to `end`.
+spec fn is_between(
+  bytes: [u8],
+  start: Int,
+  end: Int,
+  form: Form,
+  words: Words,
+  length: Int,
+) -> Bool {
+  opaque
+
+  claim if result { 0 <= start <= end <= bytes.size }
+  claim if result {
+    if form.is_coded() { 8 * (end - start) < length } else { end - start == (length + 7) / 8 }
+  }
+
+  0 <= start <= end <= bytes.size and stretch.is_written(bytes[start..end], form, words, length)
+}
+
+fn Written.new() -> Written {
+  claim result.bits == []
+
+  Written { samples: SampleWriter.new(), bytes: [], bits: proof_only([]), rows: proof_only([]) }
+}
+
+// Stores the first `length` bits of `words`, after which the whole row is `bits`.
+simd fn Written.add(edit self, words: Words, length: stretch.Length, bits: ProofOnly<List<Bool>>) {
+  spec was = old self
+  proved require was.bits.size % stretch.size == 0 and was.bits.is_prefix_of(bits)
+  proved require bits.size == was.bits.size + length and bits.size <= max_size
+  proved require scan.is_part(words, bits, was.bits.size)
+  claim never panics
+  claim @bits == bits
+
+  spec count = was.rows.size
+  prove count == 0
+    or is_between(
+      @bytes,
+      @samples.start(count - 1),
+      @bytes.size,
+      @samples.form(count - 1),
+      @rows[count - 1],
+      length_of(@bits.size, count - 1),
+    )
+  start = @bytes.size
+  form = stretch.write(words, length, edit @bytes)
+  @samples.push(stretch.count_ones(words), start, form)
+  @bits = bits
+  @rows = proof_only(was.rows + [words])
+  proof {
+    new_row(was.bits, bits, count, words)
+    unfold is_between(@bytes, start, @bytes.size, form, words, length)
+  }
+
+  prove every i in 0..count { is_row(bits, i, @rows[i], @samples.total(i)) } by {
+    row_stays(was.bits, bits, i, was.rows[i], was.samples.total(i))
+  }
+
+  prove every i in 0..count {
+    is_between(
+      @bytes,
+      @samples.start(i),
+      @samples.start(i + 1),
+      @samples.form(i),
+      @rows[i],
+      length_of(bits.size, i),
+    )
+  } by {
+    stays_between(
+      was.bytes,
+      @bytes,
+      was.samples.start(i),
+      @samples.start(i + 1),
+      was.samples.form(i),
+      was.rows[i],
+      length_of(was.bits.size, i),
+    )
+  }
+}
+
+fn Written.finish(take self, size: Size) -> BitVector {
+  spec was = old self
+  proved require size == was.bits.size
+  claim never panics
+  claim result.bits == was.bits
+
+  Written { samples: writer, bytes: stored, bits, rows } = take self
+  (ones, end) = (writer.ones, stored.size)
+  all = writer.finish(end)
+  var bytes = stored
+  bytes.reserve_exact(stretch.padding)
+  bytes.grow_by(stretch.padding, 0)
+  prove every i in 0..all.count {
+    is_between(bytes, all.start(i), end_of(all, bytes, i), all.form(i), rows[i], length_of(size, i))
+  } by {
+    stays_between(
+      was.bytes,
+      bytes,
+      was.samples.start(i),
+      end_of(all, bytes, i),
+      was.samples.form(i),
+      rows[i],
+      length_of(size, i),
+    )
+  }
+
+  proof scan.rank_is_count(bits, true, size)
+
+  one_hints = Hints.new(all, true, ones)
+  zero_hints = Hints.new(all, false, size - ones)
+  BitVector { size, ones, samples: all, one_hints, zero_hints, bytes, bits, rows }
+}
+
+// Where a finished vector's stretch ends.
+spec fn end_of(all: Samples, bytes: [u8], index: Int) -> Int {
+  if index + 1 < all.count { all.start(index + 1) } else { bytes.size - stretch.padding }
+}
