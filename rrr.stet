@@ -6,10 +6,10 @@
 
 pub module
 
-part src/written, src/proofs/building
+part src/written, src/proofs/building, src/proofs/querying
 
 import masks
-import ./src/hints { Hints }
+import ./src/hints { Hints, guess_is_a_stretch }
 import ./src/report as space
 import ./src/samples { Entry, SampleWriter, Samples }
 import ./src/scan
@@ -49,6 +49,20 @@ pub type BitVector {
     )
   }
   claim every i in @bytes.size - stretch.padding..@bytes.size { @bytes[i] == 0 }
+
+// In a finished vector, each coded stretch takes fewer bits than it holds, and each plain one takes
+// just its bits, rounded up to a byte.
+proof fn coded_only_when_smaller(vector: BitVector, index: Int) {
+  require 0 <= index < vector.samples.count
+
+  spec (start, end) = (vector.samples.start(index), end_of(vector.samples, vector.bytes, index))
+  spec (form, length) = (vector.samples.form(index), length_of(vector.size, index))
+  claim if form.is_coded() { 8 * (end - start) < length } else { end - start == (length + 7) / 8 }
+  claim 0 <= start <= end and (not form.is_coded() or form.count_bytes() <= end - start)
+
+  prove is_between(vector.bytes, start, end, form, vector.rows[index], length)
+  unfold is_between(vector.bytes, start, end, form, vector.rows[index], length)
+}
 
 pub fn BitVector.of_bools(bits: [Bool]) -> BitVector {
   claim never panics
@@ -138,21 +152,35 @@ inline fn cut_stretch(words: [u64], index: Size, length: stretch.Length) -> Word
   row
 }
 
-pub fn BitVector.zeros(self) -> Size { @size - @ones }
+pub fn BitVector.zeros(self) -> Size {
+  claim result == @bits.count_of(false) by { scan.counts_add_up(@bits) }
+
+  @size - @ones
+}
 
 // Returns the bit at a position, or none if the position is outside the vector.
 pub simd fn BitVector.get(self, position: Int) -> Bool? {
   claim (result is none) == (position < 0 or position >= @size)
+  claim result == @bits.get(position)
+  claim never panics
 
   if position < 0 or position >= @size { return none }
+  proof stretch_has_bits(self, position / stretch.size, true, position % stretch.size)
   @stretch(@entry_at(position)).get(position % stretch.size)
 }
 
 // Returns the number of ones before a position, not counting the bit that's there.
 pub simd fn BitVector.rank_ones(self, position: Int) -> Size {
   require 0 <= position <= @size
+  claim result == @bits[..position].count_of(true)
+  claim never panics
 
   if position == @size { return @ones }
+  proof {
+    stretch_has_bits(self, position / stretch.size, true, position % stretch.size)
+    scan.rank_is_count(@bits, true, position)
+  }
+
   entry = @entry_at(position)
   entry.ones_before + @stretch(entry).rank(position % stretch.size)
 }
@@ -161,7 +189,10 @@ pub simd fn BitVector.rank_ones(self, position: Int) -> Size {
 pub fn BitVector.rank_zeros(self, position: Int) -> Size {
   require 0 <= position <= @size
   claim result + @rank_ones(position) == position
+  claim result == @bits[..position].count_of(false)
+  claim never panics
 
+  proof scan.counts_add_up(@bits[..position])
   position - @rank_ones(position)
 }
 
@@ -169,6 +200,8 @@ pub fn BitVector.rank_zeros(self, position: Int) -> Size {
 // Returns none if there's no such one.
 pub simd fn BitVector.select_one(self, n: Int) -> Size? {
   claim (result is none) == (n < 0 or n >= @ones)
+  claim if result is some(at) { @bits.get(at) == true and @bits[..at].count_of(true) == n }
+  claim never panics
 
   if n < 0 or n >= @ones { return none }
   @select(@one_hints, true, n)
@@ -177,6 +210,8 @@ pub simd fn BitVector.select_one(self, n: Int) -> Size? {
 // Returns the position of the zero that has n zeros before it, or none if there's no such zero.
 pub simd fn BitVector.select_zero(self, n: Int) -> Size? {
   claim (result is none) == (n < 0 or n >= @size - @ones)
+  claim if result is some(at) { @bits.get(at) == false and @bits[..at].count_of(false) == n }
+  claim never panics
 
   if n < 0 or n >= @zeros() { return none }
   @select(@zero_hints, false, n)
@@ -209,8 +244,18 @@ pub fn BitVector.report(self) -> Report {
   report
 }
 
+spec fn BitVector.is_nth(self, bit: Bool, n: Int, at: Int) -> Bool {
+  0 <= at < @bits.size and @bits[at] == bit and @bits[..at].count_of(bit) == n
+}
+
 inline fn BitVector.select(self, hints: Hints, bit: Bool, n: Size) -> Size {
+  proved require hints.are_for(@samples, bit) and n < @bits.count_of(bit)
+  claim never panics
+  claim @is_nth(bit, n, result)
+
+  proof scan.counts_add_up(@bits)
   guess = hints.guess_stretch(n)
+  proof guess_is_a_stretch(hints, @samples, bit, guess)
   @prefetch(@samples.guess_start(guess))
   index = @samples.search_window(bit, n, max(guess - samples.window / 2, 0))
   if index < @samples.count {
@@ -223,24 +268,54 @@ inline fn BitVector.select(self, hints: Hints, bit: Bool, n: Size) -> Size {
 
 // This is seldom needed, so it's kept out of the usual path, which then needs fewer registers.
 simd fn BitVector.select_far_from_guess(self, hints: Hints, bit: Bool, n: Size) -> Size {
+  proved require hints.are_for(@samples, bit) and n < @bits.count_of(bit)
+  claim never panics
+  claim @is_nth(bit, n, result)
+
+  proof scan.counts_add_up(@bits)
   @select_in(@samples.entry(hints.find_stretch(@samples, bit, n)), bit, n)
 }
 
 inline fn BitVector.select_in(self, entry: Entry, bit: Bool, n: Size) -> Size {
-  entry.index * stretch.size + @stretch(entry).select(bit, n - entry.before(bit))
+  proved require @samples.has(entry) and @samples.holds(bit, n, entry.index)
+  proved require n < @bits.count_of(bit)
+  claim never panics
+  claim @is_nth(bit, n, result)
+
+  proof samples_give_count(self, entry.index, bit)
+  in_stretch = @stretch(entry).select(bit, n - entry.before(bit))
+  proof {
+    stretch_has_bits(self, entry.index, bit, in_stretch)
+    found_bit_is_in_row(@bits, bit, n, entry.index * stretch.size + in_stretch)
+  }
+
+  entry.index * stretch.size + in_stretch
 }
 
 // A sample often isn't in the cache either, so the stretch's bytes are sent for before it's read.
 inline fn BitVector.entry_at(self, position: Size) -> Entry {
+  proved require position < @size
+  claim never panics
+  claim @samples.has(result) and result.index == position / stretch.size
+
   index = position / stretch.size
   @prefetch(@samples.guess_start(index))
   @samples.entry(index)
 }
 
 inline fn BitVector.stretch(self, entry: Entry) -> Stretch {
+  proved require @samples.has(entry)
+  claim never panics
+  claim result.words == @rows[entry.index]
+
+  proof {
+    query_sees_stretch(self, entry.index)
+    samples_give_count(self, entry.index, true)
+  }
+
   @prefetch(entry.start)
   bytes = @bytes[entry.start..entry.start + stretch.padding]
-  Stretch.new(entry.form, entry.ones, bytes, proof_only([0; stretch.word_count]))
+  Stretch.new(entry.form, entry.ones, bytes, proof_only(@rows[entry.index]))
 }
 
 // Starts to load every cache line that a stretch could reach. Otherwise its pattern number would

@@ -110,6 +110,18 @@ spec fn Samples.is_in_window(self, bit: Bool, n: Int, start: Int) -> Bool {
   @before(bit, start) <= n < @before(bit, start + window + 1)
 }
 
+// Whether an entry is what the samples say about its stretch.
+pub spec fn Samples.has(self, entry: Entry) -> Bool {
+  index = entry.index
+  index < @count
+    and entry.start == @start(index)
+    and entry.form == @form(index)
+    and entry.ones_before == @total(index)
+    and entry.ones == @total(index + 1) - @total(index)
+    and 0 <= entry.ones_before <= index * stretch.size
+    and 0 <= entry.ones <= stretch.size
+}
+
 // All that's in the two lists.
 pub spec fn Samples.stored_bytes(self) -> Int { 16 * @groups.size + 4 * @samples.size }
 
@@ -124,9 +136,7 @@ pub fn Samples.byte_count(self) -> Size {
 pub inline fn Samples.entry(self, index: Size) -> Entry {
   require index < @count
   claim never panics
-  claim result.index == index and result.start == @start(index) and result.form == @form(index)
-  claim result.ones_before == @total(index) and result.ones == @total(index + 1) - @total(index)
-  claim 0 <= result.ones_before <= index * stretch.size and 0 <= result.ones <= stretch.size
+  claim result.index == index and @has(result)
 
   proof {
     unfold total_at(@groups, @samples, @count, @groups[@groups.size - 1].ones_before, index)

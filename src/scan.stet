@@ -15,6 +15,11 @@ pub spec fn rank(bits: [Bool], bit: Bool, end: Int) -> Int {
   if end <= 0 { 0 } else { rank(bits, bit, end - 1) + Int(bit_at(bits, end - 1) == bit) }
 }
 
+// Whether the bit at a position equals `bit`, and has n such bits before it.
+pub spec fn is_nth(bits: [Bool], bit: Bool, n: Int, position: Int) -> Bool {
+  position >= 0 and bit_at(bits, position) == bit and rank(bits, bit, position) == n
+}
+
 // Whether the words have a stretch of the row, from `start` on.
 pub spec fn is_part(words: Words, bits: [Bool], start: Int) -> Bool {
   every position in 0..stretch.size { bit_of(words, position) == bit_at(bits, start + position) }
@@ -37,6 +42,14 @@ pub proof fn ranks_add_up(bits: [Bool], end: Int) {
   claim rank(bits, true, end) + rank(bits, false, end) == end
 
   if end > 0 { ranks_add_up(bits, end - 1) }
+}
+
+pub proof fn counts_add_up(bits: [Bool]) {
+  claim bits.count_of(true) + bits.count_of(false) == bits.size
+
+  rank_is_count(bits, true, bits.size)
+  rank_is_count(bits, false, bits.size)
+  ranks_add_up(bits, bits.size)
 }
 
 pub proof fn rank_grows(bits: [Bool], bit: Bool, a: Int, b: Int) {
