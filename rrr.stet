@@ -217,8 +217,25 @@ pub simd fn BitVector.select_zero(self, n: Int) -> Size? {
   @select(@zero_hints, false, n)
 }
 
+// The bytes in all of the vector's lists.
+spec fn BitVector.stored_bytes(self) -> Int {
+  @bytes.size + @samples.stored_bytes() + @one_hints.stored_bytes() + @zero_hints.stored_bytes()
+}
+
 // Says where the space went. It visits every stretch's sample, but decodes nothing.
 pub fn BitVector.report(self) -> Report {
+  spec coded_bytes = result.count_bytes + result.number_bytes
+
+  // It accounts for every byte and every stretch, and counts none twice.
+  claim result.total_bytes() == @stored_bytes()
+  claim coded_bytes + result.plain_bytes == @bytes.size - stretch.padding
+  claim result.bits == @size and result.coded_stretches + result.plain_stretches == @samples.count
+
+  // Coding never costs space: each coded stretch saves at least a byte.
+  claim coded_bytes + result.plain_bytes <= (@bits.size + 7) / 8 - result.coded_stretches
+  claim result.plain_stretches == result.plain_bytes.ceil_div(stretch.plain_bytes)
+  claim never panics
+
   var report = Report {
     bits: @size,
     sample_bytes: @samples.byte_count(),
@@ -228,6 +245,18 @@ pub fn BitVector.report(self) -> Report {
 
   var end = @bytes.size - stretch.padding
   for index in reverse 0..@samples.count {
+    spec counted = report.count_bytes + report.number_bytes + report.plain_bytes
+
+    invariant end == end_of(@samples, @bytes, index - 1)
+      and counted == @bytes.size - stretch.padding - end
+    invariant report.coded_stretches + report.plain_stretches == @samples.count - index
+    invariant counted + report.coded_stretches
+      <= max((@size + 7) / 8 - index * stretch.plain_bytes, 0)
+    invariant 0
+      <= report.plain_stretches * stretch.plain_bytes - report.plain_bytes
+      < stretch.plain_bytes
+
+    proof coded_only_when_smaller(self, index)
     entry = @samples.entry(index)
     if entry.form.is_coded() {
       report.coded_stretches += 1
