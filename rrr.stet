@@ -6,6 +6,10 @@
 
 pub module
 
+must be proved
+must not panic
+must terminate
+
 part src/written, src/proofs/building, src/proofs/querying
 
 import masks
