@@ -1,0 +1,51 @@
+// Compares a report's total with the memory that the allocator has really handed out. Unlike
+// `bytes.memory_size`, that includes any spare room that a list was left with.
+import random
+import rrr { BitVector, Builder }
+import runtime
+import tasks
+
+// The allocator adds a header of 32 bytes to each of a vector's five lists, and rounds it up to 8.
+const headers = 5 * 32
+const most_rounding = 5 * 7
+
+// Small blocks come from pools that are counted whole, so even the hints have to be a large list.
+const words = 400_003
+
+fn memory_left() -> Int {
+  runtime.read(:memory_left) else panic("memory can be measured")
+}
+
+fn check(what: Str, build: fn() -> BitVector) {
+  before = memory_left()
+  vector = build()
+  taken = before - memory_left()
+  reported = vector.report().total_bytes()
+  Console.print("{what}: {reported} bytes reported, {taken} taken")
+  if not (0 <= taken - headers - reported <= most_rounding) { panic("wrong: the report's total") }
+}
+
+fn added_in_turn(row: [u64]) -> BitVector {
+  var builder = Builder.new()
+  for word in row { builder.add_bits(word, 64) }
+  builder.finish()
+}
+
+fn main() {
+  // What's left is only counted exactly under a limit.
+  tasks.isolated(limits: tasks.Limits { memory: 1 << 30 }, () => {
+    for rarity in [1, 2, 4, 7, 10] {
+      var rng = random.new(rarity)
+      row = List.filled_by(words, _ => {
+        var word = u64.max_value()
+        for _ in 0..rarity { word &= rng.next() }
+        word
+      })
+
+      // Lists are small at first, so a first build fills the pools.
+      Console.print("{added_in_turn(row).ones} ones")
+      check("  from words", () => BitVector.of_words(row, 64 * words - 37))
+      check("  by a builder", () => added_in_turn(row))
+    }
+  })
+}
