@@ -181,6 +181,14 @@ test "asking to add bits that aren't there is the caller's mistake" {
   ) fails tasks.StopReport { .. }
 }
 
+test "a run that would make a vector too long is refused at once" {
+  sim.allow_panics(1)
+  expect tasks.isolated(() => size_after((edit b) => {
+    b.add(true)
+    b.add_run(false, max_size)
+  })) fails tasks.StopReport { .. }
+}
+
 test "a report, worked by hand" {
   // The first stretch has two planes, and numbers of 7 and 4 bits. The second takes no bytes, and
   // the third is 3 plain ones.
@@ -196,6 +204,13 @@ test "a report, worked by hand" {
       total                       261 bytes  100.8%
       uncompressed                259 bytes  100.0%
     """
+}
+
+// No claim says how a coded stretch's bytes are split between counts and numbers.
+test "a report gives one byte of each listed block to counts, and one to numbers" {
+  is_flipped = each(false, true)
+  report = BitVector.of_bools(List.filled_by(1024, i => (i % 400 == 0) != is_flipped)).report()
+  expect report.count_bytes == 3 and report.number_bytes == 3 and report.plain_bytes == 0
 }
 
 test "an empty vector's report has only padding, and no percentages" {
