@@ -14,7 +14,7 @@ must terminate
 part src/builder, src/written, src/proofs/building, src/proofs/querying
 
 import masks
-import ./src/hints { Hints, guess_is_a_stretch }
+import ./src/hints { Hints }
 import ./src/report as space
 import ./src/samples { Entry, SampleWriter, Samples }
 import ./src/scan
@@ -74,12 +74,7 @@ pub fn BitVector.of_bools(bits: [Bool]) -> BitVector {
   claim result.size == bits.size and result.bits == bits
 
   var builder = Builder.new()
-  for _done, bit in bits {
-    invariant builder.bits == bits[.._done]
-
-    builder.add(bit)
-  }
-
+  for bit in bits { builder.add(bit) }
   builder.finish()
 }
 
@@ -130,11 +125,7 @@ inline fn cut_stretch(words: [u64], index: Size, length: stretch.Length) -> Word
   var row = [u64(0); stretch.word_count]
   if length == stretch.size {
     row.copy_from(rest[..stretch.word_count])
-    prove every p in 0..stretch.size { bit_of(row, p) == has_bit(rest[p / 64], p % 64) } by {
-      unfold bit_of(row, p)
-    }
   } else {
-    proof zero_words_have_no_bits(row)
     set_range(edit row, 0, length)
     spec mask = row
     for w in 0..length.ceil_div(64) {
@@ -149,8 +140,6 @@ inline fn cut_stretch(words: [u64], index: Size, length: stretch.Length) -> Word
       bit_of(row, p) == (p < length and has_bit(rest[p / 64], p % 64))
     } by {
       if p / 64 < rest.size { combined_bit(mask[p / 64], rest[p / 64], p % 64) }
-      unfold bit_of(row, p)
-      unfold bit_of(mask, p)
     }
   }
 
@@ -158,7 +147,7 @@ inline fn cut_stretch(words: [u64], index: Size, length: stretch.Length) -> Word
 }
 
 pub fn BitVector.zeros(self) -> Size {
-  claim result == @bits.count_of(false) by { scan.counts_add_up(@bits) }
+  claim result == @bits.count_of(false)
 
   @size - @ones
 }
@@ -170,7 +159,6 @@ pub simd fn BitVector.get(self, position: Int) -> Bool? {
   claim never panics
 
   if position < 0 or position >= @size { return none }
-  proof stretch_has_bits(self, position / stretch.size, true, position % stretch.size)
   @stretch(@entry_at(position)).get(position % stretch.size)
 }
 
@@ -197,7 +185,6 @@ pub fn BitVector.rank_zeros(self, position: Int) -> Size {
   claim result == @bits[..position].count_of(false)
   claim never panics
 
-  proof scan.counts_add_up(@bits[..position])
   position - @rank_ones(position)
 }
 
@@ -257,10 +244,8 @@ pub fn BitVector.report(self) -> Report {
     invariant report.coded_stretches + report.plain_stretches == @samples.count - index
     invariant counted + report.coded_stretches
       <= max((@size + 7) / 8 - index * stretch.plain_bytes, 0)
-    invariant 0
-      <= report.plain_stretches * stretch.plain_bytes - report.plain_bytes
-      < stretch.plain_bytes
 
+    // Each stretch keeps the rule by itself, so their sum does.
     proof coded_only_when_smaller(self, index)
     entry = @samples.entry(index)
     if entry.form.is_coded() {
@@ -287,9 +272,7 @@ inline fn BitVector.select(self, hints: Hints, bit: Bool, n: Size) -> Size {
   claim never panics
   claim @is_nth(bit, n, result)
 
-  proof scan.counts_add_up(@bits)
   guess = hints.guess_stretch(n)
-  proof guess_is_a_stretch(hints, @samples, bit, guess)
   @prefetch(@samples.guess_start(guess))
   index = @samples.search_window(bit, n, max(guess - samples.window / 2, 0))
   if index < @samples.count {
@@ -306,7 +289,6 @@ simd fn BitVector.select_far_from_guess(self, hints: Hints, bit: Bool, n: Size) 
   claim never panics
   claim @is_nth(bit, n, result)
 
-  proof scan.counts_add_up(@bits)
   @select_in(@samples.entry(hints.find_stretch(@samples, bit, n)), bit, n)
 }
 

@@ -106,6 +106,7 @@ fn Tables.new() -> Tables {
   numbers = number_patterns()
   patterns = patterns_in_order(numbers)
   for bits in 0..pattern_count {
+    // Every block so far has passed.
     invariant every earlier: u16 { earlier >= bits or is_coded_well(numbers, patterns, earlier) }
 
     if not is_coded_well(numbers, patterns, u16(bits)) {

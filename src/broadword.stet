@@ -48,7 +48,6 @@ pub inline fn select(word: u64, n: Int) -> Int {
 
   proof leading_run(passed)
   start = 8 * passed.count_ones()
-  prove start < 64 and ones_below(word, start) <= n < ones_below(word, start + 8)
   proof select_in_byte(word, start, n)
   start + positions_in_byte[8 * Int(u8.wrap(word >> start)) + n - rank(word, start)]
 }

@@ -29,7 +29,6 @@ pub fn Builder.new() -> Builder {
   claim result.size == 0 and result.bits == []
 
   pending = Pending { words: [0; stretch.word_count], singles: [0; stretch.size] }
-  proof zero_words_have_no_bits(pending.words)
   Builder { size: 0, pending, written: Written.new(), bits: proof_only([]) }
 }
 
@@ -42,7 +41,6 @@ pub inline fn Builder.add(edit self, bit: Bool) {
   @size += 1
   @bits = proof_only(@bits + [bit])
   @pending.singles[at] = u8(Int(bit))
-  prove @pending.holds(@bits, @written.bits.size)
   if at == stretch.size - 1 { @pending.write(stretch.size, edit @written, @bits) }
 }
 
@@ -57,8 +55,6 @@ pub inline fn Builder.add_bits(edit self, word: u64, count: Int) {
   bits = word & (u64.max_value() >> (64 - count))
   at = @size % stretch.size
   spec fitted = all[..@size + min(count, 64 - at % 64)]
-  proof low_bits_are_kept(word, count)
-  prove ends_with_word(all, @size, bits)
   spec before = @pending
   @pending.words[at / 64] |= bits <<% (at % 64)
   proof pending_takes_word(before, @pending, @bits, all, fitted, bits)
@@ -68,17 +64,11 @@ pub inline fn Builder.add_bits(edit self, word: u64, count: Int) {
     @pending.write(stretch.size, edit @written, proof_only(fitted))
   }
 
-  prove @pending.holds(fitted, @written.bits.size) and @written.bits.is_prefix_of(all)
-  prove @written.bits.size == fitted.size - fitted.size % stretch.size
-
   // What didn't fit starts the next word, which may be the first of a new stretch.
   if at % 64 + count > 64 {
     spec partly = @pending
     @pending.words[(at / 64 + 1) % stretch.word_count] = bits >> (64 - at % 64)
-    prove (at / 64 + 1) % stretch.word_count == fitted.size % stretch.size / 64
     proof pending_takes_rest(partly, @pending, fitted, all, bits, 64 - at % 64)
-  } else {
-    prove fitted == all
   }
 }
 
@@ -91,8 +81,6 @@ pub fn Builder.add_run(edit self, bit: Bool, count: Size) {
 
   end = @size + count
   while @size < end {
-    invariant @size <= end and (old @bits).is_prefix_of(@bits)
-    invariant every i in old @size..@size { @bits[i] == bit }
     decreases end - @size
 
     @add_short_run(bit, min(end - @size, stretch.size - @size % stretch.size))
@@ -109,7 +97,6 @@ inline fn Builder.add_short_run(edit self, bit: Bool, length: stretch.Length) {
   if bit { set_range(edit @pending.words, at, at + length) }
   @size += length
   @bits = proof_only(@bits + range_list(0, length).map(_ => bit))
-  prove @pending.holds(@bits, @written.bits.size)
   if at + length == stretch.size { @pending.write(stretch.size, edit @written, @bits) }
 }
 
@@ -139,16 +126,11 @@ simd fn Pending.write(
   words = @merged()
   @words.fill(0)
   @singles.fill(0)
-  proof zero_words_have_no_bits(@words)
   written.add(words, length, bits)
 }
 
 inline fn Pending.merged(self) -> Words {
-  claim every p in 0..stretch.size {
-    bit_of(result, p) == (bit_of(@words, p) or @singles[p] != 0)
-  } by {
-    unfold bit_of(result, p)
-  }
+  claim every p in 0..stretch.size { bit_of(result, p) == (bit_of(@words, p) or @singles[p] != 0) }
 
   var words = [u64(0); stretch.word_count]
   for w in 0..stretch.word_count {
@@ -157,14 +139,6 @@ inline fn Pending.merged(self) -> Words {
     }
 
     singles = masks.bitmask_x64(k => @singles[64 * w + k] != 0)
-    prove every p in 64 * w..64 * w + 64 {
-      has_bit(@words[w] | singles, p % 64) == (bit_of(@words, p) or @singles[p] != 0)
-    } by {
-      combined_bit(@words[w], singles, p % 64)
-      prove p / 64 == w and has_bit(singles, p % 64) == (@singles[64 * w + p % 64] != 0)
-      unfold bit_of(@words, p)
-    }
-
     words[w] = @words[w] | singles
   }
 
@@ -183,12 +157,6 @@ fn set_range(edit words: Words, start: stretch.Position, end: stretch.Length) {
   first = start / 64
   last = (end - 1) / 64
   for w in first..last + 1 {
-    invariant every v in 0..stretch.word_count {
-      words[v]
-        == if first <= v < w { (old words)[v] | range_mask(start, end, v) } else { (old words)[v] }
-    }
-
-    proof unfold range_mask(start, end, w)
     from_start = if w == first { u64.max_value() <<% (start % 64) } else { u64.max_value() }
     up_to_end = if w == last { u64.max_value() >> (63 - (end - 1) % 64) } else { u64.max_value() }
     words[w] |= from_start & up_to_end

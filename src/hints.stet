@@ -40,7 +40,7 @@ pub spec fn Hints.stored_bytes(self) -> Int { 4 * @places.size }
 pub fn Hints.new(samples: Samples, bit: Bool, total: Size) -> Hints {
   proved require total <= samples.before(bit, samples.count)
   claim never panics
-  claim result.are_for(samples, bit) by { unfold result.are_for(samples, bit) }
+  claim result.are_for(samples, bit)
 
   if total == 0 or samples.count <= window or samples.count * parts > 1 << 32 { return Hints {} }
 
@@ -50,7 +50,6 @@ pub fn Hints.new(samples: Samples, bit: Bool, total: Size) -> Hints {
   for n in 0..total by 1 << shift {
     invariant n == places.size << shift
     invariant 0 <= index < samples.count and samples.before(bit, index) <= n
-    invariant are_places(places, shift, samples, bit, places.size)
     invariant places.size == 0
       or (samples.holds(bit, n - (1 << shift), index)
         and places[places.size - 1] == place_of(samples, bit, n - (1 << shift), index))
@@ -63,7 +62,6 @@ pub fn Hints.new(samples: Samples, bit: Bool, total: Size) -> Hints {
       index += 1
     }
 
-    proof next_hint(places.size, shift)
     proof if places.size > 0 {
       places_rise(samples, bit, n - (1 << shift), last_index, n, index)
     }
@@ -99,7 +97,6 @@ pub inline fn Hints.guess_stretch(self, n: Size) -> Size {
   // Rotating n makes that a fraction of 2^64, with an error that's too small to matter.
   (before, after) = (u64(@places[at]), u64(@places[at + 1]))
   fraction = u64(n).rotate_right(@shift)
-  prove before <= after and fraction.mul_high(after - before) <= after - before
   Int((before + fraction.mul_high(after - before)) / parts)
 }
 
@@ -108,11 +105,6 @@ pub fn Hints.find_stretch(self, samples: Samples, bit: Bool, n: Size) -> Size {
   proved require @are_for(samples, bit) and n < samples.before(bit, samples.count)
   claim never panics
   claim result < samples.count and samples.holds(bit, n, result)
-
-  proof {
-    unfold @are_for(samples, bit)
-    lies_between_hints(n, @shift)
-  }
 
   at = n >> @shift
   if at + 1 >= @places.size { return samples.search(bit, n, 0, samples.count - 1) }

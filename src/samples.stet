@@ -138,13 +138,7 @@ pub inline fn Samples.entry(self, index: Size) -> Entry {
   claim never panics
   claim result.index == index and @has(result)
 
-  proof {
-    unfold total_at(@groups, @samples, @count, @groups[@groups.size - 1].ones_before, index)
-    unfold start_at(@groups, @samples, index)
-    unfold form_at(@samples, index)
-    before_grows(self, true, 0, index)
-    low_bits_give_distance(@total(index), @total(index + 1))
-  }
+  proof before_grows(self, true, 0, index)
 
   group = @groups[index / group_stretches]
   sample = @samples[index]
@@ -193,7 +187,6 @@ pub inline fn Samples.search_window(self, bit: Bool, n: Size, start: Size) -> Si
       next[k] +% (u32.wrap(n - start * stretch.size) <<% ones_shift) -% sizes_so_far[k]
     }
 
-    prove difference == difference_of(@samples[start + k + 1], bit, n, start, k + 1)
     proof if @is_in_window(bit, n, start) { window_compares_well(self, bit, n, start, k + 1) }
     passed |= if i32.wrap(difference) >= 0 { u32(1) << k } else { 0 }
   }
@@ -219,11 +212,9 @@ pub fn Samples.search(self, bit: Bool, n: Size, first: Size, last: Size) -> Size
 
   var found = first, candidates = last - first + 1
   while candidates > 1 {
-    invariant candidates >= 1 and found + candidates <= @count
     invariant @before(bit, found) <= n < @before(bit, found + candidates)
 
     half = candidates / 2
-    proof before_grows(self, bit, found + half, found + candidates - half)
     found += half * Int(@entry(found + half).before(bit) <= n)
     candidates -= half
   }
@@ -281,13 +272,11 @@ pub inline fn SampleWriter.push(edit self, ones: stretch.Ones, start: Size, form
   claim every i in 0..index { @start(i) == was.start(i) }
   claim every i in 0..index { @form(i) == was.form(i) }
 
-  proof unfold start_at(@groups, @samples, index - 1)
   ones_field = @ones_field()
   if @samples.size % group_stretches == 0 { @groups.push(Group { ones_before: @ones, start }) }
 
   spec group = @groups[index / group_stretches]
   prove 0 <= start - group.start <= index % group_stretches * stretch.plain_bytes
-  prove 0 <= @ones - group.ones_before <= index % group_stretches * stretch.size
   in_group: StartInGroup = start - @groups[@samples.size / group_stretches].start
   proof {
     fields_come_apart(@ones % ones_range, in_group, form.bits)
@@ -297,9 +286,6 @@ pub inline fn SampleWriter.push(edit self, ones: stretch.Ones, start: Size, form
   @samples.push(ones_field | u32((in_group << start_shift) | form.bits))
   @ones += ones
   proof {
-    unfold total_at(@groups, @samples, index + 1, @ones, index)
-    unfold start_at(@groups, @samples, index)
-    unfold form_at(@samples, index)
     earlier_samples_stay(was.groups, was.samples, was.ones, @groups, @samples, index + 1, @ones)
     one_more_sample(was.groups, was.samples, was.ones, @groups, @samples, @ones)
   }
@@ -323,7 +309,6 @@ pub fn SampleWriter.finish(take self, end: Size) -> Samples {
   samples.grow_by(window, last)
   samples.shrink_to_fit()
   proof padding_keeps_samples(was.groups, was.samples, groups, samples, ones)
-  proof earlier_samples_stay(was.groups, was.samples, ones, groups, samples, count, ones)
   Samples { count, groups, samples }
 }
 

@@ -30,10 +30,7 @@ pub proof fn rank_is_count(bits: [Bool], bit: Bool, end: Int) {
   decreases end
   claim rank(bits, bit, end) == bits[..end].count_of(bit)
 
-  if end > 0 {
-    rank_is_count(bits, bit, end - 1)
-    prove bits[..end] == bits[..end - 1] + [bits[end - 1]]
-  }
+  if end > 0 { rank_is_count(bits, bit, end - 1) }
 }
 
 pub proof fn ranks_add_up(bits: [Bool], end: Int) {
@@ -42,14 +39,6 @@ pub proof fn ranks_add_up(bits: [Bool], end: Int) {
   claim rank(bits, true, end) + rank(bits, false, end) == end
 
   if end > 0 { ranks_add_up(bits, end - 1) }
-}
-
-pub proof fn counts_add_up(bits: [Bool]) {
-  claim bits.count_of(true) + bits.count_of(false) == bits.size
-
-  rank_is_count(bits, true, bits.size)
-  rank_is_count(bits, false, bits.size)
-  ranks_add_up(bits, bits.size)
 }
 
 pub proof fn rank_grows(bits: [Bool], bit: Bool, a: Int, b: Int) {
@@ -74,8 +63,5 @@ pub proof fn rank_in_part(words: Words, bits: [Bool], bit: Bool, start: Int, cou
   decreases count
   claim rank(bits, bit, start + count) == rank(bits, bit, start) + count_to(words, bit, count)
 
-  if count > 0 {
-    rank_in_part(words, bits, bit, start, count - 1)
-    prove bit_of(words, count - 1) == bit_at(bits, start + (count - 1))
-  }
+  if count > 0 { rank_in_part(words, bits, bit, start, count - 1) }
 }

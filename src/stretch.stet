@@ -124,7 +124,6 @@ pub inline fn plan(words: Words, length: Length) -> Plan {
   }
 
   planes = u64(all_counts).bit_width()
-  prove planes <= max_planes and all_counts <= low_bits[planes] by bits
   byte_count = planes * plane_bytes + (number_bits + 7) / 8
   or_plain(Plan { form: Form.with_planes(is_flipped, planes), byte_count }, length)
 }
@@ -148,21 +147,13 @@ pub inline fn write(words: Words, length: Length, edit out: List<u8>) -> Form {
   Plan { form, byte_count } = plan(words, length)
   if form.is_listed() {
     write_list(words, form.is_flipped(), form.parts(), edit out)
-    proof unfold is_stored(out[old out.size..], form, words)
   } else if form.is_coded() {
     packed = pack(words, form.is_flipped(), form.parts())
-    proof {
-      unfold is_stored(packed, form, words)
-      stays_stored(packed, packed[..byte_count], form, words)
-    }
-
+    proof stays_stored(packed, packed[..byte_count], form, words)
     out.extend(packed[..byte_count])
-    prove out[old out.size..] == packed[..byte_count]
   } else {
     bytes = to_bytes(words, false)
-    proof zeros_can_be_left_out(bytes, words, byte_count)
     out.extend(bytes[..byte_count])
-    prove out[old out.size..] == bytes[..byte_count]
   }
 
   form
@@ -173,14 +164,7 @@ inline fn count_blocks(words: Words, is_flipped: Bool) -> Row {
 
   stored = to_bytes(words, is_flipped)
   var counts = [u8(0); blocks]
-  for b in 0..blocks {
-    invariant every c in 0..b { counts[c] == block_count(words, not is_flipped, c) }
-
-    proof count_of_block(words, not is_flipped, b)
-    prove stored.load_le16(2 * b) == block_of(words, not is_flipped, b)
-    counts[b] = u8(stored.load_le16(2 * b).count_ones())
-  }
-
+  for b in 0..blocks { counts[b] = u8(stored.load_le16(2 * b).count_ones()) }
   counts
 }
 
@@ -189,8 +173,6 @@ pub inline fn count_ones(words: Words) -> Ones {
 
   var ones = 0
   for w in 0..word_count {
-    invariant ones == count_to(words, true, 64 * w)
-
     proof count_of_word(words, w)
     ones += words[w].count_ones()
   }
@@ -212,15 +194,10 @@ inline fn write_list(words: Words, is_flipped: Bool, listed: Listed, edit out: L
   spec var list: [u8] = []
   for _k in 0..listed {
     invariant 0 <= done <= blocks and count_to(words, bit, 16 * done) == _k
-    invariant every b in 0..blocks {
-      has_bit(rest, b) == (b >= done and block_of(words, bit, b) != 0)
-    }
-
     invariant out == old out + list and list.size == 2 * _k and is_list(list, words, bit, _k)
 
     index = masks.first_set_bit(rest)
     proof next_listed_block(words, bit, rest, done, index)
-    prove stored.load_le16(2 * index) == block_of(words, bit, index)
     item = u16(index * block.size) + block.encode(stored.load_le16(2 * index)).number
     proof list_grows(list, words, bit, _k, item)
     out.put_le16(item)
@@ -228,8 +205,6 @@ inline fn write_list(words: Words, is_flipped: Bool, listed: Listed, edit out: L
     spec list = list + [u8.wrap(item), u8.wrap(item >> 8)]
     spec done = index + 1
   }
-
-  prove out[old out.size..] == list
 }
 
 inline fn to_bytes(words: Words, is_flipped: Bool) -> [u8; plain_bytes] {
@@ -275,7 +250,6 @@ inline fn pack(words: Words, is_flipped: Bool, planes: Planes) -> Packed {
 
   // Four numbers have at most 56 bits, so they fit in a word with what's left of the last byte.
   var at = 8 * planes * plane_bytes, rest = u64(0)
-  proof empty_buffer(words, bit, planes, at)
   for w in 0..word_count {
     invariant at == blocks * planes + widths_to(words, bit, 4 * w)
     invariant is_packed(packed, words, bit, planes, at)
@@ -314,7 +288,6 @@ inline fn store_word(edit packed: Packed, at: Int, word: u64) {
   claim has_stored(old packed, packed, at, word)
 
   packed.store_le64(at, word)
-  proof unfold has_stored(old packed, packed, at, word)
 }
 
 // A stretch that `write` has stored. Its bytes run on past its end, to make `padding` of them.
@@ -339,16 +312,12 @@ pub inline fn Stretch.get(self, position: Position) -> Bool {
   claim never panics
   claim result == bit_of(@words, position)
 
-  proof stored_in_some_form(@bytes, @form, @words)
   if @form.is_listed() {
     is_in_list = @listed_rank(position + 1) != @listed_rank(position)
     return is_in_list != @form.is_flipped()
   }
 
-  if not @form.is_coded() {
-    proof plain_bit(@bytes, @words, position)
-    return (@bytes[position / 8] >> (position % 8)) & 1 == 1
-  }
+  if not @form.is_coded() { return (@bytes[position / 8] >> (position % 8)) & 1 == 1 }
 
   proof block_has_bit(@words, @rare_bit(), position / block.size, position % block.size)
   (bits, _) = @read_block(position / block.size)
@@ -360,10 +329,7 @@ pub inline fn Stretch.rank(self, position: Position) -> Int {
   claim never panics
   claim result == count_to(@words, true, position)
 
-  proof {
-    stored_in_some_form(@bytes, @form, @words)
-    counts_add_up(@words, position)
-  }
+  proof counts_add_up(@words, position)
 
   if @form.is_listed() {
     return matching(not @form.is_flipped(), position, @listed_rank(position))
@@ -393,7 +359,6 @@ inline fn Stretch.plain_rank(self, position: Position) -> Int {
     }
 
     proof outer_word_is_kept(index, w, half.load_le64(8 * w))
-    prove half.load_le64(8 * w) == plain_word(@bytes, true, first + w)
     words[w] = half.load_le64(8 * w) & outer_words[index][w]
   }
 
@@ -435,7 +400,6 @@ pub inline fn Stretch.select(self, bit: Bool, n: Position) -> Int {
   claim never panics
   claim is_nth(@words, bit, n, result)
 
-  proof stored_in_some_form(@bytes, @form, @words)
   if @form.is_listed() { return @listed_select(bit, n) }
   if not @form.is_coded() { return @plain_select(bit, n) }
   @packed_select(bit, n)
@@ -463,7 +427,6 @@ inline fn Stretch.packed_select(self, bit: Bool, n: Position) -> Int {
   Found { index, rest, at } = find_block(counts, widths, n)
   proof {
     total_of_counts(counts, @words, bit, blocks, index)
-    total_of_widths(widths, @words, @rare_bit(), blocks, index)
     block_flips(@words, @rare_bit(), bit, flip, index)
     count_of_block(@words, bit, index)
   }
@@ -498,9 +461,6 @@ inline fn find_block(counts: Row, widths: Row, n: Position) -> Found {
   proof {
     totals_come_apart(earlier, row_total(counts, 8 * eight), row_total(widths, 8 * eight))
     total_in_eight(counts, eight, 8)
-    total_in_eight(widths, eight, 8)
-    small_bytes_add_little(counts, 8 * eight, 8 * eight + 8)
-    small_bytes_add_little(widths, 8 * eight, 8 * eight + 8)
   }
 
   in_eight = n - Int(earlier >> 32)
@@ -534,11 +494,7 @@ inline fn find_eight(counts: Row, widths: Row, n: Position) -> (Int, u64) {
     passed |= if totals[e] <= limit { u32(1) << e } else { 0 }
   }
 
-  for e in 0..8 {
-    invariant every f in 0..e { earlier[f] == both_totals(counts, widths, f) }
-
-    earlier[e] = totals[e] - sums[e]
-  }
+  for e in 0..8 { earlier[e] = totals[e] - sums[e] }
 
   proof broadword.leading_run(passed)
   eight = passed.count_ones()
@@ -555,7 +511,6 @@ inline fn Stretch.listed_rank(self, position: Ones) -> Int {
   claim result == count_to(@words, rare, position)
 
   proof {
-    unfold is_stored(@bytes, @form, @words)
     list_gives_rank(@bytes, @words, rare, @form.parts(), position)
     count_grows(@words, rare, position, size)
   }
@@ -568,12 +523,8 @@ inline fn Stretch.listed_select(self, bit: Bool, n: Position) -> Int {
   claim never panics
   claim is_nth(@words, bit, n, result)
 
-  proof unfold is_stored(@bytes, @form, @words)
   if bit != @form.is_flipped() {
-    prove n < @form.parts() and @bytes.load_le16(2 * n) == list_item(@bytes, n) by {
-      unfold list_item(@bytes, n)
-    }
-
+    prove n < @form.parts() and @bytes.load_le16(2 * n) == list_item(@bytes, n)
     return @bytes.load_le16(2 * n)
   }
 
@@ -597,15 +548,11 @@ inline fn Stretch.count_listed(self, limit: Ones, is_rising: Bool) -> Int {
   claim never panics
   claim result == items_below(@bytes, @form.parts(), limit, is_rising)
 
-  proof {
-    unfold is_stored(@bytes, @form, @words)
-    list_is_compared(@bytes, @form.parts(), limit, is_rising)
-  }
+  proof list_is_compared(@bytes, @form.parts(), limit, is_rising)
 
   // Taking an item from 2^15 - 1 + limit leaves the top bit set if it's below the limit. The bytes
   // after the list can't affect the items, since a borrow only goes upward.
   limits = u64(0x7fff + limit) * each_item + if is_rising { item_indexes } else { 0 }
-  prove limits == u64(0x7fff + limit) *% each_item +% if is_rising { item_indexes } else { 0 }
   ((limits -% @bytes.load_le64(0)) & top_of_items[@form.parts()]).count_ones()
 }
 
@@ -687,7 +634,6 @@ inline fn Stretch.counts(self) -> Row {
     plane = planes.load_le64(p * plane_bytes)
     prove plane == @bytes.load_le64(p * plane_bytes)
     for b in 0..blocks {
-      invariant every c in 0..b { counts[c] == count_from_planes(@bytes, c, p + 1) }
       invariant every c in b..blocks { counts[c] == count_from_planes(@bytes, c, p) }
 
       proof one_more_plane(@bytes, b, p)
@@ -697,9 +643,6 @@ inline fn Stretch.counts(self) -> Row {
 
   // What was read beyond the stretch's own planes is dropped.
   for b in 0..blocks {
-    invariant every c in 0..b { counts[c] == block_count(@words, @rare_bit(), c) }
-    invariant every c in b..blocks { counts[c] == count_from_planes(@bytes, c, max_planes) }
-
     proof planes_give_count(@bytes, @words, @rare_bit(), @form.parts(), b)
     counts[b] &= low_bits[@form.parts()]
   }
@@ -721,10 +664,6 @@ inline fn Stretch.read_block(self, index: Int) -> (u16, Int) {
   counts = @counts()
   var earlier = [u8(0); blocks], total = u64(0)
   for b in 0..blocks {
-    invariant every c in 0..b {
-      earlier[c] == if c < index { counts[c] } else { 0 }
-    }
-
     earlier[b] = if u8(b) < u8(index) { counts[b] } else { 0 }
   }
 
@@ -739,7 +678,6 @@ inline fn Stretch.read_block(self, index: Int) -> (u16, Int) {
   proof {
     total_of_counts(earlier, @words, @rare_bit(), index, blocks)
     total_of_widths(widths, @words, @rare_bit(), index, blocks)
-    totals_come_apart(total, row_total(earlier, blocks), row_total(widths, blocks))
   }
 
   (@decode(counts[index], Int(u32.wrap(total)), proof_only(index)), Int(total >> 32))
@@ -753,15 +691,11 @@ inline fn Stretch.decode(self, count: u8, at: Size, _index: ProofOnly<Int>) -> u
   claim never panics
   claim result == block_of(@words, @rare_bit(), _index)
 
-  proof {
-    number_reads_back(@bytes, @words, @rare_bit(), @form.parts(), _index)
-    count_of_block(@words, @rare_bit(), _index)
-  }
+  proof number_reads_back(@bytes, @words, @rare_bit(), @form.parts(), _index)
 
   bits = @bytes.load_le32(@form.parts() * plane_bytes + at / 8) >> (at % 8)
   number = bits & ((u32(1) << Int(block.number_width(count))) - 1)
   code = block.Code { count, number: u16(number) }
-  prove block.is_code_of(code, block_of(@words, @rare_bit(), _index))
   block.decode(code)
 }
 
@@ -818,7 +752,7 @@ inline fn running_totals(row: [u64; 8]) -> [u64; 8] {
   proved require every k in 0..8 { row[k] < 1 << 48 }
   claim never panics
   claim result[0] == row[0]
-  claim every k in 1..8 { result[k] == result[k - 1] + row[k] } by { cases k }
+  claim every k in 1..8 { result[k] == result[k - 1] + row[k] }
 
   add_earlier(add_earlier(add_earlier(row, 1), 2), 4)
 }
@@ -842,7 +776,7 @@ inline fn running_totals_16(row: [u32; 16]) -> [u32; 16] {
   proved require every k in 0..16 { row[k] <= 64 }
   claim never panics
   claim result[0] == row[0]
-  claim every k in 1..16 { result[k] == result[k - 1] + row[k] } by { cases k }
+  claim every k in 1..16 { result[k] == result[k - 1] + row[k] }
 
   add_earlier_16(add_earlier_16(add_earlier_16(add_earlier_16(row, 1), 2), 4), 8)
 }

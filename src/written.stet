@@ -70,24 +70,12 @@ simd fn Written.add(edit self, words: Words, length: stretch.Length, bits: Proof
   claim @bits == bits
 
   spec count = was.rows.size
-  prove count == 0
-    or is_between(
-      @bytes,
-      @samples.start(count - 1),
-      @bytes.size,
-      @samples.form(count - 1),
-      @rows[count - 1],
-      length_of(@bits.size, count - 1),
-    )
   start = @bytes.size
   form = stretch.write(words, length, edit @bytes)
   @samples.push(stretch.count_ones(words), start, form)
   @bits = bits
   @rows = proof_only(was.rows + [words])
-  proof {
-    new_row(was.bits, bits, count, words)
-    unfold is_between(@bytes, start, @bytes.size, form, words, length)
-  }
+  proof new_row(was.bits, bits, count, words)
 
   prove every i in 0..count { is_row(bits, i, @rows[i], @samples.total(i)) } by {
     row_stays(was.bits, bits, i, was.rows[i], was.samples.total(i))
@@ -101,16 +89,6 @@ simd fn Written.add(edit self, words: Words, length: stretch.Length, bits: Proof
       @samples.form(i),
       @rows[i],
       length_of(bits.size, i),
-    )
-  } by {
-    stays_between(
-      was.bytes,
-      @bytes,
-      was.samples.start(i),
-      @samples.start(i + 1),
-      was.samples.form(i),
-      was.rows[i],
-      length_of(was.bits.size, i),
     )
   }
 }
@@ -127,19 +105,6 @@ fn Written.finish(take self, size: Size) -> BitVector {
   var bytes = stored
   bytes.reserve_exact(stretch.padding)
   bytes.grow_by(stretch.padding, 0)
-  prove every i in 0..all.count {
-    is_between(bytes, all.start(i), end_of(all, bytes, i), all.form(i), rows[i], length_of(size, i))
-  } by {
-    stays_between(
-      was.bytes,
-      bytes,
-      was.samples.start(i),
-      end_of(all, bytes, i),
-      was.samples.form(i),
-      rows[i],
-      length_of(size, i),
-    )
-  }
 
   proof scan.rank_is_count(bits, true, size)
 

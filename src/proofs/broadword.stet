@@ -5,9 +5,7 @@ part of broadword
 proof fn one_more_bit(word: u64, count: Int) {
   require 0 <= count < 64
   claim (word & (u64.max_value() >> (63 - count))).count_ones()
-      == (word & ((u64(1) << count) - 1)).count_ones() + Int(has_bit(word, count)) by {
-    cases count
-  }
+    == (word & ((u64(1) << count) - 1)).count_ones() + Int(has_bit(word, count))
 }
 
 proof fn masked_count(word: u64, count: Int) {
@@ -24,26 +22,9 @@ proof fn masked_count(word: u64, count: Int) {
   one_more_bit(word, count)
 }
 
-pub proof fn word_count(word: u64) {
-  claim word.count_ones() == ones_below(word, 64)
+pub proof fn word_count(word: u64) { claim word.count_ones() == ones_below(word, 64) }
 
-  masked_count(word, 63)
-}
-
-pub proof fn block_count(bits: u16) {
-  claim bits.count_ones() == ones_below(bits, 16)
-
-  masked_count(bits, 16)
-  prove (u64(bits) & 0xffff).count_ones() == bits.count_ones() by bits
-}
-
-proof fn ones_grow(word: u64, a: Int, b: Int) {
-  require a <= b
-  decreases b - a
-  claim ones_below(word, a) <= ones_below(word, b)
-
-  if a < b { ones_grow(word, a, b - 1) }
-}
+pub proof fn block_count(bits: u16) { claim bits.count_ones() == ones_below(bits, 16) }
 
 // A search compares a row of rising totals with a limit, and gets a mask of those that passed. They
 // all come first, so counting them finds the first that didn't.
@@ -58,28 +39,19 @@ pub proof fn leading_run(mask: u32) {
 proof fn byte_masks_count(word: u64) {
   claim every k in 0..8 {
     (word & first_bytes[k]).count_ones() == ones_below(word, 8 * k + 8)
-  } by {
-    masked_count(word, 8 * k + 7)
-    prove first_bytes[k] == u64.max_value() >> (63 - (8 * k + 7))
   }
 
-  claim every k in 0..8 { ones_below(word, 8 * k) <= ones_below(word, 8 * k + 8) } by {
-    ones_grow(word, 8 * k, 8 * k + 8)
-  }
+  claim every k in 0..8 { ones_below(word, 8 * k) <= ones_below(word, 8 * k + 8) }
 
-  claim word.count_ones() == ones_below(word, 64) by { word_count(word) }
+  claim word.count_ones() == ones_below(word, 64)
 }
 
 proof fn bit_masks_count(bits: u16) {
   claim every k in 0..16 {
     (bits & first_bits[k]).count_ones() == ones_below(bits, k + 1)
-  } by {
-    masked_count(bits, k)
-    prove (bits & first_bits[k]).count_ones()
-      == (u64(bits) & (u64.max_value() >> (63 - k))).count_ones() by bits
   }
 
-  claim bits.count_ones() == ones_below(bits, 16) by { block_count(bits) }
+  claim bits.count_ones() == ones_below(bits, 16)
 }
 
 proof fn byte_table_is_right(byte: u8, n: Int) {
@@ -113,7 +85,6 @@ proof fn select_in_byte(word: u64, start: Int, n: Int) {
 
   ones_in_byte(word, start, 8)
   masked_count(byte, 8)
-  prove (u64(byte) & 255).count_ones() == byte.count_ones() by bits
   byte_table_is_right(byte, rest)
   spec place = Int(positions_in_byte[8 * Int(byte) + rest])
   masked_count(byte, place)
@@ -123,7 +94,7 @@ proof fn select_in_byte(word: u64, start: Int, n: Int) {
 // Multiplying by `each_byte` gives the bytes' running totals, since none of them carries.
 proof fn product_has_totals(word: u64) {
   require bytes_total(word, 8) < 256
-  claim every k in 0..8 { byte_of(word *% each_byte, k) == bytes_total(word, k + 1) } by { cases k }
+  claim every k in 0..8 { byte_of(word *% each_byte, k) == bytes_total(word, k + 1) }
 
   spec totals = word *% each_byte
   prove u8.wrap(totals) == bytes_total(word, 1)

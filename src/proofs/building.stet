@@ -15,7 +15,6 @@ proof fn new_row(bits: [Bool], more: [Bool], index: Int, words: Words) {
   scan.later_bits_keep_rank(bits, more, bits.size)
   scan.rank_in_part(words, more, true, bits.size, stretch.size)
   scan.rank_grows(more, true, more.size, bits.size + stretch.size)
-  unfold is_row(more, index, words, before)
 }
 
 proof fn row_stays(bits: [Bool], more: [Bool], index: Int, words: Words, ones_before: Int) {
@@ -23,36 +22,6 @@ proof fn row_stays(bits: [Bool], more: [Bool], index: Int, words: Words, ones_be
     (index + 1) * stretch.size <= bits.size,
     is_row(bits, index, words, ones_before)
   claim is_row(more, index, words, ones_before)
-
-  scan.later_bits_keep_rank(bits, more, index * stretch.size)
-  unfold is_row(bits, index, words, ones_before)
-  unfold is_row(more, index, words, ones_before)
-}
-
-proof fn stays_between(
-  bytes: [u8],
-  more: [u8],
-  start: Int,
-  end: Int,
-  form: Form,
-  words: Words,
-  length: Int,
-) {
-  require bytes.is_prefix_of(more), is_between(bytes, start, end, form, words, length)
-  claim is_between(more, start, end, form, words, length)
-
-  prove more[start..end] == bytes[start..end]
-
-  unfold is_between(bytes, start, end, form, words, length)
-  unfold is_between(more, start, end, form, words, length)
-}
-
-proof fn zero_words_have_no_bits(words: Words) {
-  require every w in 0..stretch.word_count { words[w] == 0 }
-  claim every p in 0..stretch.size { not bit_of(words, p) } by {
-    zero_has_no_bits()
-    unfold bit_of(words, p)
-  }
 }
 
 proof fn combined_bit(a: u64, b: u64, k: Int) {
@@ -91,57 +60,10 @@ proof fn range_is_set(before: Words, after: Words, start: Int, end: Int, p: Int)
       prove range_mask(start, end, p / 64) == (u64.max_value() <<% low) & (u64.max_value() >> high)
       shifted_bit(0, low, p % 64)
       shifted_bit(0, high, p % 64)
-      combined_bit(u64.max_value() <<% low, u64.max_value() >> high, p % 64)
     }
   }
 
   combined_bit(before[p / 64], range_mask(start, end, p / 64), p % 64)
-  unfold bit_of(before, p)
-  unfold bit_of(after, p)
-}
-
-proof fn low_bits_are_kept(word: u64, count: Int) {
-  require 1 <= count <= 64
-  claim every k in 0..64 {
-    has_bit(word & (u64.max_value() >> (64 - count)), k) == (k < count and has_bit(word, k))
-  } by {
-    shifted_bit(0, 64 - count, k)
-    combined_bit(word, u64.max_value() >> (64 - count), k)
-  }
-}
-
-// As much of a word as fits is added at `at`.
-proof fn word_is_added(before: Words, after: Words, at: Int, word: u64) {
-  require 0 <= at < stretch.size
-  require every w in 0..stretch.word_count {
-    after[w] == if w == at / 64 { before[w] | (word <<% (at % 64)) } else { before[w] }
-  }
-
-  claim every p in 0..stretch.size {
-    bit_of(after, p) == (bit_of(before, p) or (p / 64 == at / 64 and has_bit(word, p - at)))
-  } by {
-    shifted_bit(word, at % 64, p % 64)
-    combined_bit(before[p / 64], word <<% (at % 64), p % 64)
-    unfold bit_of(before, p)
-    unfold bit_of(after, p)
-  }
-}
-
-// What's left of a word, after its first `used` bits, becomes word `index`.
-proof fn word_is_carried(before: Words, after: Words, index: Int, word: u64, used: Int) {
-  require 0 <= used < 64
-  require every w in 0..stretch.word_count {
-    after[w] == if w == index { word >> used } else { before[w] }
-  }
-
-  claim every p in 0..stretch.size {
-    bit_of(after, p)
-      == if p / 64 == index { has_bit(word, p % 64 + used) } else { bit_of(before, p) }
-  } by {
-    shifted_bit(word, used, p % 64)
-    unfold bit_of(before, p)
-    unfold bit_of(after, p)
-  }
 }
 
 // Whether a row's bits from `start` on are those of a word.
@@ -168,12 +90,6 @@ proof fn pending_takes_word(
   }
 
   claim after.holds(fitted, bits.size - at)
-
-  word_is_added(before.words, after.words, at, word)
-  prove every p in 0..stretch.size {
-    scan.bit_at(fitted, bits.size - at + p)
-      == (scan.bit_at(bits, bits.size - at + p) or (p / 64 == at / 64 and has_bit(word, p - at)))
-  }
 }
 
 proof fn pending_takes_rest(
@@ -193,14 +109,4 @@ proof fn pending_takes_rest(
   }
 
   claim after.holds(all, fitted.size - at)
-
-  word_is_carried(before.words, after.words, at / 64, word, used)
-  prove every p in 0..stretch.size {
-    scan.bit_at(all, fitted.size - at + p)
-      == if p / 64 == at / 64 {
-        has_bit(word, p % 64 + used)
-      } else {
-        scan.bit_at(fitted, fitted.size - at + p)
-      }
-  }
 }

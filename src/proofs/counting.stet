@@ -26,27 +26,14 @@ proof fn count_in_word(words: Words, bit: Bool, start: Int, word: u64, count: In
   claim count_to(words, bit, start + count)
     == count_to(words, bit, start) + broadword.ones_below(word, count)
 
-  if count > 0 {
-    count_in_word(words, bit, start, word, count - 1)
-    prove has_bit(word, count - 1) == (bit_of(words, start + (count - 1)) == bit)
-  }
-}
-
-proof fn word_has_bits(words: Words, w: Int) {
-  require 0 <= w < word_count
-  claim every k in 0..64 { has_bit(words[w], k) == bit_of(words, 64 * w + k) } by {
-    prove (64 * w + k) / 64 == w and (64 * w + k) % 64 == k
-    unfold bit_of(words, 64 * w + k)
-  }
+  if count > 0 { count_in_word(words, bit, start, word, count - 1) }
 }
 
 proof fn count_of_word(words: Words, w: Int) {
   require 0 <= w < word_count
   claim count_to(words, true, 64 * w + 64) == count_to(words, true, 64 * w) + words[w].count_ones()
 
-  word_has_bits(words, w)
   count_in_word(words, true, 64 * w, words[w], 64)
-  broadword.word_count(words[w])
 }
 
 proof fn quarter_has_bit(word: u64, bit: Bool, q: Int, k: Int) {
@@ -60,23 +47,12 @@ proof fn block_has_bit(words: Words, bit: Bool, b: Int, k: Int) {
   claim has_bit(block_of(words, bit, b), k) == (bit_of(words, 16 * b + k) == bit)
 
   quarter_has_bit(words[b / 4], bit, b % 4, k)
-  prove (16 * b + k) / 64 == b / 4 and (16 * b + k) % 64 == 16 * (b % 4) + k
-  unfold bit_of(words, 16 * b + k)
-  unfold block_of(words, bit, b)
 }
 
 proof fn count_in_block(words: Words, bit: Bool, b: Int, count: Int) {
   require 0 <= b < blocks, 0 <= count <= 16
   claim count_to(words, bit, 16 * b + count)
     == count_to(words, bit, 16 * b) + broadword.ones_below(block_of(words, bit, b), count)
-
-  prove every k in 0..count {
-    has_bit(block_of(words, bit, b), k) == (bit_of(words, 16 * b + k) == bit)
-  } by {
-    block_has_bit(words, bit, b, k)
-  }
-
-  count_in_word(words, bit, 16 * b, block_of(words, bit, b), count)
 }
 
 proof fn count_of_block(words: Words, bit: Bool, b: Int) {
@@ -85,9 +61,7 @@ proof fn count_of_block(words: Words, bit: Bool, b: Int) {
   claim count_to(words, bit, 16 * b + 16)
     == count_to(words, bit, 16 * b) + block_count(words, bit, b)
 
-  unfold block_count(words, bit, b)
   count_in_block(words, bit, b, 16)
-  broadword.block_count(block_of(words, bit, b))
 }
 
 proof fn empty_blocks_add_nothing(words: Words, bit: Bool, first: Int, end: Int) {
@@ -98,7 +72,6 @@ proof fn empty_blocks_add_nothing(words: Words, bit: Bool, first: Int, end: Int)
   if first < end {
     empty_blocks_add_nothing(words, bit, first, end - 1)
     count_of_block(words, bit, end - 1)
-    prove block_of(words, bit, end - 1) == 0
   }
 }
 

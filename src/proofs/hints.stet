@@ -2,17 +2,6 @@
 
 part of hints
 
-proof fn lies_between_hints(n: Size, shift: Shift) {
-  claim 0 <= n >> shift <= n and (n >> shift) << shift <= n < ((n >> shift) + 1) << shift by {
-    cases shift
-  }
-}
-
-proof fn next_hint(at: Int, shift: Shift) {
-  require at >= 0
-  claim (at + 1) << shift == (at << shift) + (1 << shift) by { cases shift }
-}
-
 // The part of a stretch that has the bit with `rest` like it before it, if its `count` are even.
 spec fn part_of(rest: Int, count: Int) -> Int {
   opaque
@@ -27,14 +16,6 @@ spec fn place_of(samples: Samples, bit: Bool, n: Int, index: Int) -> Int {
   index * parts + part_of(n - before, samples.before(bit, index + 1) - before)
 }
 
-proof fn parts_rise(a: Int, b: Int, count: Int) {
-  require 0 <= a <= b < count
-  claim part_of(a, count) <= part_of(b, count)
-
-  unfold part_of(a, count)
-  unfold part_of(b, count)
-}
-
 // Whether each place is that of its bit, and none is before the last.
 spec fn are_places(places: [u32], shift: Shift, samples: Samples, bit: Bool, count: Int) -> Bool {
   0 <= count <= places.size
@@ -46,16 +27,4 @@ spec fn are_places(places: [u32], shift: Shift, samples: Samples, bit: Bool, cou
 proof fn places_rise(samples: Samples, bit: Bool, a: Int, first: Int, b: Int, second: Int) {
   require a <= b, first <= second, samples.holds(bit, a, first), samples.holds(bit, b, second)
   claim place_of(samples, bit, a, first) <= place_of(samples, bit, b, second)
-
-  spec before = samples.before(bit, first)
-  if first == second {
-    parts_rise(a - before, b - before, samples.before(bit, first + 1) - before)
-  }
-}
-
-pub proof fn guess_is_a_stretch(hints: Hints, samples: Samples, bit: Bool, guess: Int) {
-  require hints.are_for(samples, bit), hints.reach(guess), samples.count > 0
-  claim guess < samples.count
-
-  unfold hints.are_for(samples, bit)
 }

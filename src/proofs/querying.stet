@@ -10,9 +10,6 @@ proof fn stretch_has_bits(vector: BitVector, index: Int, bit: Bool, count: Int) 
     == vector.samples.before(bit, index) + stretch.count_to(words, bit, count)
   claim if count < stretch.size { bit_of(words, count) == scan.bit_at(vector.bits, position) }
 
-  prove is_row(vector.bits, index, words, vector.samples.total(index))
-  unfold is_row(vector.bits, index, words, vector.samples.total(index))
-  scan.rank_in_part(words, vector.bits, bit, index * stretch.size, count)
   scan.ranks_add_up(vector.bits, index * stretch.size)
 }
 
@@ -23,9 +20,7 @@ proof fn samples_give_count(vector: BitVector, index: Int, bit: Bool) {
 
   stretch_has_bits(vector, index, true, stretch.size)
   stretch.counts_add_up(vector.rows[index], stretch.size)
-  if index + 1 < vector.rows.size {
-    stretch_has_bits(vector, index + 1, true, 0)
-  } else {
+  if index + 1 < vector.rows.size {} else {
     scan.rank_is_count(vector.bits, true, vector.size)
     scan.rank_grows(vector.bits, true, vector.size, index * stretch.size + stretch.size)
   }
@@ -42,8 +37,6 @@ proof fn query_sees_stretch(vector: BitVector, index: Int) {
     and stretch.is_stored(vector.bytes[start..start + stretch.padding], form, words)
 
   spec (end, length) = (end_of(vector.samples, vector.bytes, index), length_of(vector.size, index))
-  prove is_between(vector.bytes, start, end, form, words, length)
-  unfold is_between(vector.bytes, start, end, form, words, length)
   ends_before_padding(vector, index)
   stretch.stays_stored(
     vector.bytes[start..end],
@@ -58,10 +51,7 @@ proof fn ends_before_padding(vector: BitVector, index: Int) {
   decreases vector.rows.size - index
   claim end_of(vector.samples, vector.bytes, index) <= vector.bytes.size - stretch.padding
 
-  if index + 1 < vector.rows.size {
-    ends_before_padding(vector, index + 1)
-    coded_only_when_smaller(vector, index + 1)
-  }
+  if index + 1 < vector.rows.size { ends_before_padding(vector, index + 1) }
 }
 
 // A bit that a scan finds isn't one of the zeros that fill out the last stretch.
@@ -70,6 +60,4 @@ proof fn found_bit_is_in_row(bits: [Bool], bit: Bool, n: Int, position: Int) {
   claim position < bits.size and bits[position] == bit and bits[..position].count_of(bit) == n
 
   scan.rank_is_count(bits, bit, bits.size)
-  if position >= bits.size { scan.rank_grows(bits, bit, bits.size, position) }
-  scan.rank_is_count(bits, bit, position)
 }

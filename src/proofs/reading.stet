@@ -2,14 +2,6 @@
 
 part of stretch
 
-proof fn plain_bit(bytes: [u8], words: Words, position: Int) {
-  require bytes.size == padding, is_plain(bytes, words), 0 <= position < size
-  claim ((bytes[position / 8] >> (position % 8)) & 1 == 1) == bit_of(words, position)
-
-  unfold stored_bit(bytes, position)
-  prove stored_bit(bytes, position) == bit_of(words, position)
-}
-
 // Word w of a plain stretch, with a one wherever its bit equals `bit`.
 spec fn plain_word(bytes: [u8], bit: Bool, w: Int) -> u64 {
   if bytes.size != padding or w < 0 or w >= word_count { return 0 }
@@ -27,7 +19,6 @@ proof fn plain_word_has_bit(bytes: [u8], words: Words, bit: Bool, w: Int, k: Int
 
   loaded_bit(bytes, 8 * w, k)
   flipped_bit(bytes.load_le64(8 * w), k)
-  prove stored_bit(bytes, 64 * w + k) == bit_of(words, 64 * w + k)
 }
 
 proof fn count_in_plain_word(bytes: [u8], words: Words, bit: Bool, w: Int, count: Int) {
@@ -42,17 +33,12 @@ proof fn count_in_plain_word(bytes: [u8], words: Words, bit: Bool, w: Int, count
     plain_word_has_bit(bytes, words, bit, w, k)
   }
 
-  count_in_word(words, bit, 64 * w, word, count)
   broadword.word_count(word)
 }
 
 proof fn outer_word_is_kept(index: Int, w: Int, word: u64) {
   require 0 <= index < word_count, 0 <= w < 8
   claim word & outer_words[index][w] == if is_outer(index, w) { word } else { 0 }
-
-  prove outer_words[index][w] == if is_outer(index, w) { u64.max_value() } else { 0 } by {
-    cases index, w
-  }
 }
 
 spec fn is_outer(index: Int, w: Int) -> Bool {
@@ -63,12 +49,6 @@ spec fn is_outer(index: Int, w: Int) -> Bool {
 proof fn nth_is_before(words: Words, bit: Bool, n: Int, nth: Int, position: Int) {
   require is_nth(words, bit, n, nth)
   claim (nth < position) == (n < count_to(words, bit, position))
-
-  if nth < position {
-    count_grows(words, bit, nth + 1, position)
-  } else {
-    count_grows(words, bit, position, nth)
-  }
 }
 
 // Where the nth bit of some kind is, if that's before `end`.
@@ -99,10 +79,7 @@ proof fn list_gives_rank(bytes: [u8], words: Words, bit: Bool, listed: Int, posi
   decreases listed
   claim items_below(bytes, listed, position, false) == min(listed, count_to(words, bit, position))
 
-  if listed > 0 {
-    list_gives_rank(bytes, words, bit, listed - 1, position)
-    nth_is_before(words, bit, listed - 1, list_item(bytes, listed - 1), position)
-  }
+  if listed > 0 { list_gives_rank(bytes, words, bit, listed - 1, position) }
 }
 
 proof fn list_gives_select(bytes: [u8], words: Words, bit: Bool, listed: Int, n: Int, nth: Int) {
@@ -113,26 +90,8 @@ proof fn list_gives_select(bytes: [u8], words: Words, bit: Bool, listed: Int, n:
   if listed > 0 {
     spec item = list_item(bytes, listed - 1)
     list_gives_select(bytes, words, bit, listed - 1, n, nth)
-    nth_is_before(words, bit, listed - 1, item, nth)
     nth_is_before(words, not bit, n, nth, item)
     counts_add_up(words, item)
-  }
-}
-
-spec fn lane(word: u64, k: Int) -> Int {
-  require 0 <= k < 4
-
-  u16.wrap(word >> (16 * k))
-}
-
-proof fn lanes_are_compared(items: u64, listed: Int, limit: Int, is_rising: Bool, k: Int) {
-  require 0 <= k < listed <= max_listed, 0 <= limit <= size
-  require every j in 0..4 { j >= listed or lane(items, j) < size }
-
-  spec limits = u64(0x7fff + limit) *% each_item +% if is_rising { item_indexes } else { 0 }
-  claim has_bit(limits -% items, 16 * k + 15)
-      == (lane(items, k) < limit + if is_rising { k } else { 0 }) by {
-    cases k, is_rising
   }
 }
 
@@ -152,20 +111,11 @@ proof fn list_is_compared(bytes: [u8], listed: Int, limit: Int, is_rising: Bool)
   spec limits = u64(0x7fff + limit) *% each_item +% if is_rising { item_indexes } else { 0 }
   spec items = bytes.load_le64(0)
   claim ((limits -% items) & top_of_items[listed]).count_ones()
-      == items_below(bytes, listed, limit, is_rising) by {
-    cases listed
-  }
-
-  prove every k in 0..4 { lane(items, k) == list_item(bytes, k) } by {
-    loaded_quarter(bytes, 0, k)
-    unfold list_item(bytes, k)
-  }
+    == items_below(bytes, listed, limit, is_rising)
 
   prove every k in 0..listed {
     has_bit(limits -% items, 16 * k + 15)
       == (list_item(bytes, k) < limit + if is_rising { k } else { 0 })
-  } by {
-    lanes_are_compared(items, listed, limit, is_rising, k)
   }
 
   tops_are_counted(limits -% items, listed)

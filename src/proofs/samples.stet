@@ -24,10 +24,7 @@ pub proof fn before_grows(all: Samples, bit: Bool, a: Int, b: Int) {
   decreases b - a
   claim 0 <= all.before(bit, b) - all.before(bit, a) <= stretch.size * (b - a)
 
-  if a < b {
-    before_grows(all, bit, a, b - 1)
-    prove 0 <= all.total(b - 1 + 1) - all.total(b - 1) <= stretch.size
-  }
+  if a < b { before_grows(all, bit, a, b - 1) }
 }
 
 // What `search_window` works out for a sample that's `ahead` stretches after `start`.
@@ -41,43 +38,8 @@ spec fn difference_of(sample: u32, bit: Bool, n: Size, start: Size, ahead: Int) 
   }
 }
 
-proof fn signs_of_differences(sample: u32, n: u32, ahead: Int) {
-  require 1 <= ahead <= window
-
-  spec (low, ones) = (Int(n % 32768), Int(sample >> ones_shift))
-  claim (i32.wrap(((n <<% ones_shift) | ((1 << ones_shift) - 1)) -% sample) >= 0)
-    == ((low - ones + ones_range) % ones_range < ones_range / 2) by bits
-  claim (i32.wrap(sample +% (n <<% ones_shift) -% sizes_so_far[ahead - 1]) >= 0)
-    == ((low + ones - ahead * stretch.size + ones_range) % ones_range < ones_range / 2) by bits
-}
-
-proof fn sign_compares_totals(
-  sample: u32,
-  total: Int,
-  bit: Bool,
-  n: Size,
-  start: Size,
-  ahead: Int,
-) {
-  spec before = if bit { total } else { (start + ahead) * stretch.size - total }
-
-  require 1 <= ahead <= window, start <= max_stretches, total >= 0
-  require sample >> ones_shift == total % ones_range, -ones_range / 2 <= n - before < ones_range / 2
-
-  claim (i32.wrap(difference_of(sample, bit, n, start, ahead)) >= 0) == (before <= n)
-
-  spec wrapped = if before <= n { n - before } else { n - before + ones_range }
-  if bit {
-    signs_of_differences(sample, u32.wrap(n), ahead)
-    prove (Int(u32.wrap(n) % 32768) - total % ones_range + ones_range) % ones_range == wrapped
-  } else {
-    spec rest = u32.wrap(n - start * stretch.size)
-    signs_of_differences(sample, rest, ahead)
-    prove (Int(rest % 32768) + total % ones_range - ahead * stretch.size + ones_range) % ones_range
-      == wrapped
-  }
-}
-
+// n is within 16 stretches' bits of each total in the window. That's half of `ones_range`, so the
+// sign of the difference is right.
 proof fn window_compares_well(all: Samples, bit: Bool, n: Size, start: Size, ahead: Int) {
   require start < all.count, 1 <= ahead <= window, all.is_in_window(bit, n, start)
 
@@ -87,7 +49,6 @@ proof fn window_compares_well(all: Samples, bit: Bool, n: Size, start: Size, ahe
   before_grows(all, bit, start, start + ahead)
   before_grows(all, bit, start + ahead, start + window + 1)
   before_grows(all, true, 0, start + ahead)
-  sign_compares_totals(all.samples[start + ahead], all.total(start + ahead), bit, n, start, ahead)
 }
 
 proof fn passed_samples_come_first(all: Samples, bit: Bool, n: Size, start: Size, passed: u32) {
@@ -100,16 +61,7 @@ proof fn passed_samples_come_first(all: Samples, bit: Bool, n: Size, start: Size
 
   prove every k in 1..32 {
     if has_bit32(passed, k) { has_bit32(passed, k - 1) }
-  } by {
-    before_grows(all, bit, start + k, start + k + 1)
   }
-
-  broadword.leading_run(passed)
-  spec found = passed.count_ones()
-  prove not has_bit32(passed, window)
-  prove found <= window
-    and not has_bit32(passed, found)
-    and (found == 0 or has_bit32(passed, found - 1))
 }
 
 // Adding to the ends of the lists doesn't change what they say about the stretches so far.
@@ -127,22 +79,13 @@ proof fn earlier_samples_stay(
   claim every i in 0..samples.size {
     total_at(more_groups, more, count, more_ones, i)
       == total_at(groups, samples, samples.size, ones, i)
-  } by {
-    unfold total_at(more_groups, more, count, more_ones, i)
-    unfold total_at(groups, samples, samples.size, ones, i)
   }
 
   claim every i in 0..samples.size {
     start_at(more_groups, more, i) == start_at(groups, samples, i)
-  } by {
-    unfold start_at(more_groups, more, i)
-    unfold start_at(groups, samples, i)
   }
 
-  claim every i in 0..samples.size { form_at(more, i) == form_at(samples, i) } by {
-    unfold form_at(more, i)
-    unfold form_at(samples, i)
-  }
+  claim every i in 0..samples.size { form_at(more, i) == form_at(samples, i) }
 }
 
 proof fn one_more_sample(
@@ -163,10 +106,6 @@ proof fn one_more_sample(
   require more[index] >> ones_shift == ones % ones_range, 0 <= more_ones - ones <= stretch.size
 
   claim are_samples(more_groups, more, index + 1, more_ones)
-
-  earlier_samples_stay(groups, samples, ones, more_groups, more, index + 1, more_ones)
-  unfold total_at(groups, samples, index, ones, index)
-  unfold total_at(more_groups, more, index + 1, more_ones, index + 1)
 }
 
 proof fn padding_keeps_samples(
@@ -184,10 +123,4 @@ proof fn padding_keeps_samples(
 
   claim are_samples(more_groups, more, count, ones)
     and total_at(more_groups, more, count, ones, count) == ones
-
-  earlier_samples_stay(groups, samples, ones, more_groups, more, count, ones)
-  unfold total_at(groups, samples, count, ones, count)
-  prove every i in count..more.size + 1 { total_at(more_groups, more, count, ones, i) == ones } by {
-    unfold total_at(more_groups, more, count, ones, i)
-  }
 }

@@ -11,29 +11,17 @@ proof fn loaded_bit(bytes: [u8], at: Int, k: Int) {
   require 0 <= at, at + 8 <= bytes.size <= 1 << 48, 0 <= k < 64
   claim has_bit(bytes.load_le64(at), k) == stored_bit(bytes, 8 * at + k)
 
-  loaded_word_has_bytes(bytes, at)
   bit_of_byte(bytes.load_le64(at), k)
-  prove (8 * at + k) / 8 == at + k / 8 and (8 * at + k) % 8 == k % 8
-  prove byte_of(bytes.load_le64(at), k / 8) == bytes[at + k / 8]
-  unfold stored_bit(bytes, 8 * at + k)
 }
 
 proof fn same_bytes_have_same_bits(a: [u8], b: [u8], count: Int) {
   require every i in 0..count { byte_at(a, i) == byte_at(b, i) }
-  claim every i in 0..8 * count { stored_bit(a, i) == stored_bit(b, i) } by {
-    prove byte_at(a, i / 8) == byte_at(b, i / 8)
-    unfold stored_bit(a, i)
-    unfold stored_bit(b, i)
-  }
+  claim every i in 0..8 * count { stored_bit(a, i) == stored_bit(b, i) }
 }
 
 proof fn same_bytes_have_same_items(a: [u8], b: [u8], count: Int) {
   require every i in 0..2 * count { byte_at(a, i) == byte_at(b, i) }
-  claim every k in 0..count { list_item(a, k) == list_item(b, k) } by {
-    prove byte_at(a, 2 * k) == byte_at(b, 2 * k) and byte_at(a, 2 * k + 1) == byte_at(b, 2 * k + 1)
-    unfold list_item(a, k)
-    unfold list_item(b, k)
-  }
+  claim every k in 0..count { list_item(a, k) == list_item(b, k) }
 }
 
 // What follows a whole stretch makes no difference to it.
@@ -42,8 +30,6 @@ pub proof fn stays_stored(a: [u8], b: [u8], form: Form, words: Words) {
   require every i in 0..bytes_in(form, words) { byte_at(a, i) == byte_at(b, i) }
   claim is_stored(b, form, words)
 
-  unfold is_stored(a, form, words)
-  unfold is_stored(b, form, words)
   if form.is_listed() {
     same_bytes_have_same_items(a, b, form.parts())
   } else {
@@ -58,40 +44,15 @@ spec fn has_words(bytes: [u8; plain_bytes], words: Words, bit: Bool, end: Int) -
   }
 }
 
-proof fn loaded_quarter(bytes: [u8], at: Int, q: Int) {
-  require 0 <= at, at + 8 <= bytes.size <= 1 << 48, 0 <= q < 4
-  claim bytes.load_le16(at + 2 * q) == u16.wrap(bytes.load_le64(at) >> (16 * q)) by { cases q }
-}
-
 proof fn words_as_bytes(bytes: [u8; plain_bytes], words: Words, bit: Bool) {
   require has_words(bytes, words, bit, word_count)
-  claim every b in 0..blocks { bytes.load_le16(2 * b) == block_of(words, bit, b) } by {
-    loaded_quarter(bytes, 8 * (b / 4), b % 4)
-    prove bytes.load_le64(8 * (b / 4)) == if bit { words[b / 4] } else { ~words[b / 4] }
-    unfold block_of(words, bit, b)
-  }
+  claim every b in 0..blocks { bytes.load_le16(2 * b) == block_of(words, bit, b) }
 
   claim if bit { is_plain(bytes, words) } by {
     prove every i in 0..size { stored_bit(bytes, i) == bit_of(words, i) } by {
       loaded_bit(bytes, 8 * (i / 64), i % 64)
-      prove bytes.load_le64(8 * (i / 64)) == words[i / 64]
-      unfold bit_of(words, i)
     }
   }
-}
-
-proof fn zeros_can_be_left_out(bytes: [u8], words: Words, count: Int) {
-  require 0 <= count <= bytes.size, is_plain(bytes, words), is_zeros_from(words, 8 * count)
-  claim is_stored(bytes[..count], plain_form, words)
-
-  same_bytes_have_same_bits(bytes, bytes[..count], count)
-  zero_has_no_bits()
-  prove every i in 8 * count..size { not stored_bit(bytes[..count], i) } by {
-    unfold stored_bit(bytes[..count], i)
-  }
-
-  prove is_plain(bytes[..count], words)
-  unfold is_stored(bytes[..count], plain_form, words)
 }
 
 // A block with one one lists as that one's position.
@@ -105,10 +66,8 @@ proof fn lone_one(words: Words, bit: Bool, b: Int) {
   count_of_block(words, bit, b)
   block.number_fits(block_of(words, bit, b))
   prove block_of(words, bit, b).count_ones() == 1
-  prove has_bit(block_of(words, bit, b), number) by { cases number }
+  prove has_bit(block_of(words, bit, b), number)
   block_has_bit(words, bit, b, number)
-  count_grows(words, bit, 16 * b, 16 * b + number)
-  count_grows(words, bit, 16 * b + number + 1, 16 * b + 16)
 }
 
 // `rest` marks the blocks from `done` on that aren't empty, and `index` is its first bit.
@@ -138,9 +97,6 @@ proof fn list_grows(bytes: [u8], words: Words, bit: Bool, listed: Int, item: u16
 
   spec longer = bytes + [u8.wrap(item), u8.wrap(item >> 8)]
   claim is_list(longer, words, bit, listed + 1)
-
-  same_bytes_have_same_items(bytes, longer, listed)
-  prove list_item(longer, listed) == item by { unfold list_item(longer, listed) }
 }
 
 proof fn number_bit_is_in_block(words: Words, bit: Bool, end: Int, b: Int, k: Int) {
@@ -162,16 +118,6 @@ proof fn packed_number_bit(words: Words, bit: Bool, planes: Int, b: Int, k: Int)
   claim packed_bit(words, bit, planes, i) == has_bit(block.number_of(block_of(words, bit, b)), k)
 
   number_bit_is_in_block(words, bit, blocks, b, k)
-  unfold packed_bit(words, bit, planes, i)
-}
-
-proof fn packed_count_bit(words: Words, bit: Bool, planes: Int, p: Int, b: Int) {
-  require 0 <= p < planes, 0 <= b < blocks
-  claim packed_bit(words, bit, planes, blocks * p + b) == has_bit(block_count(words, bit, b), p)
-
-  prove (blocks * p + b) / blocks == p and (blocks * p + b) % blocks == b
-
-  unfold packed_bit(words, bit, planes, blocks * p + b)
 }
 
 // Whether a word has `width` of the packed bits, from `start` on, and then zeros.
@@ -180,39 +126,6 @@ spec fn is_buffer(word: u64, words: Words, bit: Bool, planes: Int, start: Int, w
   every k in 0..64 {
     has_bit(word, k) == (k < width and packed_bit(words, bit, planes, start + k))
   }
-}
-
-proof fn empty_buffer(words: Words, bit: Bool, planes: Int, start: Int) {
-  claim is_buffer(0, words, bit, planes, start, 0)
-
-  zero_has_no_bits()
-  unfold is_buffer(0, words, bit, planes, start, 0)
-}
-
-proof fn plane_is_buffer(plane: u64, words: Words, bit: Bool, planes: Int, p: Int) {
-  require 0 <= p < planes <= max_planes
-  require every b in 0..blocks {
-    has_bit(plane, b) == (block_count(words, bit, b) & (u8(1) << p) != 0)
-  }
-
-  claim is_buffer(plane, words, bit, planes, blocks * p, 64)
-
-  prove every b in 0..64 {
-    has_bit(plane, b) == packed_bit(words, bit, planes, blocks * p + b)
-  } by {
-    packed_count_bit(words, bit, planes, p, b)
-    prove has_bit(block_count(words, bit, b), p)
-      == (block_count(words, bit, b) & (u8(1) << p) != 0) by bits
-  }
-
-  unfold is_buffer(plane, words, bit, planes, blocks * p, 64)
-}
-
-proof fn shifted_bit(word: u64, other: u64, shift: Int, k: Int) {
-  require 0 <= shift < 64, 0 <= k < 64
-  claim has_bit(word >> shift, k) == has_bit(word, shift + k) by bits
-  claim has_bit(other | (word <<% shift), k)
-    == (has_bit(other, k) or has_bit(word, k - shift)) by bits
 }
 
 proof fn small_number_lacks_bit(number: u16, width: Int, k: Int) {
@@ -240,19 +153,13 @@ proof fn buffer_takes_number(
 
   count_of_block(words, bit, b)
   block.number_fits(block_of(words, bit, b))
-  prove number < 1 << 14 by { cases more }
-  prove u64(number) << width == u64(number) <<% width by bits
+  prove number < 1 << 14
   spec longer = rest | (u64(number) <<% width)
-  unfold is_buffer(rest, words, bit, planes, start, width)
   prove every k in 0..64 {
     has_bit(longer, k) == (k < width + more and packed_bit(words, bit, planes, start + k))
   } by {
-    shifted_bit(number, rest, width, k)
     if width <= k < width + more { packed_number_bit(words, bit, planes, b, k - width) }
-    if k >= width + more { small_number_lacks_bit(number, more, k - width) }
   }
-
-  unfold is_buffer(longer, words, bit, planes, start, width + more)
 }
 
 proof fn buffer_drops_bits(
@@ -266,18 +173,6 @@ proof fn buffer_drops_bits(
 ) {
   require 0 <= dropped <= width < 64, is_buffer(rest, words, bit, planes, start, width)
   claim is_buffer(rest >> dropped, words, bit, planes, start + dropped, width - dropped)
-
-  unfold is_buffer(rest, words, bit, planes, start, width)
-  prove every k in 0..64 {
-    has_bit(rest >> dropped, k)
-      == (k < width - dropped and packed_bit(words, bit, planes, start + dropped + k))
-  } by {
-    shifted_bit(rest, 0, dropped, k)
-    prove has_bit(rest, dropped + k)
-      == (dropped + k < width and packed_bit(words, bit, planes, start + (dropped + k)))
-  }
-
-  unfold is_buffer(rest >> dropped, words, bit, planes, start + dropped, width - dropped)
 }
 
 // Whether a word is now at byte `at`, and what comes before that is as it was.
@@ -302,14 +197,10 @@ proof fn buffer_is_stored(
   require is_buffer(word, words, bit, planes, 8 * at, width), has_stored(before, after, at, word)
   claim is_packed(after, words, bit, planes, 8 * at + width)
 
-  unfold has_stored(before, after, at, word)
-  same_bytes_have_same_bits(before, after, at)
-  unfold is_buffer(word, words, bit, planes, 8 * at, width)
   prove every i in 8 * at..8 * at + width {
     stored_bit(after, i) == packed_bit(words, bit, planes, i)
   } by {
     loaded_bit(after, at, i - 8 * at)
-    prove has_bit(word, i - 8 * at) == packed_bit(words, bit, planes, 8 * at + (i - 8 * at))
   }
 }
 
@@ -332,10 +223,6 @@ proof fn plane_is_stored(
   claim is_packed(after, words, bit, planes, blocks * min(p + 1, planes))
 
   if p < planes {
-    plane_is_buffer(plane, words, bit, planes, p)
     buffer_is_stored(before, after, plane, words, bit, planes, 8 * p, 64)
-  } else {
-    unfold has_stored(before, after, 8 * p, plane)
-    same_bytes_have_same_bits(before, after, 8 * p)
   }
 }
