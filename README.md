@@ -52,19 +52,27 @@ A block of 16 bits is stored as its count of ones, and its number among all the 
 bench/index.stet times a whole job. It builds five rows of 200 million bits, which take 73 MB, and asks them 30 million questions, in about 1.6 seconds. Much of that is spent waiting for memory, so it takes up to twice as long when other programs compete for the cache.
 
 ## What's proved
-These hold for every call that returns.
-- A coded stretch takes fewer bits than it holds, and a plain one takes just its bits, rounded up to a byte.
-- A select says that there is none exactly when n is negative, or isn't below `ones` (or `zeros()`). That those totals are right is only tested.
-- `get` returns none exactly when the position is outside the vector.
-- The two ranks at a position add up to that position.
-- A vector's size is the number of bits that it was given.
+These hold for every vector, of any size, however it was built.
+- **You get back the bits that you put in.** `get` returns the bit that was given to `of_bools`, `of_words` or a builder, and none exactly when the position is outside the vector. `size`, `ones` and `zeros()` count those same bits.
+- **Each rank is what a plain scan would count,** for ones and for zeros.
+- **Each select is where a plain scan would find it,** for ones and for zeros. It says that there is none exactly when n is negative, or isn't below the number of such bits that were put in.
+- **A stretch is coded only when that's smaller.** In a finished vector, a coded stretch takes fewer bits than it holds, and a plain one takes just its bits, rounded up to a byte. In its report, the counts, pattern numbers and plain stretches add up to at most the uncompressed size, less a byte for each coded stretch.
+- **A report's total is all the bytes in the vector's five lists,** each counted once, if a group of samples takes 16 bytes, and a sample or a hint takes 4. That they do is only tested.
+- **No valid call panics or loops forever,** unless memory runs out. The invalid calls are listed below.
+
+The claims are on the public functions in rrr.stet and src/builder.stet. They're stated in terms of `bits`, a field of a vector or a builder that only proofs have, and your own claims can use it too. What the tuned code takes for granted is proved on the way: that a stretch's words are zeros after its length, that zeros follow a short plain stretch, that the bytes are padded, and that a sample's 15 bits of ones are enough for a group and for a window.
+
+The proofs take the compiler, the standard library's claims and the computed constants on trust. The two coding tables are too large for a proof to look through, so the build tries all 65,536 blocks against them, and the proofs rest on its verdict that each decodes to itself.
+
+`stet add` still says that the package has a dozen unproved guards, since it doesn't run the proofs. Those tests stay in the code, but `stet prove` here shows that none can fail. A function of yours that calls the package can prove `claim never panics`. A file that says `must not panic` is still refused if it asks for a rank or a select.
 
 ## What's only tested
-- Every bit, rank and select matches a plain scan. That's tested at every position of all rows of up to 9 bits, of generated rows of mixed densities, and of rows that end at each kind of boundary. It's also tested at about two million positions of a row of 9.6 billion bits.
-- A block decodes to the bits that were coded, and its number is below the count of such patterns. That's tested for all 65,536 blocks.
-- A stretch is coded whenever that saves a byte, by a separate calculation of both sizes.
-- The report accounts for every byte, and agrees with the runtime's measure of the vector's memory.
-- No valid call panics.
+- A stretch is coded *whenever* that saves a byte, by a separate calculation of both sizes. Storing every stretch plain would satisfy the proofs.
+- Pattern numbers go in order of value, and take as few bits as their count allows.
+- How a report divides the bytes among its rows, beyond what's said above, and how it's printed.
+- A report's total agrees with the memory that the allocator really hands out, spare room included. That's tested on vectors of 25 million bits, to within 35 bytes of rounding, after 160 bytes for the lists' headers.
+- Samples and hints add under 4%, and a select's first guess is good in an even row. A bad guess only costs time.
+- Optimized code gives a plain scan's answers too. That's tested at about two million positions of a row of 9.6 billion bits, with the vector instructions of the machine that runs the tests.
 
 ## What's checked at run time
-A call panics if it asks for a rank outside 0 to `size`, gives `add_bits` a count outside 0 to 64, gives `add_run` a negative count, or gives `of_words` a size that's negative or more than its words hold. Indexes and sums that the compiler couldn't prove safe are checked too.
+A call panics if it asks for a rank outside 0 to `size`, gives `add_bits` a count outside 0 to 64, gives `add_run` a negative count, takes a builder past `max_size` (2^56) bits, or gives `of_words` a size that's negative or more than its words hold.
