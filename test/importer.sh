@@ -13,10 +13,31 @@ stet add "$package" bits/rrr
 
 cat > src/main.stet <<'END'
 must not panic
+must terminate
 
-import bits/rrr { BitVector }
+import bits/rrr { BitVector, Builder }
 
-fn main() -> u8 { u8(BitVector.of_bools([false, true, true]).rank_ones(3)) }
+// Asks every question, and relies on the package's claims for its own.
+fn ask(vector: BitVector) -> Size {
+  require vector.size >= 3
+  claim result == vector.bits[..3].count_of(true)
+
+  _ = (vector.get(-1), vector.select_one(7), vector.select_zero(vector.zeros() - 1))
+  report = vector.report()
+  _ = ("{report}", report.total_bytes(), report.uncompressed_bytes())
+  _ = vector.rank_zeros(vector.size)
+  vector.rank_ones(3)
+}
+
+fn main() {
+  var builder = Builder.new()
+  builder.add(true)
+  builder.add_bits(0b101, 3)
+  builder.add_run(false, 5000)
+  _ = ask(builder.finish())
+  _ = ask(BitVector.of_bools([false, true, true]))
+  _ = ask(BitVector.of_words([0b110], 3))
+}
 END
 
 stet prove
