@@ -64,7 +64,7 @@ The claims are on the public functions in rrr.stet and src/builder.stet. They're
 
 The proofs take the compiler, the standard library's claims and the computed constants on trust. The two coding tables are too large for a proof to look through, so the build tries all 65,536 blocks against them, and the proofs rest on its verdict that each decodes to itself.
 
-`stet add` still says that the package has a dozen unproved guards, since it doesn't run the proofs. Those tests stay in the code, but `stet prove` here shows that none can fail. A function of yours that calls the package can prove `claim never panics`. A file that says `must not panic` is still refused if it asks for a rank or a select.
+`stet add` still says that the package has a dozen unproved guards, since it doesn't run the proofs. Those tests stay in the code, but `stet prove` here shows that none can fail. A program that says `must not panic` and `must terminate` can make every call, as the one in test/importer.sh does.
 
 ## What's only tested
 - A stretch is coded *whenever* that saves a byte, by a separate calculation of both sizes. Storing every stretch plain would satisfy the proofs.

@@ -71,10 +71,19 @@ spec fn packed_bit(words: Words, bit: Bool, planes: Int, i: Int) -> Bool {
   has_bit(block_count(words, bit, i % blocks), i / blocks)
 }
 
+// What a form's bits mean. These don't call the methods that the code uses, since a package whose
+// `proved require` reaches ordinary code is refused under an importer's `must not panic`.
+spec fn Form.says_plain(self) -> Bool { @bits == plain_form.bits }
+spec fn Form.says_listed(self) -> Bool { @bits & 8 == 0 }
+spec fn Form.part_count(self) -> Int { @bits % 8 }
+
+// The bit that a coded stretch stores as a one.
+spec fn Form.rare_bit(self) -> Bool { @bits < 16 }
+
 // Whether a coded form can hold these words.
 spec fn can_code(form: Form, words: Words) -> Bool {
-  (bit, parts) = (not form.is_flipped(), form.parts())
-  if form.is_listed() {
+  (bit, parts) = (form.rare_bit(), form.part_count())
+  if form.says_listed() {
     parts == count_to(words, bit, size)
       and parts <= max_listed
       and every b in 0..blocks { block_count(words, bit, b) <= 1 }
@@ -85,9 +94,9 @@ spec fn can_code(form: Form, words: Words) -> Bool {
 
 // The bytes that a whole stretch takes in some form.
 pub spec fn bytes_in(form: Form, words: Words) -> Int {
-  if not form.is_coded() { return plain_bytes }
-  if form.is_listed() { return 2 * form.parts() }
-  form.parts() * plane_bytes + (widths_to(words, not form.is_flipped(), blocks) + 7) / 8
+  if form.says_plain() { return plain_bytes }
+  if form.says_listed() { return 2 * form.part_count() }
+  form.part_count() * plane_bytes + (widths_to(words, form.rare_bit(), blocks) + 7) / 8
 }
 
 // These read some bytes as if zeros followed them.
@@ -121,10 +130,10 @@ spec fn is_packed(bytes: [u8], words: Words, bit: Bool, planes: Int, end: Int) -
 // Whether the bytes start with these words, in this form.
 pub spec fn is_stored(bytes: [u8], form: Form, words: Words) -> Bool {
   opaque
-  (bit, parts) = (not form.is_flipped(), form.parts())
-  if not form.is_coded() { return is_plain(bytes, words) }
+  (bit, parts) = (form.rare_bit(), form.part_count())
+  if form.says_plain() { return is_plain(bytes, words) }
   if not can_code(form, words) or bytes_in(form, words) >= plain_bytes { return false }
-  if form.is_listed() { return is_list(bytes, words, bit, parts) }
+  if form.says_listed() { return is_list(bytes, words, bit, parts) }
   is_packed(bytes, words, bit, parts, blocks * parts + widths_to(words, bit, blocks))
 }
 
@@ -132,6 +141,6 @@ pub spec fn is_stored(bytes: [u8], form: Form, words: Words) -> Bool {
 // eight bits for each byte are fewer than the stretch has, so rounding can't hide a loss.
 pub spec fn is_written(bytes: [u8], form: Form, words: Words, length: Int) -> Bool {
   if not is_stored(bytes, form, words) { return false }
-  if not form.is_coded() { return bytes.size == (length + 7) / 8 }
+  if form.says_plain() { return bytes.size == (length + 7) / 8 }
   bytes.size == bytes_in(form, words) and 8 * bytes.size < length
 }

@@ -303,10 +303,11 @@ pub inline fn Stretch.new(form: Form, ones: Int, bytes: [u8], words: ProofOnly<W
   Stretch { form, ones, bytes, words }
 }
 
-// The bit that a coded stretch stores as a one.
-spec fn Stretch.rare_bit(self) -> Bool { not @form.is_flipped() }
+spec fn Stretch.rare_bit(self) -> Bool { @form.rare_bit() }
 
-spec fn Stretch.has_planes(self) -> Bool { has_planes(@bytes, @words, @rare_bit(), @form.parts()) }
+spec fn Stretch.has_planes(self) -> Bool {
+  has_planes(@bytes, @words, @rare_bit(), @form.part_count())
+}
 
 pub inline fn Stretch.get(self, position: Position) -> Bool {
   claim never panics
@@ -506,7 +507,7 @@ inline fn find_eight(counts: Row, widths: Row, n: Position) -> (Int, u64) {
 // Returns how many of the listed bits come before a position.
 inline fn Stretch.listed_rank(self, position: Ones) -> Int {
   spec rare = @rare_bit()
-  proved require @form.is_listed()
+  proved require @form.says_listed()
   claim never panics
   claim result == count_to(@words, rare, position)
 
@@ -519,7 +520,7 @@ inline fn Stretch.listed_rank(self, position: Ones) -> Int {
 }
 
 inline fn Stretch.listed_select(self, bit: Bool, n: Position) -> Int {
-  proved require @form.is_listed() and n < count_to(@words, bit, size)
+  proved require @form.says_listed() and n < count_to(@words, bit, size)
   claim never panics
   claim is_nth(@words, bit, n, result)
 
@@ -544,7 +545,7 @@ inline fn Stretch.listed_select(self, bit: Bool, n: Position) -> Int {
 // A block with one one has that one's place as its pattern number, so an item is also a position
 // in the stretch.
 inline fn Stretch.count_listed(self, limit: Ones, is_rising: Bool) -> Int {
-  proved require @form.is_listed()
+  proved require @form.says_listed()
   claim never panics
   claim result == items_below(@bytes, @form.parts(), limit, is_rising)
 
