@@ -4,6 +4,10 @@
 - SPEC.md doesn't say whether "the thousandth one" counts from 0 or from 1. Here it counts from 0,
   as a list's indexes do, so the thousandth one is `select_one(999)`.
 - SPEC.md doesn't ask for a way to save a vector, so there's no file format.
+- SPEC.md doesn't say how hard to try before deciding that a stretch "wouldn't shrink". Here only its
+  rarer bit is tried, once it's filled out to 1,024 bits with zeros. Trying the other bit too would
+  save 8 bytes in a few stretches, and make building slower. Filling out with the commoner bit would
+  save some 40 bytes in a vector that ends in ones: 300 ones now take 38 bytes, and 300 zeros none.
 
 ## Rules that must always hold
 1. I get back every bit that I put in, and no others.

@@ -57,6 +57,7 @@ These hold for every vector, of any size, however it was built.
 - **Each rank is what a plain scan would count,** for ones and for zeros.
 - **Each select is where a plain scan would find it,** for ones and for zeros. It says that there is none exactly when n is negative, or isn't below the number of such bits that were put in.
 - **A stretch is coded only when that's smaller.** In a finished vector, a coded stretch takes fewer bits than it holds, and a plain one takes just its bits, rounded up to a byte. In its report, the counts, pattern numbers and plain stretches add up to at most the uncompressed size, less a byte for each coded stretch.
+- **A stretch is coded whenever coding its rarer bit saves a byte,** and in the smallest form that does so. A short last stretch is first filled out with zeros. Coding the other bit isn't tried, though it would sometimes be smaller.
 - **A report's total is all the bytes in the vector's five lists,** each counted once, if a group of samples takes 16 bytes, and a sample or a hint takes 4. That they do is only tested.
 - **No valid call panics or loops forever,** unless memory runs out. The invalid calls are listed below.
 
@@ -67,7 +68,6 @@ The proofs take the compiler, the standard library's claims and the computed con
 `stet add` still says that the package has a dozen unproved guards, since it doesn't run the proofs. Those tests stay in the code, but `stet prove` here shows that none can fail. A program that says `must not panic` and `must terminate` can make every call, as the one in test/importer.sh does.
 
 ## What's only tested
-- A stretch is coded *whenever* that saves a byte, by a separate calculation of both sizes. Storing every stretch plain would satisfy the proofs.
 - Pattern numbers go in order of value, and take as few bits as their count allows.
 - How a report divides the bytes among its rows, beyond what's said above, and how it's printed.
 - A report's total agrees with the memory that the allocator really hands out, spare room included. That's tested on vectors of 25 million bits, to within 35 bytes of rounding, after 160 bytes for the lists' headers.

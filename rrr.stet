@@ -65,6 +65,9 @@ proof fn coded_only_when_smaller(vector: BitVector, index: Int) {
   claim if form.is_coded() { 8 * (end - start) < length } else { end - start == (length + 7) / 8 }
   claim 0 <= start <= end and (not form.is_coded() or form.count_bytes() <= end - start)
 
+  // Nor would any coding of its rarer bit take fewer bytes, so it can't just be left plain.
+  claim stretch.is_fewest(end - start, vector.rows[index])
+
   prove is_between(vector.bytes, start, end, form, vector.rows[index], length)
   unfold is_between(vector.bytes, start, end, form, vector.rows[index], length)
 }

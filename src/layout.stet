@@ -99,6 +99,24 @@ pub spec fn bytes_in(form: Form, words: Words) -> Int {
   form.part_count() * plane_bytes + (widths_to(words, form.rare_bit(), blocks) + 7) / 8
 }
 
+// A short stretch counts as filled out with zeros, and a tie goes to the ones.
+spec fn rarer_bit(words: Words) -> Bool {
+  count_to(words, true, size) <= count_to(words, false, size)
+}
+
+// Whether a form is one that these words may be coded in.
+spec fn is_choice(form: Form, words: Words) -> Bool {
+  not form.says_plain() and can_code(form, words) and form.rare_bit() == rarer_bit(words)
+}
+
+// Whether none of those forms takes fewer bytes than this.
+pub spec fn is_fewest(byte_count: Int, words: Words) -> Bool {
+  opaque
+  every form: Form {
+    not is_choice(form, words) or byte_count <= bytes_in(form, words)
+  }
+}
+
 // These read some bytes as if zeros followed them.
 pub spec fn byte_at(bytes: [u8], i: Int) -> u8 {
   if 0 <= i < bytes.size { bytes[i] } else { 0 }
@@ -140,7 +158,7 @@ pub spec fn is_stored(bytes: [u8], form: Form, words: Words) -> Bool {
 // Whether the bytes are all that's stored for a stretch of this length, and no more. If it's coded,
 // eight bits for each byte are fewer than the stretch has, so rounding can't hide a loss.
 pub spec fn is_written(bytes: [u8], form: Form, words: Words, length: Int) -> Bool {
-  if not is_stored(bytes, form, words) { return false }
+  if not is_stored(bytes, form, words) or not is_fewest(bytes.size, words) { return false }
   if form.says_plain() { return bytes.size == (length + 7) / 8 }
   bytes.size == bytes_in(form, words) and 8 * bytes.size < length
 }

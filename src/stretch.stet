@@ -12,13 +12,14 @@
 // blocks. Each takes 2 bytes: 16 times its index, plus its pattern number.
 //
 // Every form is padded with zeros to a whole byte. A stretch that has more ones than zeros is
-// flipped before it's coded, which keeps its counts small.
+// flipped before it's coded, which keeps its counts small. A short one is first filled out with
+// zeros, which count toward that and are coded too.
 //
 // Guards aside, a query has no branch that depends on these bytes. They usually have to come from
 // main memory, and the processor can only start on the next query meanwhile if it knows the way
 // there.
 
-part layout, proofs/counting, proofs/writing, proofs/reading, proofs/unpacking
+part layout, proofs/counting, proofs/choosing, proofs/writing, proofs/reading, proofs/unpacking
 
 import masks
 import ./block
@@ -100,12 +101,17 @@ pub inline fn plan(words: Words, length: Length) -> Plan {
     result.byte_count == (length + 7) / 8
   }
 
+  claim is_fewest(result.byte_count, words)
+
   ones = count_ones(words)
   is_flipped = ones > size / 2
   counts = count_blocks(words, is_flipped)
   var all_counts = u8(0), number_bits = 0
   for b in 0..blocks {
     invariant all_counts < 32 and every c in 0..b { counts[c] <= all_counts }
+    invariant every p in 0..=max_planes {
+      all_counts <= low_bits[p] or any c in 0..b { counts[c] > low_bits[p] }
+    }
 
     all_counts |= counts[b]
   }
@@ -113,6 +119,7 @@ pub inline fn plan(words: Words, length: Length) -> Plan {
   proof counts_add_up(words, size)
   listed = matching(not is_flipped, size, ones)
   if all_counts <= 1 and listed <= max_listed {
+    proof list_is_fewest(words, not is_flipped, min(2 * listed, (length + 7) / 8))
     return or_plain(Plan { form: Form.listed(is_flipped, listed), byte_count: 2 * listed }, length)
   }
 
@@ -125,6 +132,7 @@ pub inline fn plan(words: Words, length: Length) -> Plan {
 
   planes = u64(all_counts).bit_width()
   byte_count = planes * plane_bytes + (number_bits + 7) / 8
+  proof planes_are_fewest(words, not is_flipped, planes, min(byte_count, (length + 7) / 8))
   or_plain(Plan { form: Form.with_planes(is_flipped, planes), byte_count }, length)
 }
 

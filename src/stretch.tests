@@ -88,6 +88,20 @@ test "a tie stays plain" {
   expect stored(List.filled_by(8 * 17 + 1, i => i < 2)).0.is_coded()
 }
 
+// These two show where coding misses a saving, which NOTES.md asks about.
+test "a short stretch is coded with the zeros that fill it out" {
+  expect stored(List.filled(300, false)).1.is_empty()
+  expect stored(List.filled(300, true)).0 == plain_form
+  expect stored(List.filled(1000, true)).1.size == 42
+}
+
+test "only the rarer bit is tried" {
+  // One full block needs a fifth plane. Flipped, there would be four, and so 121 bytes.
+  counts = [16] + List.filled(8, 5) + List.filled(55, 4)
+  bits = List.filled_by(size, i => i % 16 < counts[i / 16])
+  expect coded_bytes(bits) == 129 and stored(bits).0 == plain_form
+}
+
 test "the smaller form is chosen" (texture: Texture, length: Length, seed: u8) {
   expect_smaller_form(row(texture, length, seed))
 }
