@@ -59,6 +59,7 @@ These hold for every vector, of any size, however it was built.
 - **A stretch is coded only when that's smaller.** In a finished vector, a coded stretch takes fewer bits than it holds, and a plain one takes just its bits, rounded up to a byte. In its report, the counts, pattern numbers and plain stretches add up to at most the uncompressed size, less a byte for each coded stretch.
 - **A stretch is coded whenever coding its rarer bit saves a byte,** and in the smallest form that does so. A short last stretch is first filled out with zeros. Coding the other bit isn't tried, though it would sometimes be smaller.
 - **A report's total is all the bytes in the vector's five lists,** each counted once, if a group of samples takes 16 bytes, and a sample or a hint takes 4. That they do is only tested.
+- **Each of those bytes is in the right row,** and the numbers of coded and plain stretches are right.
 - **No valid call panics or loops forever,** unless memory runs out. The invalid calls are listed below.
 
 The claims are on the public functions in rrr.stet and src/builder.stet. They're stated in terms of `bits`, a field of a vector or a builder that only proofs have, and your own claims can use it too. What the tuned code takes for granted is proved on the way: that a stretch's words are zeros after its length, that zeros follow a short plain stretch, that the bytes are padded, and that a sample's 15 bits of ones are enough for a group and for a window.
@@ -69,7 +70,7 @@ The proofs take the compiler, the standard library's claims and the computed con
 
 ## What's only tested
 - Pattern numbers go in order of value, and take as few bits as their count allows.
-- How a report divides the bytes among its rows, beyond what's said above, and how it's printed.
+- A report's `uncompressed_bytes()`, and how a report is printed.
 - A report's total agrees with the memory that the allocator really hands out, spare room included. That's tested on vectors of 25 million bits, to within 35 bytes of rounding, after 160 bytes for the lists' headers.
 - Samples and hints add under 4%, and a select's first guess is good in an even row. A bad guess only costs time.
 - Optimized code gives a plain scan's answers too. That's tested at about two million positions of a row of 9.6 billion bits, with the vector instructions of the machine that runs the tests.

@@ -217,6 +217,22 @@ spec fn BitVector.stored_bytes(self) -> Int {
   @bytes.size + @samples.stored_bytes() + @one_hints.stored_bytes() + @zero_hints.stored_bytes()
 }
 
+// The bytes that pattern numbers take, and that plain stretches take, from some stretch on.
+spec fn BitVector.number_bytes_from(self, index: Int) -> Int {
+  decreases @rows.size - index
+
+  if index < 0 or index >= @rows.size { return 0 }
+  stretch.number_bytes_in(@samples.form(index), @rows[index]) + @number_bytes_from(index + 1)
+}
+
+spec fn BitVector.plain_bytes_from(self, index: Int) -> Int {
+  decreases @rows.size - index
+
+  if index < 0 or index >= @rows.size { return 0 }
+  here = if @samples.form(index).says_plain() { (length_of(@size, index) + 7) / 8 } else { 0 }
+  here + @plain_bytes_from(index + 1)
+}
+
 // Says where the space went. It visits every stretch's sample, but decodes nothing.
 pub fn BitVector.report(self) -> Report {
   spec coded_bytes = result.count_bytes + result.number_bytes
@@ -225,6 +241,11 @@ pub fn BitVector.report(self) -> Report {
   claim result.total_bytes() == @stored_bytes()
   claim coded_bytes + result.plain_bytes == @bytes.size - stretch.padding
   claim result.bits == @size and result.coded_stretches + result.plain_stretches == @samples.count
+
+  // Each byte is in the right row. The counts are what's left of the stretches.
+  claim result.number_bytes == @number_bytes_from(0) and result.plain_bytes == @plain_bytes_from(0)
+  claim result.hint_bytes == @one_hints.stored_bytes() + @zero_hints.stored_bytes()
+  claim result.sample_bytes == @samples.stored_bytes() - samples.padding
 
   // Coding never costs space: each coded stretch saves at least a byte.
   claim coded_bytes + result.plain_bytes <= (@bits.size + 7) / 8 - result.coded_stretches
@@ -245,11 +266,14 @@ pub fn BitVector.report(self) -> Report {
     invariant end == end_of(@samples, @bytes, index - 1)
       and counted == @bytes.size - stretch.padding - end
     invariant report.coded_stretches + report.plain_stretches == @samples.count - index
+    invariant report.number_bytes == @number_bytes_from(index)
+    invariant report.plain_bytes == @plain_bytes_from(index)
     invariant counted + report.coded_stretches
       <= max((@size + 7) / 8 - index * stretch.plain_bytes, 0)
 
     // Each stretch keeps the rule by itself, so their sum does.
     proof coded_only_when_smaller(self, index)
+    proof numbers_follow_counts(self, index)
     entry = @samples.entry(index)
     if entry.form.is_coded() {
       report.coded_stretches += 1

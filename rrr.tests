@@ -206,7 +206,6 @@ test "a report, worked by hand" {
     """
 }
 
-// No claim says how a coded stretch's bytes are split between counts and numbers.
 test "a report gives one byte of each listed block to counts, and one to numbers" {
   is_flipped = each(false, true)
   report = BitVector.of_bools(List.filled_by(1024, i => (i % 400 == 0) != is_flipped)).report()

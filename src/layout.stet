@@ -73,7 +73,7 @@ spec fn packed_bit(words: Words, bit: Bool, planes: Int, i: Int) -> Bool {
 
 // What a form's bits mean. These don't call the methods that the code uses, since a package whose
 // `proved require` reaches ordinary code is refused under an importer's `must not panic`.
-spec fn Form.says_plain(self) -> Bool { @bits == plain_form.bits }
+pub spec fn Form.says_plain(self) -> Bool { @bits == plain_form.bits }
 spec fn Form.says_listed(self) -> Bool { @bits & 8 == 0 }
 spec fn Form.part_count(self) -> Int { @bits % 8 }
 
@@ -97,6 +97,13 @@ pub spec fn bytes_in(form: Form, words: Words) -> Int {
   if form.says_plain() { return plain_bytes }
   if form.says_listed() { return 2 * form.part_count() }
   form.part_count() * plane_bytes + (widths_to(words, form.rare_bit(), blocks) + 7) / 8
+}
+
+// The bytes that a stretch's pattern numbers take. A listed block's is said to take one.
+pub spec fn number_bytes_in(form: Form, words: Words) -> Int {
+  if form.says_plain() { return 0 }
+  if form.says_listed() { return form.part_count() }
+  (widths_to(words, form.rare_bit(), blocks) + 7) / 8
 }
 
 // A short stretch counts as filled out with zeros, and a tie goes to the ones.

@@ -54,6 +54,19 @@ proof fn ends_before_padding(vector: BitVector, index: Int) {
   if index + 1 < vector.rows.size { ends_before_padding(vector, index + 1) }
 }
 
+// A coded stretch has nothing but its counts and its pattern numbers.
+proof fn numbers_follow_counts(vector: BitVector, index: Int) {
+  require 0 <= index < vector.rows.size
+
+  spec (start, end) = (vector.samples.start(index), end_of(vector.samples, vector.bytes, index))
+  spec (form, words) = (vector.samples.form(index), vector.rows[index])
+  claim form.says_plain()
+    or end - start == form.count_bytes() + stretch.number_bytes_in(form, words)
+
+  prove is_between(vector.bytes, start, end, form, words, length_of(vector.size, index))
+  unfold is_between(vector.bytes, start, end, form, words, length_of(vector.size, index))
+}
+
 // A bit that a scan finds isn't one of the zeros that fill out the last stretch.
 proof fn found_bit_is_in_row(bits: [Bool], bit: Bool, n: Int, position: Int) {
   require n < bits.count_of(bit), scan.is_nth(bits, bit, n, position)
