@@ -36,7 +36,7 @@ demo/main.stet is a longer example. `stet build demo/main.stet -o tmp/demo` buil
 | `report()` | The bytes spent on counts, pattern numbers, plain stretches, sampled totals, select hints and padding. Print it, or read its fields. |
 
 ## How it's stored
-A block of 16 bits is stored as its count of ones, and its number among all the patterns with that count (RRR coding). A stretch of 64 blocks is stored that way if it saves at least a byte, and otherwise stays plain. Its counts take as few bits as the largest needs, and if it has only a few ones, or only a few zeros, it may just list the blocks that have them. The sampled totals and select hints add 3.5 to 3.9% of the uncompressed size, so a vector of random bits ends up that much larger than it began. A vector also has about 230 bytes of fixed costs on the heap, and all vectors share about 260 KB of tables.
+A block of 16 bits is stored as its count of ones, and its number among all the patterns with that count (RRR coding). A stretch of 64 blocks is stored that way if it saves at least a byte, and otherwise stays plain. Its counts take as few bits as the largest needs, and if it has only a few ones, or only a few zeros, it may just list the blocks that have them. In a long vector, the sampled totals and select hints add 3.5 to 3.9% of the uncompressed size, so one of random bits ends up that much larger than it began. A vector also has up to 250 bytes of fixed costs, besides the allocator's headers, and all vectors share about 260 KB of tables.
 
 `get` and the ranks take constant time. A select guesses where to look, and if that fails it searches the samples, which takes logarithmic time at worst. These are nanoseconds for a query at a random place, from bench/main.stet on one core of a 2.7 GHz Xeon with AVX-512. Building from words runs at 7 billion bits a second or more.
 
@@ -60,6 +60,7 @@ These hold for every vector, of any size, however it was built.
 - **A stretch is coded whenever coding its rarer bit saves a byte,** and in the smallest form that does so. A short last stretch is first filled out with zeros. Coding the other bit isn't tried, though it would sometimes be smaller.
 - **A report's total is all the bytes in the vector's five lists,** each counted once, if a group of samples takes 16 bytes, and a sample or a hint takes 4. That they do is only tested.
 - **Each of those bytes is in the right row,** and the numbers of coded and plain stretches are right.
+- **A vector is never much larger than its bits.** Its samples and hints take at most 5 bytes for each stretch, plus 31, and its report's total is at most 104% of the uncompressed size, plus 250 bytes.
 - **No valid call panics or loops forever,** unless memory runs out. The invalid calls are listed below.
 
 The claims are on the public functions in rrr.stet and src/builder.stet. They're stated in terms of `bits`, a field of a vector or a builder that only proofs have, and your own claims can use it too. What the tuned code takes for granted is proved on the way: that a stretch's words are zeros after its length, that zeros follow a short plain stretch, that the bytes are padded, and that a sample's 15 bits of ones are enough for a group and for a window.
@@ -70,9 +71,9 @@ The proofs take the compiler, the standard library's claims and the computed con
 
 ## What's only tested
 - Pattern numbers go in order of value, and take as few bits as their count allows.
-- A report's `uncompressed_bytes()`, and how a report is printed.
+- How a report is printed.
 - A report's total agrees with the memory that the allocator really hands out, spare room included. That's tested on vectors of 25 million bits, to within 35 bytes of rounding, after 160 bytes for the lists' headers.
-- Samples and hints add under 4%, and a select's first guess is good in an even row. A bad guess only costs time.
+- A select's first guess is good in an even row. A bad guess only costs time.
 - Optimized code gives a plain scan's answers too. That's tested at about two million positions of a row of 9.6 billion bits, with the vector instructions of the machine that runs the tests.
 
 ## What's checked at run time

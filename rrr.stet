@@ -41,6 +41,7 @@ pub type BitVector {
   claim @rows.size == @samples.count and @samples.total(@samples.count) == @ones
   claim every i in 0..@rows.size { is_row(@bits, i, @rows[i], @samples.total(i)) }
   claim @one_hints.are_for(@samples, true) and @zero_hints.are_for(@samples, false)
+  claim @one_hints.are_few_for(@samples) and @zero_hints.are_few_for(@samples)
   // The bytes are the stretches, end to end, and then a padding of zeros.
   claim @bytes.size >= stretch.padding and end_of(@samples, @bytes, -1) == 0
   claim every i in 0..@rows.size {
@@ -250,6 +251,11 @@ pub fn BitVector.report(self) -> Report {
   // Coding never costs space: each coded stretch saves at least a byte.
   claim coded_bytes + result.plain_bytes <= (@bits.size + 7) / 8 - result.coded_stretches
   claim result.plain_stretches == result.plain_bytes.ceil_div(stretch.plain_bytes)
+
+  // Whatever its bits, a vector is never much larger than they'd be uncompressed.
+  claim result.uncompressed_bytes() == (@bits.size + 7) / 8
+  claim result.sample_bytes + result.hint_bytes <= 5 * ((@bits.size + 1023) / 1024) + 31
+  claim 100 * (result.total_bytes() - 250) <= 104 * result.uncompressed_bytes()
   claim never panics
 
   var report = Report {

@@ -229,6 +229,12 @@ test "a report accounts for every byte, and coding never costs space" (parts: [P
   expect stored <= bits.size.ceil_div(8) - report.coded_stretches
 }
 
+// The last two bits start a new sample, group and pair of hints.
+test "samples and hints can take all that their limit allows, which is over 4% of a short row" {
+  report = BitVector.of_bools(row(:alternating, (1 << 18) + 2, 0)).report()
+  expect report.sample_bytes + report.hint_bytes == 5 * 257 + 31
+}
+
 test "samples and hints add under 4% at any density" {
   report = BitVector.of_bools(row(:scattered(each(0, 1, 50, 100)), 1 << 18, 1)).report()
   expect 100 * (report.sample_bytes + report.hint_bytes) < 4 * report.uncompressed_bytes()

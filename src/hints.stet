@@ -28,6 +28,10 @@ pub spec fn Hints.are_for(self, samples: Samples, bit: Bool) -> Bool {
       and @places[@places.size - 1] == samples.count * parts - 1)
 }
 
+pub spec fn Hints.are_few_for(self, samples: Samples) -> Bool {
+  @places.size <= (samples.count + spacing - 1) / spacing + 1
+}
+
 // Whether a stretch is the first, or is no further on than some hint.
 pub spec fn Hints.reach(self, index: Int) -> Bool {
   index == 0 or any hint in @places { index <= hint / parts }
@@ -40,7 +44,7 @@ pub spec fn Hints.stored_bytes(self) -> Int { 4 * @places.size }
 pub fn Hints.new(samples: Samples, bit: Bool, total: Size) -> Hints {
   proved require total <= samples.before(bit, samples.count)
   claim never panics
-  claim result.are_for(samples, bit)
+  claim result.are_for(samples, bit) and result.are_few_for(samples)
 
   if total == 0 or samples.count <= window or samples.count * parts > 1 << 32 { return Hints {} }
 
