@@ -68,9 +68,6 @@ proof fn coded_only_when_smaller(vector: BitVector, index: Int) {
 
   // Nor would any coding of its rarer bit take fewer bytes, so it can't just be left plain.
   claim stretch.is_fewest(end - start, vector.rows[index])
-
-  prove is_between(vector.bytes, start, end, form, vector.rows[index], length)
-  unfold is_between(vector.bytes, start, end, form, vector.rows[index], length)
 }
 
 pub fn BitVector.of_bools(bits: [Bool]) -> BitVector {
@@ -138,12 +135,6 @@ inline fn cut_stretch(words: [u64], index: Size, length: stretch.Length) -> Word
       }
 
       row[w] &= rest[w]
-    }
-
-    prove every p in 0..stretch.size {
-      bit_of(row, p) == (p < length and has_bit(rest[p / 64], p % 64))
-    } by {
-      if p / 64 < rest.size { combined_bit(mask[p / 64], rest[p / 64], p % 64) }
     }
   }
 
@@ -272,8 +263,10 @@ pub fn BitVector.report(self) -> Report {
     invariant end == end_of(@samples, @bytes, index - 1)
       and counted == @bytes.size - stretch.padding - end
     invariant report.coded_stretches + report.plain_stretches == @samples.count - index
-    invariant report.number_bytes == @number_bytes_from(index)
+
+    // Each row has the bytes of the stretches that have been visited.
     invariant report.plain_bytes == @plain_bytes_from(index)
+    invariant report.number_bytes == @number_bytes_from(index)
     invariant counted + report.coded_stretches
       <= max((@size + 7) / 8 - index * stretch.plain_bytes, 0)
 

@@ -53,6 +53,8 @@ pub fn Hints.new(samples: Samples, bit: Bool, total: Size) -> Hints {
   places.reserve_exact(total.ceil_div(1 << shift) + 1)
   for n in 0..total by 1 << shift {
     invariant n == places.size << shift
+
+    // The search never has to go back, since it hasn't passed the next bit to be hinted.
     invariant 0 <= index < samples.count and samples.before(bit, index) <= n
     invariant places.size == 0
       or (samples.holds(bit, n - (1 << shift), index)

@@ -202,6 +202,8 @@ inline fn write_list(words: Words, is_flipped: Bool, listed: Listed, edit out: L
   spec var list: [u8] = []
   for _k in 0..listed {
     invariant 0 <= done <= blocks and count_to(words, bit, 16 * done) == _k
+
+    // What's been written lists the rare bits of the blocks that are done.
     invariant out == old out + list and list.size == 2 * _k and is_list(list, words, bit, _k)
 
     index = masks.first_set_bit(rest)
@@ -270,7 +272,6 @@ inline fn pack(words: Words, is_flipped: Bool, planes: Planes) -> Packed {
       invariant is_buffer(rest, words, bit, planes, at / 8 * 8, width)
 
       proof buffer_takes_number(rest, words, bit, planes, at / 8 * 8, width, b)
-      prove stored.load_le16(2 * b) == block_of(words, bit, b)
       rest |= u64(block.encode(stored.load_le16(2 * b)).number) << width
       width += widths[b]
     }
@@ -278,11 +279,7 @@ inline fn pack(words: Words, is_flipped: Bool, planes: Planes) -> Packed {
     spec before = packed
     proof widths_grow(words, bit, 4 * w, blocks)
     store_word(edit packed, at / 8, rest)
-    proof {
-      buffer_is_stored(before, packed, rest, words, bit, planes, at / 8, width)
-      buffer_drops_bits(rest, words, bit, planes, at / 8 * 8, width, width / 8 * 8)
-    }
-
+    proof buffer_is_stored(before, packed, rest, words, bit, planes, at / 8, width)
     rest >>= width / 8 * 8
     at = at / 8 * 8 + width
   }
@@ -507,7 +504,6 @@ inline fn find_eight(counts: Row, widths: Row, n: Position) -> (Int, u64) {
 
   proof broadword.leading_run(passed)
   eight = passed.count_ones()
-  prove eight < 8 by { prove not has_bit32(passed, 7) }
   prove totals[eight] > limit and (eight == 0 or totals[eight - 1] <= limit)
   (eight, earlier[eight])
 }
@@ -643,8 +639,6 @@ inline fn Stretch.counts(self) -> Row {
     plane = planes.load_le64(p * plane_bytes)
     prove plane == @bytes.load_le64(p * plane_bytes)
     for b in 0..blocks {
-      invariant every c in b..blocks { counts[c] == count_from_planes(@bytes, c, p) }
-
       proof one_more_plane(@bytes, b, p)
       counts[b] = if plane & (u64(1) << b) != 0 { counts[b] + (u8(1) << p) } else { counts[b] }
     }

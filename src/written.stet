@@ -81,6 +81,7 @@ simd fn Written.add(edit self, words: Words, length: stretch.Length, bits: Proof
     row_stays(was.bits, bits, i, was.rows[i], was.samples.total(i))
   }
 
+  // The earlier stretches' bytes stay where they were.
   prove every i in 0..count {
     is_between(
       @bytes,

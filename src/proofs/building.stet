@@ -24,20 +24,6 @@ proof fn row_stays(bits: [Bool], more: [Bool], index: Int, words: Words, ones_be
   claim is_row(more, index, words, ones_before)
 }
 
-proof fn combined_bit(a: u64, b: u64, k: Int) {
-  require 0 <= k < 64
-  claim has_bit(a | b, k) == (has_bit(a, k) or has_bit(b, k)) by bits
-  claim has_bit(a & b, k) == (has_bit(a, k) and has_bit(b, k)) by bits
-}
-
-proof fn shifted_bit(word: u64, shift: Int, k: Int) {
-  require 0 <= shift < 64, 0 <= k < 64
-  claim has_bit(word >> shift, k) == has_bit(word, k + shift) by bits
-  claim has_bit(word <<% shift, k) == has_bit(word, k - shift) by bits
-  claim has_bit(u64.max_value() >> shift, k) == (k + shift < 64) by bits
-  claim has_bit(u64.max_value() <<% shift, k) == (k >= shift) by bits
-}
-
 // What `set_range` adds to word w.
 spec fn range_mask(start: Int, end: Int, w: Int) -> u64 {
   opaque
@@ -51,19 +37,6 @@ proof fn range_is_set(before: Words, after: Words, start: Int, end: Int, p: Int)
   require 0 <= start < end <= stretch.size, 0 <= p < stretch.size
   require after[p / 64] == before[p / 64] | range_mask(start, end, p / 64)
   claim bit_of(after, p) == (bit_of(before, p) or start <= p < end)
-
-  spec low = if p / 64 == start / 64 { start % 64 } else { 0 }
-  spec high = if p / 64 == (end - 1) / 64 { 63 - (end - 1) % 64 } else { 0 }
-  prove has_bit(range_mask(start, end, p / 64), p % 64) == (start <= p < end) by {
-    unfold range_mask(start, end, p / 64)
-    if start / 64 <= p / 64 <= (end - 1) / 64 {
-      prove range_mask(start, end, p / 64) == (u64.max_value() <<% low) & (u64.max_value() >> high)
-      shifted_bit(0, low, p % 64)
-      shifted_bit(0, high, p % 64)
-    }
-  }
-
-  combined_bit(before[p / 64], range_mask(start, end, p / 64), p % 64)
 }
 
 // Whether a row's bits from `start` on are those of a word.

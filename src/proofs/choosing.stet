@@ -8,11 +8,8 @@ proof fn list_is_fewest(words: Words, bit: Bool, byte_count: Int) {
   claim is_fewest(byte_count, words)
 
   if every b in 0..blocks { block_count(words, bit, b) == 0 } {
-    prove every b in 0..blocks { block_of(words, bit, b) == 0 } by { count_of_block(words, bit, b) }
     empty_blocks_add_nothing(words, bit, 0, blocks)
   }
-
-  unfold is_fewest(byte_count, words)
 }
 
 // The stretch can't be listed, and some count needs the last plane.
@@ -23,6 +20,4 @@ proof fn planes_are_fewest(words: Words, bit: Bool, planes: Int, byte_count: Int
   require planes == 0 or any b in 0..blocks { block_count(words, bit, b) > low_bits[planes - 1] }
   require byte_count <= planes * plane_bytes + (widths_to(words, bit, blocks) + 7) / 8
   claim is_fewest(byte_count, words)
-
-  unfold is_fewest(byte_count, words)
 }

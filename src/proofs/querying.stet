@@ -62,9 +62,6 @@ proof fn numbers_follow_counts(vector: BitVector, index: Int) {
   spec (form, words) = (vector.samples.form(index), vector.rows[index])
   claim form.says_plain()
     or end - start == form.count_bytes() + stretch.number_bytes_in(form, words)
-
-  prove is_between(vector.bytes, start, end, form, words, length_of(vector.size, index))
-  unfold is_between(vector.bytes, start, end, form, words, length_of(vector.size, index))
 }
 
 // A bit that a scan finds isn't one of the zeros that fill out the last stretch.

@@ -60,11 +60,6 @@ proof fn loaded_bit_32(bytes: [u8], at: Int, k: Int) {
   bit_of_byte(bytes.load_le32(at), k)
 }
 
-proof fn same_bits_are_equal(a: u32, b: u16) {
-  require every k in 0..32 { has_bit(a, k) == has_bit(b, k) }
-  claim a == b by bits
-}
-
 proof fn number_reads_back(bytes: [u8], words: Words, bit: Bool, planes: Int, b: Int) {
   require has_planes(bytes, words, bit, planes), 0 <= b < blocks
 
@@ -87,8 +82,6 @@ proof fn number_reads_back(bytes: [u8], words: Words, bit: Bool, planes: Int, b:
       small_number_lacks_bit(number, width, k)
     }
   }
-
-  same_bits_are_equal(field, number)
 }
 
 // The sum of a row's first `end` bytes.
@@ -105,10 +98,7 @@ proof fn total_in_eight(row: Row, e: Int, count: Int) {
   claim broadword.bytes_total(row.load_le64(8 * e), count)
     == row_total(row, 8 * e + count) - row_total(row, 8 * e)
 
-  if count > 0 {
-    total_in_eight(row, e, count - 1)
-    loaded_word_has_bytes(row, 8 * e)
-  }
+  if count > 0 { total_in_eight(row, e, count - 1) }
 }
 
 // The counts of the first 8 * e blocks times 2^32, plus their widths.

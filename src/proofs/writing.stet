@@ -162,19 +162,6 @@ proof fn buffer_takes_number(
   }
 }
 
-proof fn buffer_drops_bits(
-  rest: u64,
-  words: Words,
-  bit: Bool,
-  planes: Int,
-  start: Int,
-  width: Int,
-  dropped: Int,
-) {
-  require 0 <= dropped <= width < 64, is_buffer(rest, words, bit, planes, start, width)
-  claim is_buffer(rest >> dropped, words, bit, planes, start + dropped, width - dropped)
-}
-
 // Whether a word is now at byte `at`, and what comes before that is as it was.
 spec fn has_stored(before: Packed, after: Packed, at: Int, word: u64) -> Bool {
   opaque
