@@ -67,7 +67,7 @@ The claims are on the public functions in rrr.stet and src/builder.stet. They're
 
 The proofs take the compiler, the standard library's claims and the computed constants on trust. The two coding tables are too large for a proof to look through, so the build tries all 65,536 blocks against them, and the proofs rest on its verdict that each decodes to itself.
 
-`stet add` still says that the package has a dozen unproved guards, since it doesn't run the proofs. Those tests stay in the code, but `stet prove` here shows that none can fail. A program that says `must not panic` and `must terminate` can make every call, as the one in test/importer.sh does.
+`stet add` still says that the package has a dozen unproved guards, since it doesn't run the proofs. Those tests stay in the code, but `stet prove` here shows that none can fail. A program that says `must not panic` and `must terminate` can make every call, as the one in slow/importer.sh does. That script takes a minute or two, so `stet test` leaves it out. Run it after you change a claim.
 
 ## What's only tested
 - Pattern numbers go in order of value, and take as few bits as their count allows.

@@ -1,6 +1,7 @@
 #!/bin/sh
 # Proves a program that adds this package, and says that nothing it calls may panic. It needs a
 # project of its own, since the prover takes less for granted about a package than about your code.
+# Run it from the top of the package.
 set -eu
 
 package=$PWD
