@@ -1,13 +1,7 @@
 # Notes
 
 ## Open questions
-- SPEC.md doesn't say whether "the thousandth one" counts from 0 or from 1. Here it counts from 0,
-  as a list's indexes do, so the thousandth one is `select_one(999)`.
-- SPEC.md doesn't ask for a way to save a vector, so there's no file format.
-- SPEC.md doesn't say how hard to try before deciding that a stretch "wouldn't shrink". Here only its
-  rarer bit is tried, once it's filled out to 1,024 bits with zeros. Trying the other bit too would
-  save 8 bytes in a few stretches, and make building slower. Filling out with the commoner bit would
-  save some 40 bytes in a vector that ends in ones: 300 ones now take 38 bytes, and 300 zeros none.
+None.
 
 ## Rules that must always hold
 1. I get back every bit that I put in, and no others.
@@ -16,8 +10,21 @@
 4. If I ask for a one or a zero beyond the last, I'm told that there is none.
 5. A stretch is coded only when that's smaller than storing it plain, so coding never costs me space.
 6. The report accounts for every byte that the vector stores, and counts none twice.
+7. Loading what I saved gives me back exactly my bits, in this release or any later one.
+8. Whatever bytes I load, it never panics or hangs. Either it refuses them, or it gives a vector that
+   keeps all these rules and saves to exactly the bytes that were read.
+9. Two vectors compare as the same, and save to the same bytes, exactly when they hold the same bits.
+10. A saved vector is never larger than its report's total.
+11. A saved vector with any one byte changed is refused, and every proper beginning of one is refused
+    as cut short.
+12. Loading takes time and memory in proportion to the bytes that it reads, whatever size they claim.
+    Saving, loading and comparing never expand the whole row.
 
 ## Other rules
+- A saved vector ends where its header says that it does. So if damage raises that length beyond the
+  bytes that there are, the reason given is "cut short", which comes before "damaged".
+- Bytes that agree with the mark and the version, but are fewer than an empty vector saves to, are cut
+  short whatever length they claim.
 - A stretch that would take as many bytes coded as plain stays plain. Its sample is the same size
   either way, so it isn't part of the comparison.
 - A report's percentages are of the uncompressed size, and an empty vector's report has none.

@@ -88,7 +88,7 @@ test "a tie stays plain" {
   expect stored(List.filled_by(8 * 17 + 1, i => i < 2)).0.is_coded()
 }
 
-// These two show where coding misses a saving, which NOTES.md asks about.
+// These two show where coding misses a saving. That's settled, and saved vectors depend on it.
 test "a short stretch is coded with the zeros that fill it out" {
   expect stored(List.filled(300, false)).1.is_empty()
   expect stored(List.filled(300, true)).0 == plain_form
