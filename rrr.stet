@@ -204,6 +204,19 @@ pub simd fn BitVector.select_zero(self, n: Int) -> Size? {
   @select(@zero_hints, false, n)
 }
 
+// Whether two vectors hold the same bits. It compares them as they're stored, and decodes nothing,
+// since there's only one way to store any row.
+pub fn BitVector.has_same_bits(self, other: BitVector) -> Bool {
+  claim never panics
+
+  if @size != other.size or @bytes != other.bytes { return false }
+  for index in 0..@samples.count {
+    if @samples.entry(index).form != other.samples.entry(index).form { return false }
+  }
+
+  true
+}
+
 // The bytes in all of the vector's lists.
 spec fn BitVector.stored_bytes(self) -> Int {
   @bytes.size + @samples.stored_bytes() + @one_hints.stored_bytes() + @zero_hints.stored_bytes()

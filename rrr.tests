@@ -239,3 +239,30 @@ test "samples and hints add under 4% at any density" {
   report = BitVector.of_bools(row(:scattered(each(0, 1, 50, 100)), 1 << 18, 1)).report()
   expect 100 * (report.sample_bytes + report.hint_bytes) < 4 * report.uncompressed_bytes()
 }
+
+fn compare_as_same(a: [Bool], b: [Bool]) -> Bool {
+  BitVector.of_bools(a).has_same_bits(BitVector.of_bools(b))
+}
+
+test "comparing, worked by hand" {
+  expect compare_as_same(parsed("01101"), parsed("01101")) and compare_as_same([], [])
+  expect not compare_as_same(parsed("01101"), parsed("011010"))
+  expect not compare_as_same(parsed("01101"), parsed("10101"))
+  expect not compare_as_same(row(:zeros, 1023, 0), row(:zeros, 1024, 0))
+}
+
+// These have the same size, the same number of ones and the same bytes.
+test "vectors that differ only in their stretches' forms aren't the same" {
+  (zeros, ones) = (row(:zeros, 1024, 0), row(:ones, 1024, 0))
+  expect not compare_as_same(zeros + ones, ones + zeros)
+}
+
+test "a vector is the same however it's built, until a bit changes" (parts: [Part; 3], at: u16) {
+  var bits = joined(parts) + [false]
+  vector = BitVector.of_words(to_words(bits), bits.size)
+  expect vector.has_same_bits(BitVector.of_bools(bits))
+
+  position = Int(at) % bits.size
+  bits[position] = not bits[position]
+  expect not vector.has_same_bits(BitVector.of_bools(bits))
+}
