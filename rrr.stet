@@ -11,9 +11,10 @@ must be proved
 must not panic
 must terminate
 
-part src/builder, src/written, src/proofs/building, src/proofs/querying
+part src/builder, src/written, src/saving, src/proofs/building, src/proofs/querying
 
 import masks
+import ./src/frame { Contents }
 import ./src/hints { Hints }
 import ./src/report as space
 import ./src/samples { Entry, SampleWriter, Samples }
