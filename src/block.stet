@@ -100,6 +100,14 @@ pub inline fn decode(code: Code) -> u16 {
   tables.patterns[Int(starts[code.count]) + code.number]
 }
 
+// The same for a code from outside. Returns none if no block has it.
+pub inline fn try_decode(code: Code) -> u16? {
+  claim never panics
+
+  if code.number >= choose[code.count] { return none }
+  tables.patterns[Int(starts[code.count]) + code.number]
+}
+
 // The rest of this file makes the tables, when the package is built.
 
 fn Tables.new() -> Tables {

@@ -36,3 +36,11 @@ test "every number below the limit is some block's number" {
     }
   }
 }
+
+test "a number beyond the limit is no block's" {
+  for count in 0..=16 {
+    last = Code { count, number: u16(choose[count] - 1) }
+    expect try_decode(last) == decode(last)
+    expect try_decode(Code { count, number: last.number + 1 }) is none
+  }
+}

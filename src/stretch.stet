@@ -19,7 +19,8 @@
 // main memory, and the processor can only start on the next query meanwhile if it knows the way
 // there.
 
-part layout, proofs/counting, proofs/choosing, proofs/writing, proofs/reading, proofs/unpacking
+part layout, expanding
+part proofs/counting, proofs/choosing, proofs/writing, proofs/reading, proofs/unpacking
 
 import masks
 import ./block
@@ -629,27 +630,35 @@ pub inline fn matching(bit: Bool, length: Int, ones: Int) -> Int {
 inline fn Stretch.counts(self) -> Row {
   proved require @has_planes()
   claim never panics
-  claim every b in 0..blocks { result[b] == block_count(@words, @rare_bit(), b) }
+  claim every b in 0..blocks { result[b] == block_count(@words, @rare_bit(), b) } by {
+    planes_give_count(@bytes, @words, @rare_bit(), @form.parts(), b)
+  }
 
-  planes = @bytes[..max_planes * plane_bytes]
+  unpack_counts(@bytes, @form.parts())
+}
+
+inline fn unpack_counts(bytes: [u8], plane_count: Int) -> Row {
+  proved require bytes.size == padding and 0 <= plane_count <= max_planes
+  claim never panics
+  claim every b in 0..blocks {
+    result[b] == count_from_planes(bytes, b, max_planes) & low_bits[plane_count]
+  }
+
+  planes = bytes[..max_planes * plane_bytes]
   var counts = [u8(0); blocks]
   for p in 0..max_planes {
-    invariant every c in 0..blocks { counts[c] == count_from_planes(@bytes, c, p) }
+    invariant every c in 0..blocks { counts[c] == count_from_planes(bytes, c, p) }
 
     plane = planes.load_le64(p * plane_bytes)
-    prove plane == @bytes.load_le64(p * plane_bytes)
+    prove plane == bytes.load_le64(p * plane_bytes)
     for b in 0..blocks {
-      proof one_more_plane(@bytes, b, p)
+      proof one_more_plane(bytes, b, p)
       counts[b] = if plane & (u64(1) << b) != 0 { counts[b] + (u8(1) << p) } else { counts[b] }
     }
   }
 
   // What was read beyond the stretch's own planes is dropped.
-  for b in 0..blocks {
-    proof planes_give_count(@bytes, @words, @rare_bit(), @form.parts(), b)
-    counts[b] &= low_bits[@form.parts()]
-  }
-
+  for b in 0..blocks { counts[b] &= low_bits[plane_count] }
   counts
 }
 
@@ -695,11 +704,17 @@ inline fn Stretch.decode(self, count: u8, at: Size, _index: ProofOnly<Int>) -> u
   claim result == block_of(@words, @rare_bit(), _index)
 
   proof number_reads_back(@bytes, @words, @rare_bit(), @form.parts(), _index)
+  block.decode(read_code(@bytes, @form.parts(), count, at))
+}
 
-  bits = @bytes.load_le32(@form.parts() * plane_bytes + at / 8) >> (at % 8)
+inline fn read_code(bytes: [u8], planes: Int, count: u8, at: Size) -> block.Code {
+  proved require bytes.size == padding and count <= block.size
+  proved require 0 <= planes and planes * plane_bytes + at / 8 <= plain_bytes
+  claim never panics
+
+  bits = bytes.load_le32(planes * plane_bytes + at / 8) >> (at % 8)
   number = bits & ((u32(1) << Int(block.number_width(count))) - 1)
-  code = block.Code { count, number: u16(number) }
-  block.decode(code)
+  block.Code { count, number: u16(number) }
 }
 
 inline fn as_words(row: Row) -> [u64; 8] {

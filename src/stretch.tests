@@ -25,6 +25,10 @@ fn expect_scan_agrees(bits: [Bool]) {
     expect stretch.select(bit, if bit { ones } else { position - ones }) == position
     ones += Int(bit)
   }
+
+  // Expanding doesn't count on those zeros, or on any padding.
+  expect expand(bytes, form, bits.size) == words_of(bits)
+  expect expand(bytes + List.filled(padding, u8(0xff)), form, bits.size) == words_of(bits)
 }
 
 // The size of the coded form, worked out from the format's description alone.
@@ -155,4 +159,20 @@ test "queries match a scan when a plain stretch has a word of all zeros or all o
   bits = List.filled(64, each(false, true)) + row(:alternating, size - 64, 0)
   expect not stored(bits).0.is_coded()
   expect_scan_agrees(bits)
+}
+
+test "expanding refuses what can't be a stretch" {
+  // A form that means nothing.
+  for bits in [5, 7, 14, 21, 30, 31] { expect expand([], Form { bits }, size) is none }
+
+  // A one beyond the end.
+  expect expand([0b1001_0110], plain_form, 5) is none
+  expect expand([], Form.listed(true, 0), size - 1) is none
+  expect expand([0x00, 0x04], Form.listed(false, 1), size) is none
+
+  // Counts of 31, a count of 2 with the number 127, and counts of 8 that need too many bytes.
+  (clear, set) = (List.filled(plane_bytes, u8(0)), List.filled(plane_bytes, u8(0xff)))
+  expect expand(set + set + set + set + set, Form.with_planes(false, 5), size) is none
+  expect expand(clear + set + [127], Form.with_planes(false, 2), size) is none
+  expect expand(clear + clear + clear + set, Form.with_planes(false, 4), size) is none
 }
