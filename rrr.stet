@@ -2,8 +2,9 @@
 // and zeros without being expanded.
 //
 // src/block.stet codes 16 bits, src/stretch.stet stores 64 such blocks, and src/samples.stet and
-// src/hints.stet lead a query to the right stretch. src/builder.stet has the Builder. The claims
-// here are the ones that callers rely on, and src/proofs/ has their lemmas.
+// src/hints.stet lead a query to the right stretch. src/builder.stet has the Builder, and
+// src/saving.stet saves and loads. The claims here and in those two are the ones that callers rely
+// on, and src/proofs/ has their lemmas.
 
 pub module
 
@@ -22,6 +23,7 @@ import ./src/scan
 import ./src/stretch { Form, Stretch, Words, bit_of }
 
 pub type Report = space.Report
+pub type LoadError = frame.LoadError
 
 // The most bits that a vector can have, which is the largest Size.
 pub const max_size = 1 << 56

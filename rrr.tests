@@ -266,3 +266,12 @@ test "a vector is the same however it's built, until a bit changes" (parts: [Par
   bits[position] = not bits[position]
   expect not vector.has_same_bits(BitVector.of_bools(bits))
 }
+
+// The long gap gives it hints, and a second group of samples.
+test "a loaded vector has the original's bytes, samples and hints" (
+  parts: [Part; 3],
+  has_gap: Bool,
+) {
+  vector = BitVector.of_bools(row(:zeros, 40_000 * Int(has_gap), 0) + joined(parts))
+  expect_same(BitVector.load(vector.save()), vector)
+}

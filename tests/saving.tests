@@ -48,6 +48,11 @@ test "saving still writes version 1, in every form" {
   expect Set.of(bytes[21..21 + 22]).size == 21
 }
 
+test "loading still reads version 1, in every form" {
+  loaded = BitVector.load(from_hex(version_1_hex))
+  expect List.filled_by(loaded.size, i => loaded.get(i) == true) == row_of_every_form()
+}
+
 test "saving follows FORMAT.md, in no more bytes than the report's total" (parts: [Part; 3]) {
   bits = joined(parts)
   vector = BitVector.of_bools(bits)
@@ -81,4 +86,7 @@ test "a row saves to the same bytes, however it was built" {
   bytes = vector.save()
   expect singly.finish().save() == bytes and in_runs.finish().save() == bytes
   expect bytes.size <= vector.report().total_bytes()
+
+  loaded = BitVector.load(bytes)
+  expect loaded.select_one(1) == 1_000_002 and loaded.report() == vector.report()
 }

@@ -1,0 +1,118 @@
+import rrr { BitVector, LoadError }
+import ./model
+
+const short_row = [false, true, true, false, true]
+
+// Its stretches are plain, listed, coded with one plane, and short and plain.
+fn mixed_row() -> List<Bool> {
+  List.filled_by(3372, i => match i / 1024 {
+    0 => i % 2 == 0
+    1 => i == 1500
+    2 => i % 16 == 0
+    else => true
+  })
+}
+
+fn saved(bits: [Bool]) -> List<u8> { BitVector.of_bools(bits).save() }
+
+fn with_right_checksum(bytes: [u8]) -> List<u8> { model.with_checksum(bytes[..bytes.size - 4]) }
+
+fn expect_refused(bytes: [u8], reason: LoadError) {
+  expect BitVector.load(bytes) fails found and found == reason
+  expect BitVector.load_first(bytes) fails first and first == reason
+}
+
+test "a loaded vector answers as the original did" {
+  loaded = BitVector.load(saved(short_row))
+  expect loaded.size == 5 and loaded.ones == 3 and loaded.rank_ones(3) == 2
+  expect loaded.select_one(2) == 4 and loaded.select_one(3) is none and loaded.select_zero(1) == 3
+  expect loaded.has_same_bits(BitVector.of_bools(short_row))
+
+  mixed = BitVector.load(saved(mixed_row()))
+  expect mixed.size == 3372 and mixed.ones == 877 and mixed.rank_ones(3072) == 577
+  expect mixed.select_one(512) == 1500
+  expect mixed.select_zero(2494) == 3071 and mixed.select_zero(2495) is none
+}
+
+test "the empty vector loads" {
+  loaded = BitVector.load(saved([]))
+  expect loaded.size == 0 and loaded.select_one(0) is none and loaded.select_zero(0) is none
+}
+
+test "vectors that are end to end load in turn" {
+  rows: List<List<Bool>> = [copy short_row[..], [], mixed_row()]
+  bytes = rows.flat_map(bits => saved(bits)) + [0, 0, 0]
+  var at = 0
+  for bits in rows {
+    (loaded, used) = BitVector.load_first(bytes[at..])
+    expect loaded.has_same_bits(BitVector.of_bools(bits)) and used == saved(bits).size
+    at += used
+  }
+
+  expect bytes.size - at == 3
+}
+
+test "loading exactly one refuses extra bytes, but tells of damage first" {
+  var bytes = saved(mixed_row()) + [0, 0, 0]
+  expect BitVector.load(bytes) fails :extra_bytes(3)
+  bytes[30] ^= 1
+  expect_refused(bytes, :damaged)
+}
+
+test "bytes that disagree with the mark aren't a saved vector, however few" {
+  expect_refused("These bytes are only some ordinary text.", :not_a_saved_vector)
+  for agreeing in 0..4 {
+    expect_refused(saved([])[..agreeing] + [0], :not_a_saved_vector)
+  }
+}
+
+test "an unknown version is refused as that, whatever follows it" {
+  var bytes = saved(mixed_row())
+  bytes[4] += 1
+  expect_refused(bytes, :unknown_version(2))
+  expect_refused(with_right_checksum(bytes), :unknown_version(2))
+  expect_refused(bytes[..5], :unknown_version(2))
+  expect_refused(bytes[..4] + [0], :unknown_version(0))
+}
+
+test "every proper beginning is cut short, even if it's also damaged" {
+  var bytes = saved(mixed_row())
+  if each(false, true) { bytes[21] = 0xff }
+  for size in 0..bytes.size { expect_refused(bytes[..size], :cut_short) }
+}
+
+test "every change of one byte is refused" {
+  original = saved(mixed_row())
+
+  // With more bytes behind it, a raised length isn't just cut short.
+  var bytes = original + original
+  for at in 0..original.size {
+    for change in 1..=255 {
+      bytes[at] = original[at] ^ u8(change)
+      expect BitVector.load(bytes[..original.size]) fails _
+      expect BitVector.load_first(bytes[..original.size]) fails _
+      expect BitVector.load_first(bytes) fails _
+    }
+
+    bytes[at] = original[at]
+  }
+}
+
+test "a person can read each reason" {
+  reasons: List<LoadError> = [
+    :not_a_saved_vector,
+    :unknown_version(2),
+    :cut_short,
+    :damaged,
+    :extra_bytes(1),
+    :extra_bytes(3),
+  ]
+  expect reasons.map(reason => "{reason}") == [
+    "the bytes aren't a saved vector",
+    "the saved vector has an unknown format version, 2",
+    "the saved vector is cut short",
+    "the saved vector is damaged",
+    "the saved vector is followed by 1 extra byte",
+    "the saved vector is followed by 3 extra bytes",
+  ]
+}
