@@ -1,5 +1,6 @@
 import rrr { BitVector, LoadError }
-import ./model
+import ./model { Stored }
+import /src/rows { Part, joined }
 
 const short_row = [false, true, true, false, true]
 
@@ -115,4 +116,92 @@ test "a person can read each reason" {
     "the saved vector is followed by 1 extra byte",
     "the saved vector is followed by 3 extra bytes",
   ]
+}
+
+// The rest of these are forgeries, whose checksums are right.
+
+fn expect_damaged(size: u64, stretches: [Stored]) {
+  expect_refused(model.framed(size, stretches), :damaged)
+}
+
+fn ones_at(positions: [Int]) -> List<Bool> { List.filled_by(1024, i => positions.has(i)) }
+
+test "a stretch that's plain and should be coded, or the reverse, is damaged" {
+  var stretches = model.stretches(mixed_row())
+  expect BitVector.load(model.framed(3372, stretches)).ones == 877
+  stretches[1] = model.plain(mixed_row()[1024..2048])
+  expect_damaged(3372, stretches)
+
+  expect_damaged(5, [model.in_planes(short_row, false, 2)])
+  expect_damaged(5, [model.listed(short_row, false)])
+
+  // This takes two bytes either way.
+  expect_damaged(16, [model.listed([true], false)])
+}
+
+test "a one beyond the end is damaged" {
+  expect_damaged(5, [model.plain(short_row[..] + [false, false, true])])
+  expect_damaged(1000, [model.listed(ones_at([1000]), false)])
+  expect_damaged(1000, [model.in_planes(ones_at([1022, 1023]), false, 2)])
+}
+
+test "the right bits in any other coding are damaged" {
+  half = List.filled_by(1024, i => i < 512)
+  var spare_bit_set = model.in_planes(ones_at([5, 6]), false, 2)
+  spare_bit_set.bytes[16] |= 0x80
+  for stored in [
+    spare_bit_set,
+    model.in_planes(ones_at([]), false, 0),
+    model.in_planes(ones_at([5]), false, 1),
+    model.in_planes(ones_at([5, 6]), false, 3),
+    model.in_planes(half, true, 5),
+    model.listed(ones_at([5, 6]), false),
+    Stored { form: 2, bytes: [99, 0, 5, 0] },
+    Stored { form: 2, bytes: [5, 0, 5, 0] },
+  ] {
+    expect_damaged(1024, [stored])
+  }
+}
+
+test "only two forms take no bytes" {
+  for form in 0..256 {
+    if form is not 0 | 16 { expect_damaged(1024, [Stored { form: u8(form), bytes: [] }]) }
+  }
+}
+
+test "bytes left over after the last stretch are damage" {
+  expect_damaged(1024, [Stored { form: 0, bytes: [0] }])
+  expect_damaged(0, [Stored { form: 0, bytes: [] }])
+}
+
+test "a size that the bytes couldn't hold is damaged" {
+  size: u64 = each(1 << 20, 1 << 56, (1 << 56) + 1, 1 << 63, u64.max_value())
+  expect_damaged(size, model.stretches(mixed_row()))
+}
+
+test "a length that leaves no room for the header is damaged" {
+  for length in 0..25 {
+    var bytes = saved([])
+    bytes.store_le64(5, u64(length))
+    if length >= 17 {
+      bytes[..length].copy_from(with_right_checksum(bytes[..length]))
+    }
+
+    expect_refused(bytes, :damaged)
+  }
+}
+
+test "a forgery loads only if it's what its bits save to" (
+  parts: [Part; 2],
+  changes: [(u16, u8); 8],
+) {
+  original = saved(joined(parts))
+  for (at, change) in changes {
+    var bytes = copy original
+    bytes[Int(at) % bytes.size] ^= change
+    forged = with_right_checksum(bytes)
+    loaded = BitVector.load(forged) catch _ { continue }
+    expect loaded.save() == forged
+    expect model.saved(List.filled_by(loaded.size, i => loaded.get(i) == true)) == forged
+  }
 }
