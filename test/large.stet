@@ -55,14 +55,15 @@ fn check_report(vector: BitVector) {
   check(0 <= measured - measured_empty - reported < 5 * 4096, "the report's total")
 }
 
-// The other ways to build a vector, on enough of the row to have each texture.
+// The other ways to get a vector, on enough of the row to have each texture.
 fn check_other_builders() {
   var rng = random.new(2), by_bit = Builder.new()
   row = List.filled_by(16 * 100_003, index => next_word(edit rng, index))
   size = 64 * row.size - 37
   for i in 0..size { by_bit.add((row[i / 64] >> (i % 64)) & 1 == 1) }
 
-  for vector in [BitVector.of_words(row, size), by_bit.finish()] {
+  by_word = BitVector.of_words(row, size)
+  for vector in [BitVector.load(by_word.save()), by_word, by_bit.finish()] {
     var ones = 0
     for index, word in row[..row.size - 1] {
       if index % 97 == 0 { check_word(vector, word, 64 * index, ones) }

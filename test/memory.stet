@@ -20,7 +20,28 @@ fn check(what: Str, build: fn() -> BitVector) {
   before = memory_left()
   vector = build()
   taken = before - memory_left()
-  reported = vector.report().total_bytes()
+  compare(what, vector.report().total_bytes(), taken)
+}
+
+// Now and then during a load, the allocator gives back a few KB that earlier work had left it with.
+// So a measurement only counts if dropping the vector leaves just what there was before.
+fn check_loaded(saved: [u8]) {
+  for _ in 0..3 {
+    before = memory_left()
+    (reported, left) = while_loaded(saved)
+    if memory_left() == before { return compare("  loaded", reported, before - left) }
+  }
+
+  panic("wrong: the memory that's left after a load")
+}
+
+fn while_loaded(saved: [u8]) -> (Int, Int) {
+  vector = BitVector.load(saved)
+  left = memory_left()
+  (vector.report().total_bytes(), left)
+}
+
+fn compare(what: Str, reported: Int, taken: Int) {
   Console.print("{what}: {reported} bytes reported, {taken} taken")
   if not (0 <= taken - headers - reported <= most_rounding) { panic("wrong: the report's total") }
 }
@@ -46,6 +67,7 @@ fn main() {
       Console.print("{added_in_turn(row).ones} ones")
       check("  from words", () => BitVector.of_words(row, 64 * words - 37))
       check("  by a builder", () => added_in_turn(row))
+      check_loaded(added_in_turn(row).save())
     }
   })
 }

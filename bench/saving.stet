@@ -1,0 +1,63 @@
+// Saves and loads large vectors under limits on time and memory. test/saving.sh runs it.
+import crc
+import random
+import rrr { BitVector, Builder }
+import tasks
+
+fn check(holds: Bool, what: Str) {
+  if not holds { panic("wrong: {what}") }
+}
+
+// Returns the best of three rounds, since other scripts run at the same time.
+fn best_time<E>(work: fn() fails E) -> Duration {
+  var best: Duration = 1h
+  for _ in 0..3 {
+    start = Clock.monotonic()
+    work()
+    best = min(best, Clock.monotonic() - start)
+  }
+
+  best
+}
+
+fn check_speed() {
+  var rng = random.new(1), builder = Builder.new()
+  for _ in 0..1_000_000_000 / 64 {
+    builder.add_bits(rng.next() & rng.next() & rng.next() & rng.next(), 64)
+  }
+
+  vector = builder.finish()
+  bytes = vector.save()
+  saving = best_time(() => check(vector.save() == bytes, "the saved bytes"))
+  loading = best_time(() => check(BitVector.load(bytes).has_same_bits(vector), "the loaded bits"))
+  Console.print("A billion bits save to {bytes.size} bytes in {saving}, and load in {loading}.")
+  check(saving < 1s and loading < 2s, "the time taken")
+}
+
+// Expanded, this would take 512 MB.
+fn check_long_row() {
+  var builder = Builder.new()
+  builder.add_run(false, 4_294_967_296)
+  builder.add(true)
+  vector = builder.finish()
+  loaded = BitVector.load(vector.save())
+  check(loaded.size == 4_294_967_297 and loaded.has_same_bits(vector), "the long row's bits")
+  check(loaded.select_one(0) == 4_294_967_296 and loaded.select_one(1) is none, "its selects")
+}
+
+fn check_claimed_sizes() {
+  for size in [1 << 32, 1 << 40, 1 << 56] {
+    var bytes = BitVector.of_bools(List.filled_by(3372, i => i % 16 == 0)).save()
+    end = bytes.size - 4
+    bytes.store_le64(13, u64(size))
+    bytes.store_le32(end, crc.crc32(0, bytes[..end]))
+    _ = BitVector.load(bytes) catch :damaged { continue }
+    panic("wrong: a forged size was accepted")
+  }
+}
+
+fn main() {
+  check_speed()
+  tasks.isolated(limits: tasks.Limits { memory: 128 << 20 }, () => check_long_row())
+  tasks.isolated(limits: tasks.Limits { memory: 1 << 20 }, () => check_claimed_sizes())
+}
