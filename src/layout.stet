@@ -124,6 +124,19 @@ pub spec fn is_fewest(byte_count: Int, words: Words) -> Bool {
   }
 }
 
+spec fn can_list(words: Words, bit: Bool) -> Bool {
+  count_to(words, bit, size) <= max_listed
+    and every b in 0..blocks { block_count(words, bit, b) <= 1 }
+}
+
+// This settles any tie between codings: it's the rarer bit that's coded, and as a list if it can
+// be.
+spec fn is_preferred(form: Form, words: Words) -> Bool {
+  opaque
+  if form.says_plain() { return true }
+  form.rare_bit() == rarer_bit(words) and form.says_listed() == can_list(words, form.rare_bit())
+}
+
 // These read some bytes as if zeros followed them.
 pub spec fn byte_at(bytes: [u8], i: Int) -> u8 {
   if 0 <= i < bytes.size { bytes[i] } else { 0 }
@@ -152,6 +165,19 @@ spec fn is_packed(bytes: [u8], words: Words, bit: Bool, planes: Int, end: Int) -
   every i in 0..end { stored_bit(bytes, i) == packed_bit(words, bit, planes, i) }
 }
 
+// Whether zeros fill out the byte that has bit `end`.
+spec fn is_filled_out(bytes: [u8], end: Int) -> Bool {
+  opaque
+  every i in end..(end + 7) / 8 * 8 { not stored_bit(bytes, i) }
+}
+
+// No query reads what follows the last pattern number, but it's saved and compared.
+spec fn has_clear_end(bytes: [u8], form: Form, words: Words) -> Bool {
+  opaque
+  if form.says_plain() or form.says_listed() { return true }
+  is_filled_out(bytes, blocks * form.part_count() + widths_to(words, form.rare_bit(), blocks))
+}
+
 // Whether the bytes start with these words, in this form.
 pub spec fn is_stored(bytes: [u8], form: Form, words: Words) -> Bool {
   opaque
@@ -166,6 +192,7 @@ pub spec fn is_stored(bytes: [u8], form: Form, words: Words) -> Bool {
 // eight bits for each byte are fewer than the stretch has, so rounding can't hide a loss.
 pub spec fn is_written(bytes: [u8], form: Form, words: Words, length: Int) -> Bool {
   if not is_stored(bytes, form, words) or not is_fewest(bytes.size, words) { return false }
+  if not is_preferred(form, words) or not has_clear_end(bytes, form, words) { return false }
   if form.says_plain() { return bytes.size == (length + 7) / 8 }
   bytes.size == bytes_in(form, words) and 8 * bytes.size < length
 }

@@ -21,6 +21,7 @@
 
 part layout, expanding
 part proofs/counting, proofs/choosing, proofs/writing, proofs/reading, proofs/unpacking
+part proofs/one_way
 
 import masks
 import ./block
@@ -103,6 +104,7 @@ pub inline fn plan(words: Words, length: Length) -> Plan {
   }
 
   claim is_fewest(result.byte_count, words)
+  claim is_preferred(result.form, words)
 
   ones = count_ones(words)
   is_flipped = ones > size / 2
@@ -121,6 +123,7 @@ pub inline fn plan(words: Words, length: Length) -> Plan {
   listed = matching(not is_flipped, size, ones)
   if all_counts <= 1 and listed <= max_listed {
     proof list_is_fewest(words, not is_flipped, min(2 * listed, (length + 7) / 8))
+    prove is_preferred(Form.listed(is_flipped, listed), words)
     return or_plain(Plan { form: Form.listed(is_flipped, listed), byte_count: 2 * listed }, length)
   }
 
@@ -134,6 +137,7 @@ pub inline fn plan(words: Words, length: Length) -> Plan {
   planes = u64(all_counts).bit_width()
   byte_count = planes * plane_bytes + (number_bits + 7) / 8
   proof planes_are_fewest(words, not is_flipped, planes, min(byte_count, (length + 7) / 8))
+  prove is_preferred(Form.with_planes(is_flipped, planes), words)
   or_plain(Plan { form: Form.with_planes(is_flipped, planes), byte_count }, length)
 }
 
@@ -159,6 +163,7 @@ pub inline fn write(words: Words, length: Length, edit out: List<u8>) -> Form {
   } else if form.is_coded() {
     packed = pack(words, form.is_flipped(), form.parts())
     proof stays_stored(packed, packed[..byte_count], form, words)
+    proof end_stays_clear(packed, packed[..byte_count], form, words)
     out.extend(packed[..byte_count])
   } else {
     bytes = to_bytes(words, false)
@@ -244,7 +249,7 @@ inline fn pack(words: Words, is_flipped: Bool, planes: Planes) -> Packed {
   spec end = blocks * planes + widths_to(words, bit, blocks)
   proved require end <= size
   claim never panics
-  claim is_packed(result, words, bit, planes, end)
+  claim is_packed(result, words, bit, planes, end) and is_filled_out(result, end)
 
   stored = to_bytes(words, is_flipped)
   counts = count_blocks(words, is_flipped)
@@ -264,6 +269,7 @@ inline fn pack(words: Words, is_flipped: Bool, planes: Planes) -> Packed {
   for w in 0..word_count {
     invariant at == blocks * planes + widths_to(words, bit, 4 * w)
     invariant is_packed(packed, words, bit, planes, at)
+    invariant is_filled_out(packed, at)
     invariant is_buffer(rest, words, bit, planes, at / 8 * 8, at % 8)
 
     var width = at % 8
@@ -281,6 +287,7 @@ inline fn pack(words: Words, is_flipped: Bool, planes: Planes) -> Packed {
     proof widths_grow(words, bit, 4 * w, blocks)
     store_word(edit packed, at / 8, rest)
     proof buffer_is_stored(before, packed, rest, words, bit, planes, at / 8, width)
+    proof buffer_fills_out(before, packed, rest, words, bit, planes, at / 8, width)
     rest >>= width / 8 * 8
     at = at / 8 * 8 + width
   }

@@ -37,6 +37,14 @@ pub proof fn stays_stored(a: [u8], b: [u8], form: Form, words: Words) {
   }
 }
 
+proof fn end_stays_clear(a: [u8], b: [u8], form: Form, words: Words) {
+  require has_clear_end(a, form, words)
+  require every i in 0..bytes_in(form, words) { byte_at(a, i) == byte_at(b, i) }
+  claim has_clear_end(b, form, words)
+
+  same_bytes_have_same_bits(a, b, bytes_in(form, words))
+}
+
 // The bytes of the words, with a one wherever their bit equals `bit`.
 spec fn has_words(bytes: [u8; plain_bytes], words: Words, bit: Bool, end: Int) -> Bool {
   every w in 0..min(end, word_count) {
@@ -187,6 +195,25 @@ proof fn buffer_is_stored(
   prove every i in 8 * at..8 * at + width {
     stored_bit(after, i) == packed_bit(words, bit, planes, i)
   } by {
+    loaded_bit(after, at, i - 8 * at)
+  }
+}
+
+proof fn buffer_fills_out(
+  before: Packed,
+  after: Packed,
+  word: u64,
+  words: Words,
+  bit: Bool,
+  planes: Int,
+  at: Int,
+  width: Int,
+) {
+  require 0 <= at <= plain_bytes, 0 <= width <= 64
+  require is_buffer(word, words, bit, planes, 8 * at, width), has_stored(before, after, at, word)
+  claim is_filled_out(after, 8 * at + width)
+
+  prove every i in 8 * at + width..8 * at + 64 { not stored_bit(after, i) } by {
     loaded_bit(after, at, i - 8 * at)
   }
 }
