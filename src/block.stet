@@ -103,6 +103,11 @@ pub inline fn decode(code: Code) -> u16 {
 // The same for a code from outside. Returns none if no block has it.
 pub inline fn try_decode(code: Code) -> u16? {
   claim never panics
+  claim every bits: u16 {
+    if is_code_of(code, bits) { result == bits }
+  } by {
+    prove is_coded_well(tables.numbers, tables.patterns, bits)
+  }
 
   if code.number >= choose[code.count] { return none }
   tables.patterns[Int(starts[code.count]) + code.number]

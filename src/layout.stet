@@ -196,3 +196,12 @@ pub spec fn is_written(bytes: [u8], form: Form, words: Words, length: Int) -> Bo
   if form.says_plain() { return bytes.size == (length + 7) / 8 }
   bytes.size == bytes_in(form, words) and 8 * bytes.size < length
 }
+
+// Whether the bytes begin with a stretch of this length.
+pub spec fn begins_with(bytes: [u8], form: Form, words: Words, length: Int) -> Bool {
+  opaque
+  end = if form.says_plain() { (length + 7) / 8 } else { bytes_in(form, words) }
+  0 <= end <= bytes.size
+    and is_written(bytes[..end], form, words, length)
+    and is_zeros_from(words, length)
+}

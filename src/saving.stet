@@ -40,6 +40,9 @@ fn rebuild(contents: Contents) -> BitVector? {
   var written = Written.new()
   written.bytes.reserve_exact(contents.stretches.size + stretch.padding)
   for index, form_byte in contents.forms {
+    invariant written.bits.size == min(index * stretch.size, contents.size)
+    invariant written.bytes.size <= contents.stretches.size
+
     form = Form { bits: try stretch.FormBits.of(form_byte) }
     length = min(contents.size - index * stretch.size, stretch.size)
     words = try stretch.expand(contents.stretches[written.bytes.size..], form, length)

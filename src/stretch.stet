@@ -21,7 +21,7 @@
 
 part layout, expanding
 part proofs/counting, proofs/choosing, proofs/writing, proofs/reading, proofs/unpacking
-part proofs/one_way
+part proofs/one_way, proofs/expanding
 
 import masks
 import ./block
