@@ -12,7 +12,8 @@ must be proved
 must not panic
 must terminate
 
-part src/builder, src/written, src/saving, src/proofs/building, src/proofs/querying
+part src/builder, src/written, src/saving
+part src/proofs/building, src/proofs/querying, src/proofs/comparing
 
 import masks
 import ./src/frame { Contents }
@@ -210,10 +211,14 @@ pub simd fn BitVector.select_zero(self, n: Int) -> Size? {
 // Whether two vectors hold the same bits. It compares them as they're stored, and decodes nothing,
 // since there's only one way to store any row.
 pub fn BitVector.has_same_bits(self, other: BitVector) -> Bool {
+  claim result == (@bits == other.bits)
   claim never panics
 
+  proof stored_alike_just_if_same(self, other)
   if @size != other.size or @bytes != other.bytes { return false }
   for index in 0..@samples.count {
+    invariant have_same_forms(self, other, index)
+
     if @samples.entry(index).form != other.samples.entry(index).form { return false }
   }
 

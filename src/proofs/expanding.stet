@@ -151,3 +151,20 @@ proof fn blocks_mark_words(stored: Blocks, words: Words, bit: Bool) {
     bit_of_byte(stored.load_le16(2 * (i / 16)), i % 16)
   }
 }
+
+// Bytes can't stand for two stretches, since expanding them would have to give both.
+pub proof fn read_one_way(bytes: [u8], form: Form, a: Words, b: Words, length: Length) {
+  require bytes.size <= 1 << 48
+  require begins_with(bytes, form, a, length), begins_with(bytes, form, b, length)
+  claim a == b
+
+  spec found = expand(bytes, form, length)
+  prove found == a and found == b
+}
+
+pub proof fn written_at_front(own: [u8], bytes: [u8], form: Form, words: Words, length: Int) {
+  require is_written(own, form, words, length),
+    is_zeros_from(words, length),
+    own.is_prefix_of(bytes)
+  claim begins_with(bytes, form, words, length)
+}
