@@ -13,7 +13,7 @@ must not panic
 must terminate
 
 part src/builder, src/written, src/saving
-part src/proofs/building, src/proofs/querying, src/proofs/comparing
+part src/proofs/building, src/proofs/querying, src/proofs/comparing, src/proofs/saving
 
 import masks
 import ./src/frame { Contents }

@@ -2,8 +2,26 @@
 
 part of rrr
 
+// Whether the bytes begin with this vector, as it's saved. The laws at the end of this file put the
+// claims that use this in terms of `save`.
+spec fn BitVector.is_saved_in(self, bytes: [u8]) -> Bool {
+  frame.is_intact(bytes)
+    and @has_contents(frame.size_in(bytes), frame.forms_in(bytes), frame.stretches_in(bytes))
+}
+
+spec fn BitVector.has_contents(self, size: Int, forms: [u8], stretches: [u8]) -> Bool {
+  opaque
+  size == @size and @has_forms(forms) and stretches == @unpadded()
+}
+
+spec fn BitVector.has_forms(self, forms: [u8]) -> Bool {
+  forms.size == @samples.count and every i in 0..forms.size { forms[i] == @samples.form(i).bits }
+}
+
 // Returns the vector as bytes, which depend on its bits alone.
 pub fn BitVector.save(self) -> List<u8> {
+  claim @is_saved_in(result) and result.size == frame.length_in(result)
+  claim result.size <= @report().total_bytes()
   claim never panics
 
   // The samples and hints are left out, since a loader would have to work them out to check them.
@@ -13,6 +31,15 @@ pub fn BitVector.save(self) -> List<u8> {
 
 // Loads exactly one saved vector.
 pub fn BitVector.load(bytes: [u8]) -> BitVector fails LoadError {
+  claim if BitVector.load_first(bytes) fails reason { fails same and same == reason }
+  claim if BitVector.load_first(bytes) returns first {
+    if first.1 == bytes.size {
+      succeeds and result.bits == first.0.bits
+    } else {
+      fails :extra_bytes(count) and count == bytes.size - first.1
+    }
+  }
+
   claim never panics
 
   (vector, used) = BitVector.load_first(bytes)
@@ -23,10 +50,36 @@ pub fn BitVector.load(bytes: [u8]) -> BitVector fails LoadError {
 // Loads the vector at the front of some bytes, and ignores what follows. Also returns the number of
 // bytes that it used.
 pub fn BitVector.load_first(bytes: [u8]) -> (BitVector, Size) fails LoadError {
+  claim if succeeds {
+    result.0.is_saved_in(bytes) and result.1 == frame.length_in(bytes)
+  }
+
+  claim every saved: BitVector {
+    if saved.is_saved_in(bytes) { succeeds and result.0.bits == saved.bits }
+  }
+
+  claim if frame.has_wrong_mark(bytes) {
+    fails :not_a_saved_vector
+  } else if frame.other_version(bytes) is some(other) {
+    fails :unknown_version(told) and told == other
+  } else if frame.is_cut_short(bytes) {
+    fails :cut_short
+  } else {
+    succeeds or fails :damaged
+  }
+
   claim never panics
 
   contents = frame.read(bytes)
   vector = rebuild(contents) else fail :damaged
+  prove every saved: BitVector {
+    if saved.is_saved_in(bytes) {
+      vector.has_forms(contents.forms) and vector.unpadded() == contents.stretches
+    }
+  } by {
+    stored_alike_just_if_same(saved, vector)
+  }
+
   if vector.forms() != contents.forms or vector.stretches() != contents.stretches { fail :damaged }
   (vector, contents.framed_size())
 }
@@ -34,20 +87,51 @@ pub fn BitVector.load_first(bytes: [u8]) -> (BitVector, Size) fails LoadError {
 // Expands each stretch in turn, and stores it as a builder would. So whatever the contents, the
 // vector keeps every rule, though it may not save to the same ones.
 fn rebuild(contents: Contents) -> BitVector? {
-  proved require contents.forms.size == (contents.size + stretch.size - 1) / stretch.size
+  spec size = contents.size
+  spec forms = contents.forms
+  spec stretches = contents.stretches
+  proved require contents.have_every_form()
   claim never panics
+  claim if result is some(vector) { vector.size == size }
+  claim every saved: BitVector {
+    if saved.has_contents(size, forms, stretches) {
+      result is some(vector) and vector.bits == saved.bits
+    }
+  }
 
   var written = Written.new()
   written.bytes.reserve_exact(contents.stretches.size + stretch.padding)
   for index, form_byte in contents.forms {
     invariant written.bits.size == min(index * stretch.size, contents.size)
     invariant written.bytes.size <= contents.stretches.size
+    invariant every saved: BitVector {
+      if saved.has_contents(size, forms, stretches) { written.has_first(index, saved) }
+    }
 
     form = Form { bits: try stretch.FormBits.of(form_byte) }
     length = min(contents.size - index * stretch.size, stretch.size)
+    prove every saved: BitVector {
+      if saved.has_contents(size, forms, stretches) {
+        index < saved.rows.size
+          and stretch.begins_with(stretches[written.bytes.size..], form, saved.rows[index], length)
+      }
+    } by {
+      stretch_is_written(saved, index)
+    }
+
     words = try stretch.expand(contents.stretches[written.bytes.size..], form, length)
     spec bits = written.bits + range_list(0, length).map(p => bit_of(words, p))
+    spec before = written
+    proof words_follow_bits(written.bits, bits, words, length)
     written.add(words, length, proof_only(bits))
+    prove every saved: BitVector {
+      if saved.has_contents(size, forms, stretches) {
+        written.has_first(index + 1, saved) and written.bytes.size <= stretches.size
+      }
+    } by {
+      one_more_is_rebuilt(before, written, saved, index)
+    }
+
     if written.bytes.size > contents.stretches.size { return none }
   }
 
@@ -57,6 +141,7 @@ fn rebuild(contents: Contents) -> BitVector? {
 // Returns a byte for each stretch.
 fn BitVector.forms(self) -> List<u8> {
   claim never panics
+  claim @has_forms(result)
 
   List.filled_by(@samples.count, index => u8(@samples.entry(index).form.bits))
 }

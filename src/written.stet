@@ -68,6 +68,7 @@ simd fn Written.add(edit self, words: Words, length: stretch.Length, bits: Proof
   proved require scan.is_part(words, bits, was.bits.size)
   claim never panics
   claim @bits == bits
+  claim @rows == was.rows + [words] and @samples.start(was.rows.size) == was.bytes.size
 
   spec count = was.rows.size
   start = @bytes.size
