@@ -1,6 +1,8 @@
 // What goes around a saved vector's stretches: a header before them, and a checksum after.
 // FORMAT.md describes it.
 
+part proofs/frame
+
 import crc
 import ./stretch
 

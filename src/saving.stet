@@ -147,3 +147,67 @@ fn BitVector.forms(self) -> List<u8> {
 }
 
 fn BitVector.stretches(self) -> [u8] { @bytes[..@bytes.size - stretch.padding] }
+
+// Loading what was saved gives back exactly its bits.
+pub proof fn loads_what_was_saved(vector: BitVector) {
+  claim BitVector.load(vector.save()).bits == vector.bits
+
+  prove BitVector.load_first(vector.save()).0.bits == vector.bits
+}
+
+// So does loading from the front, whatever follows.
+pub proof fn loads_from_the_front(vector: BitVector, bytes: [u8]) {
+  require vector.save().is_prefix_of(bytes)
+  claim BitVector.load_first(bytes).0.bits == vector.bits
+  claim BitVector.load_first(bytes).1 == vector.save().size
+
+  frame.stays_intact(vector.save(), bytes)
+  prove vector.is_saved_in(bytes)
+}
+
+// Whatever loads saves to exactly the bytes that were read.
+pub proof fn saves_what_was_loaded(bytes: [u8]) {
+  claim if BitVector.load_first(bytes) returns first { first.0.save() == bytes[..first.1] }
+  claim if BitVector.load(bytes) returns vector { vector.save() == bytes }
+
+  if BitVector.load_first(bytes) returns first {
+    frame.framed_one_way(first.0.save(), bytes)
+    if BitVector.load(bytes) returns vector { saves_alike_just_if_same(vector, first.0) }
+  }
+}
+
+pub proof fn saves_alike_just_if_same(a: BitVector, b: BitVector) {
+  claim (a.save() == b.save()) == (a.bits == b.bits)
+
+  stored_alike_just_if_same(a, b)
+  if a.bits == b.bits { frame.framed_one_way(a.save(), b.save()) }
+}
+
+pub proof fn beginning_is_cut_short(vector: BitVector, bytes: [u8]) {
+  require bytes.is_prefix_of(vector.save()), bytes.size < vector.save().size
+  claim BitVector.load_first(bytes) fails :cut_short and BitVector.load(bytes) fails :cut_short
+
+  frame.beginning_is_short(bytes, vector.save())
+}
+
+// That's so whatever follows the vector.
+pub proof fn changed_byte_is_refused(vector: BitVector, bytes: [u8], at: Int) {
+  spec saved = vector.save()
+
+  require 0 <= at < saved.size <= bytes.size
+  require every i in 0..saved.size { (saved[i] != bytes[i]) == (i == at) }
+
+  claim BitVector.load_first(bytes) fails _ and BitVector.load(bytes) fails _
+
+  if BitVector.load_first(bytes) returns first {
+    frame.only_length_can_change(saved, bytes, at)
+    if vector.unpadded().is_prefix_of(first.0.unpadded()) {
+      stored_alike_have_same_bits(vector, first.0)
+    } else {
+      stored_alike_have_same_bits(first.0, vector)
+    }
+
+    stored_alike_just_if_same(vector, first.0)
+    frame.framed_one_way(saved, bytes)
+  }
+}
