@@ -19,6 +19,11 @@ fn main() {
   if large.select_one(1) is some(position) { Console.print("{position}") }
   if large.select_one(2) is none { Console.print("there's no third one") }
   Console.print("{large.report()}")
+
+  // Store or ship these bytes as you like. Loading fails if they've been damaged.
+  bytes = large.save()
+  loaded = BitVector.load(bytes)
+  Console.print("{loaded.has_same_bits(large)}")  // true
 }
 ```
 
@@ -34,6 +39,20 @@ demo/main.stet is a longer example. `stet build demo/main.stet -o tmp/demo` buil
 | `rank_ones(position)`, `rank_zeros(position)` | How many come before the position, which has to be from 0 to `size`. |
 | `select_one(n)`, `select_zero(n)` | The position of the one, or zero, that has n others before it, or none if there's no such bit. |
 | `report()` | The bytes spent on counts, pattern numbers, plain stretches, sampled totals, select hints and padding. Print it, or read its fields. |
+| `has_same_bits(other)` | Whether two vectors hold the same bits. It neither expands nor saves them. |
+| `save()` | The vector as bytes, which depend on its bits alone. [FORMAT.md](FORMAT.md) describes them. |
+| `BitVector.load(bytes)` | Loads exactly one saved vector. |
+| `BitVector.load_first(bytes)` | Loads the vector at the front, and ignores what follows. Returns `(vector, bytes used)`. |
+
+Loading fails with a `LoadError`, which you can match or print. It gives the first of these that applies.
+
+| Reason | What's wrong |
+|-|-|
+| `:not_a_saved_vector` | The bytes disagree with the mark. |
+| `:unknown_version(found)` | This release doesn't know their format version. |
+| `:cut_short` | They end before their header says that the vector does. |
+| `:damaged` | They're anything else that saving wouldn't have written, even with a right checksum. |
+| `:extra_bytes(count)` | More bytes follow the vector. Only `load` gives this. |
 
 ## How it's stored
 A block of 16 bits is stored as its count of ones, and its number among all the patterns with that count (RRR coding). A stretch of 64 blocks is stored that way if it saves at least a byte, and otherwise stays plain. Its counts take as few bits as the largest needs, and if it has only a few ones, or only a few zeros, it may just list the blocks that have them. In a long vector, the sampled totals and select hints add 3.5 to 3.9% of the uncompressed size, so one of random bits ends up that much larger than it began. A vector also has up to 250 bytes of fixed costs, besides the allocator's headers, and all vectors share about 260 KB of tables.
@@ -51,8 +70,10 @@ A block of 16 bits is stored as its count of ones, and its number among all the 
 
 bench/index.stet times a whole job. It builds five rows of 200 million bits, which take 73 MB, and asks them 30 million questions, in about 1.6 seconds. Much of that is spent waiting for memory, so it takes up to twice as long when other programs compete for the cache.
 
+A saved vector has the stretches as they're stored, a byte for each one's form, and 25 bytes more. Loading expands one stretch at a time, stores it again as a builder would, and checks that this gives the same bytes. A billion bits, with a one in 16, save to 50 MB in about 0.02 seconds, and load in about 0.3 (bench/saving.stet).
+
 ## What's proved
-These hold for every vector, of any size, however it was built.
+These hold for every vector, of any size, however it was built or loaded.
 - **You get back the bits that you put in.** `get` returns the bit that was given to `of_bools`, `of_words` or a builder, and none exactly when the position is outside the vector. `size`, `ones` and `zeros()` count those same bits.
 - **Each rank is what a plain scan would count,** for ones and for zeros.
 - **Each select is where a plain scan would find it,** for ones and for zeros. It says that there is none exactly when n is negative, or isn't below the number of such bits that were put in.
@@ -61,9 +82,14 @@ These hold for every vector, of any size, however it was built.
 - **A report's total is all the bytes in the vector's five lists,** each counted once, if a group of samples takes 16 bytes, and a sample or a hint takes 4. That they do is only tested.
 - **Each of those bytes is in the right row,** and the numbers of coded and plain stretches are right.
 - **A vector is never much larger than its bits.** Its samples and hints take at most 5 bytes for each stretch, plus 31, and its report's total is at most 104% of the uncompressed size, plus 250 bytes.
-- **No valid call panics or loops forever,** unless memory runs out. The invalid calls are listed below.
+- **Loading what you saved gives you back exactly your bits.** So does `load_first`, whatever follows, and it uses as many bytes as were saved.
+- **Whatever loads saves to exactly the bytes that were read.** Loading checks its stretches for that on every call, and it's proved that the check never refuses what was really saved.
+- **Two vectors compare as the same, and save to the same bytes, exactly when they hold the same bits.**
+- **A saved vector is never larger than its report's total.**
+- **A saved vector with any one byte changed is refused,** by both ways of loading, whatever follows it. Every proper beginning of one is refused as cut short, and any refusal gives the first reason that applies.
+- **No valid call panics or loops forever,** unless memory runs out. Loading is valid for any bytes. The invalid calls are listed below.
 
-The claims are on the public functions in rrr.stet and src/builder.stet. They're stated in terms of `bits`, a field of a vector or a builder that only proofs have, and your own claims can use it too. What the tuned code takes for granted is proved on the way: that a stretch's words are zeros after its length, that zeros follow a short plain stretch, that the bytes are padded, and that a sample's 15 bits of ones are enough for a group and for a window.
+The claims are on the public functions in rrr.stet, src/builder.stet and src/saving.stet. They're stated in terms of `bits`, a field of a vector or a builder that only proofs have, and your own claims can use it too. What the tuned code takes for granted is proved on the way: that a stretch's words are zeros after its length, that zeros follow a short plain stretch, that the bytes are padded, and that a sample's 15 bits of ones are enough for a group and for a window.
 
 The proofs take the compiler, the standard library's claims and the computed constants on trust. The two coding tables are too large for a proof to look through, so the build tries all 65,536 blocks against them, and the proofs rest on its verdict that each decodes to itself.
 
@@ -71,10 +97,13 @@ The proofs take the compiler, the standard library's claims and the computed con
 
 ## What's only tested
 - Pattern numbers go in order of value, and take as few bits as their count allows.
-- How a report is printed.
+- How a report or a `LoadError` is printed.
+- The saved bytes are as FORMAT.md says. They're compared with a slow writer that follows that page, and with tests/version_1.hex, which has every form of stretch and must never be saved again.
+- A loaded vector has the original's samples and hints, and so its report and its speed.
+- The time and memory that saving and loading take. test/saving.sh limits them for a billion bits, for 2^32 zeros, and for forged sizes.
 - A report's total agrees with the memory that the allocator really hands out, spare room included. That's tested on vectors of 25 million bits, to within 35 bytes of rounding, after 160 bytes for the lists' headers.
 - A select's first guess is good in an even row. A bad guess only costs time.
-- Optimized code gives a plain scan's answers too. That's tested at about two million positions of a row of 9.6 billion bits, with the vector instructions of the machine that runs the tests.
+- Compiled code gives a plain scan's answers too. test/large.stet tests that at about two million positions of a row of 9.6 billion bits. `stet test --scripts` doesn't optimize it, so use `stet build` to try it optimized, with your machine's vector instructions.
 
 ## What's checked at run time
 A call panics if it asks for a rank outside 0 to `size`, gives `add_bits` a count outside 0 to 64, gives `add_run` a negative count, takes a builder past `max_size` (2^56) bits, or gives `of_words` a size that's negative or more than its words hold.
