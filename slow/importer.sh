@@ -30,6 +30,13 @@ fn ask(vector: BitVector) -> Size {
   vector.rank_ones(3)
 }
 
+fn save_and_load(vector: BitVector) -> Text {
+  bytes = vector.save()
+  loaded = BitVector.load(bytes) catch reason { return "{reason}" }
+  (first, used) = BitVector.load_first(bytes) catch reason { return "{reason}" }
+  "{loaded.has_same_bits(first)}, with {bytes[used..].size} left"
+}
+
 fn main() {
   var builder = Builder.new()
   builder.add(true)
@@ -38,6 +45,7 @@ fn main() {
   _ = ask(builder.finish())
   _ = ask(BitVector.of_bools([false, true, true]))
   _ = ask(BitVector.of_words([0b110], 3))
+  _ = save_and_load(BitVector.of_bools([false, true, true]))
 }
 END
 
