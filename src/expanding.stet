@@ -28,9 +28,6 @@ pub simd fn expand(bytes: [u8], form: Form, length: Length) -> Words? {
 
   words = try expand_whole(padded, form)
   for position in length..size {
-    invariant every p in length..position { not bit_of(words, p) }
-
-    prove bit_of(words, position) == ((words[position / 64] >> (position % 64)) & 1 == 1)
     if (words[position / 64] >> (position % 64)) & 1 == 1 { return none }
   }
 
@@ -42,8 +39,6 @@ inline fn expand_whole(bytes: [u8], form: Form) -> Words? {
   claim never panics
   claim every original: Words {
     if is_stored(bytes, form, original) { result == original }
-  } by {
-    stored_by_form(bytes, form, original)
   }
 
   if not form.is_coded() { return from_bytes(bytes, false) }
@@ -84,12 +79,11 @@ inline fn expand_list(bytes: [u8], listed: Listed, _bit: ProofOnly<Bool>) -> Blo
 
   var stored = [u8(0); plain_bytes]
   for k in 0..listed {
+    // So far, there's a one just at each of the first k positions in the list.
     invariant marks_items(stored, bytes, k)
 
-    spec before = stored
     position = try Position.of(bytes.load_le16(2 * k))
     stored[position / 8] |= u8(1) << (position % 8)
-    proof item_is_marked(before, stored, bytes, k)
   }
 
   prove every original: Words {
@@ -113,7 +107,6 @@ inline fn unpack(bytes: [u8], planes: Planes, _bit: ProofOnly<Bool>) -> Blocks? 
   counts = unpack_counts(bytes, planes)
   var stored = [u8(0); plain_bytes], at = 0
   for b in 0..blocks {
-    invariant 0 <= at <= 14 * b
     invariant every original: Words {
       if has_planes(bytes, original, _bit, planes) {
         at == widths_to(original, _bit, b) and has_blocks(stored, original, _bit, b)

@@ -120,12 +120,7 @@ pub fn write(contents: Contents) -> List<u8> {
   bytes.extend(contents.forms)
   bytes.extend(contents.stretches)
   checksum = crc.crc32(0, bytes)
-  spec body = bytes
   bytes.put_le32(checksum)
-  prove bytes[..body.size] == body
-  prove length_in(bytes) == bytes.size and size_in(bytes) == contents.size
-  prove not has_wrong_mark(bytes) and other_version(bytes) is none
-  prove is_intact(bytes)
   bytes
 }
 
@@ -151,9 +146,6 @@ pub fn read(bytes: [u8]) -> Contents fails LoadError {
 
   end = Int(bytes.load_le64(length_at)) - checksum_bytes
   if end < header_bytes or bytes.load_le32(end) != crc.crc32(0, bytes[..end]) { fail :damaged }
-
-  prove size_in(bytes) == bytes.load_le64(size_at) and end == length_in(bytes) - checksum_bytes
-  prove is_intact(bytes) == (stretches_at(bytes) <= end and size_in(bytes) <= 1 << 56)
 
   // Each stretch takes at least its form's byte, so the bytes limit the size that they can claim.
   size = Size.of(bytes.load_le64(size_at)) else fail :damaged

@@ -103,10 +103,12 @@ fn rebuild(contents: Contents) -> BitVector? {
   written.bytes.reserve_exact(contents.stretches.size + stretch.padding)
   for index, form_byte in contents.forms {
     invariant written.bits.size == min(index * stretch.size, contents.size)
-    invariant written.bytes.size <= contents.stretches.size
     invariant every saved: BitVector {
       if saved.has_contents(size, forms, stretches) { written.has_first(index, saved) }
     }
+
+    // What's been stored again never outgrows what was given, so it says where to read next.
+    invariant written.bytes.size <= contents.stretches.size
 
     form = Form { bits: try stretch.FormBits.of(form_byte) }
     length = min(contents.size - index * stretch.size, stretch.size)
@@ -122,7 +124,6 @@ fn rebuild(contents: Contents) -> BitVector? {
     words = try stretch.expand(contents.stretches[written.bytes.size..], form, length)
     spec bits = written.bits + range_list(0, length).map(p => bit_of(words, p))
     spec before = written
-    proof words_follow_bits(written.bits, bits, words, length)
     written.add(words, length, proof_only(bits))
     prove every saved: BitVector {
       if saved.has_contents(size, forms, stretches) {
@@ -151,8 +152,6 @@ fn BitVector.stretches(self) -> [u8] { @bytes[..@bytes.size - stretch.padding] }
 // Loading what was saved gives back exactly its bits.
 pub proof fn loads_what_was_saved(vector: BitVector) {
   claim BitVector.load(vector.save()).bits == vector.bits
-
-  prove BitVector.load_first(vector.save()).0.bits == vector.bits
 }
 
 // So does loading from the front, whatever follows.
@@ -162,7 +161,6 @@ pub proof fn loads_from_the_front(vector: BitVector, bytes: [u8]) {
   claim BitVector.load_first(bytes).1 == vector.save().size
 
   frame.stays_intact(vector.save(), bytes)
-  prove vector.is_saved_in(bytes)
 }
 
 // Whatever loads saves to exactly the bytes that were read.
@@ -170,10 +168,7 @@ pub proof fn saves_what_was_loaded(bytes: [u8]) {
   claim if BitVector.load_first(bytes) returns first { first.0.save() == bytes[..first.1] }
   claim if BitVector.load(bytes) returns vector { vector.save() == bytes }
 
-  if BitVector.load_first(bytes) returns first {
-    frame.framed_one_way(first.0.save(), bytes)
-    if BitVector.load(bytes) returns vector { saves_alike_just_if_same(vector, first.0) }
-  }
+  if BitVector.load_first(bytes) returns first { frame.framed_one_way(first.0.save(), bytes) }
 }
 
 pub proof fn saves_alike_just_if_same(a: BitVector, b: BitVector) {
@@ -186,8 +181,6 @@ pub proof fn saves_alike_just_if_same(a: BitVector, b: BitVector) {
 pub proof fn beginning_is_cut_short(vector: BitVector, bytes: [u8]) {
   require bytes.is_prefix_of(vector.save()), bytes.size < vector.save().size
   claim BitVector.load_first(bytes) fails :cut_short and BitVector.load(bytes) fails :cut_short
-
-  frame.beginning_is_short(bytes, vector.save())
 }
 
 // That's so whatever follows the vector.
@@ -208,6 +201,8 @@ pub proof fn changed_byte_is_refused(vector: BitVector, bytes: [u8], at: Int) {
     }
 
     stored_alike_just_if_same(vector, first.0)
+
+    // Then both frames would have the same contents, and so no byte could differ.
     frame.framed_one_way(saved, bytes)
   }
 }

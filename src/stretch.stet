@@ -123,7 +123,6 @@ pub inline fn plan(words: Words, length: Length) -> Plan {
   listed = matching(not is_flipped, size, ones)
   if all_counts <= 1 and listed <= max_listed {
     proof list_is_fewest(words, not is_flipped, min(2 * listed, (length + 7) / 8))
-    prove is_preferred(Form.listed(is_flipped, listed), words)
     return or_plain(Plan { form: Form.listed(is_flipped, listed), byte_count: 2 * listed }, length)
   }
 
@@ -137,7 +136,6 @@ pub inline fn plan(words: Words, length: Length) -> Plan {
   planes = u64(all_counts).bit_width()
   byte_count = planes * plane_bytes + (number_bits + 7) / 8
   proof planes_are_fewest(words, not is_flipped, planes, min(byte_count, (length + 7) / 8))
-  prove is_preferred(Form.with_planes(is_flipped, planes), words)
   or_plain(Plan { form: Form.with_planes(is_flipped, planes), byte_count }, length)
 }
 
@@ -500,7 +498,6 @@ inline fn find_eight(counts: Row, widths: Row, n: Position) -> (Int, u64) {
   totals = running_totals(sums)
   prove every e in 0..8 { totals[e] == both_totals(counts, widths, e + 1) }
   limit = (u64(n) << 32) | u64(u32.max_value())
-  prove limit == (n + 1) * (1 << 32) - 1
   var passed = u32(0), earlier = [u64(0); 8]
   for e in 0..8 {
     invariant every f in 0..32 { has_bit32(passed, f) == (f < e and totals[f] <= limit) }

@@ -17,7 +17,6 @@ proof fn stored_alike_just_if_same(a: BitVector, b: BitVector) {
 
   if a.bits == b.bits {
     same_bits_are_stored_alike(a, b, a.rows.size)
-    prove every i in 0..a.bytes.size { a.bytes[i] == b.bytes[i] }
   } else if a.size == b.size and a.bytes == b.bytes and have_same_forms(a, b, a.rows.size) {
     stored_alike_have_same_bits(a, b)
   }
@@ -36,15 +35,6 @@ proof fn stretch_is_written(vector: BitVector, index: Int) {
   claim stretch.begins_with(vector.unpadded()[start..], form, words, length)
 
   ends_before_padding(vector, index)
-  prove is_row(vector.bits, index, words, vector.samples.total(index))
-  prove is_between(vector.bytes, start, end, form, words, length)
-  stretch.written_at_front(
-    vector.bytes[start..end],
-    vector.unpadded()[start..],
-    form,
-    words,
-    length,
-  )
 }
 
 // Wherever else a vector's stretch is written, it has the same form and bytes.
@@ -58,7 +48,6 @@ proof fn written_alike(vector: BitVector, index: Int, bytes: [u8], end: Int, for
   claim form == vector.samples.form(index) and end == vector.bytes_before(index + 1)
   claim end <= vector.bytes.size and every i in start..end { bytes[i] == vector.bytes[i] }
 
-  stretch_is_written(vector, index)
   spec own = vector.bytes[start..vector.bytes_before(index + 1)]
   stretch.written_one_way(
     own,
@@ -68,9 +57,6 @@ proof fn written_alike(vector: BitVector, index: Int, bytes: [u8], end: Int, for
     vector.rows[index],
     length,
   )
-  prove every i in start..end { bytes[i] == vector.bytes[i] } by {
-    prove own[i - start] == bytes[start..end][i - start]
-  }
 }
 
 proof fn same_bits_are_stored_alike(a: BitVector, b: BitVector, count: Int) {
@@ -83,8 +69,6 @@ proof fn same_bits_are_stored_alike(a: BitVector, b: BitVector, count: Int) {
 
   if count > 0 {
     same_bits_are_stored_alike(a, b, count - 1)
-    stretch_is_written(a, count - 1)
-    stretch_is_written(b, count - 1)
     stretch.same_bits_make_same_words(a.rows[count - 1], b.rows[count - 1])
     written_alike(a, count - 1, b.bytes, b.bytes_before(count), b.samples.form(count - 1))
   }
@@ -120,9 +104,6 @@ proof fn stored_alike_have_same_rows(a: BitVector, b: BitVector, count: Int) {
     stored_alike_have_same_rows(a, b, index)
     stretch_is_written(a, index)
     stretch_is_written(b, index)
-    spec (own, rest) = (a.bytes[start..a.bytes_before(count)], b.unpadded()[start..])
-    stretch.written_at_front(own, rest, form, a.rows[index], length)
-    stretch.read_one_way(rest, form, a.rows[index], b.rows[index], length)
-    written_alike(a, index, b.bytes, b.bytes_before(count), form)
+    stretch.read_one_way(b.unpadded()[start..], form, a.rows[index], b.rows[index], length)
   }
 }

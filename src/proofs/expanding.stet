@@ -25,19 +25,6 @@ proof fn padding_keeps_stretch(bytes: [u8], padded: [u8], form: Form, words: Wor
   stays_stored(bytes[..end], padded, form, words)
 }
 
-proof fn stored_by_form(bytes: [u8], form: Form, words: Words) {
-  require bytes.size == padding, is_stored(bytes, form, words)
-
-  spec (bit, parts) = (form.rare_bit(), form.part_count())
-  claim if form.says_plain() {
-    marks(bytes, words, true)
-  } else if form.says_listed() {
-    parts <= max_listed and is_whole_list(bytes, words, bit, parts)
-  } else {
-    has_planes(bytes, words, bit, parts)
-  }
-}
-
 proof fn same_bits_make_same_word(a: u64, b: u64) {
   require every k in 0..64 { has_bit(a, k) == has_bit(b, k) }
   claim a == b by bits
@@ -47,13 +34,7 @@ pub proof fn same_bits_make_same_words(a: Words, b: Words) {
   require every i in 0..size { bit_of(a, i) == bit_of(b, i) }
   claim a == b
 
-  prove every w in 0..word_count { a[w] == b[w] } by {
-    prove every k in 0..64 { has_bit(a[w], k) == has_bit(b[w], k) } by {
-      prove bit_of(a, 64 * w + k) == bit_of(b, 64 * w + k)
-    }
-
-    same_bits_make_same_word(a[w], b[w])
-  }
+  prove every w in 0..word_count { a[w] == b[w] } by { same_bits_make_same_word(a[w], b[w]) }
 }
 
 proof fn marks_give_words(bytes: [u8], bit: Bool, found: Words, words: Words) {
@@ -80,19 +61,6 @@ spec fn marks_items(stored: Blocks, list: [u8], end: Int) -> Bool {
   }
 }
 
-proof fn item_is_marked(before: Blocks, after: Blocks, list: [u8], k: Int) {
-  spec item = list_item(list, k)
-
-  require k >= 0, 0 <= item < size, marks_items(before, list, k)
-  require every j in 0..plain_bytes {
-    after[j] == if j == item / 8 { before[j] | (u8(1) << (item % 8)) } else { before[j] }
-  }
-
-  claim marks_items(after, list, k + 1)
-
-  prove every i in 0..size { stored_bit(after, i) == (stored_bit(before, i) or i == item) }
-}
-
 proof fn items_mark_words(stored: Blocks, list: [u8], words: Words, bit: Bool, listed: Int) {
   require marks_items(stored, list, listed), is_whole_list(list, words, bit, listed)
   claim marks(stored, words, bit)
@@ -103,7 +71,6 @@ proof fn items_mark_words(stored: Blocks, list: [u8], words: Words, bit: Bool, l
     spec k = count_to(words, bit, i)
     count_grows(words, bit, i + 1, size)
     nth_is_before(words, bit, k, i, list_item(list, k))
-    nth_is_before(words, bit, k, list_item(list, k), i)
   }
 }
 
@@ -135,10 +102,8 @@ proof fn planes_give_block(bytes: [u8], words: Words, bit: Bool, planes: Int, b:
   spec count = count_from_planes(bytes, b, max_planes) & low_bits[planes]
   claim is_next_block(bytes, planes, count, widths_to(words, bit, b), words, bit, b)
 
-  unfold has_planes(bytes, words, bit, planes)
   planes_give_count(bytes, words, bit, planes, b)
   number_reads_back(bytes, words, bit, planes, b)
-  count_of_block(words, bit, b)
   widths_grow(words, bit, b, blocks)
 }
 
@@ -160,11 +125,4 @@ pub proof fn read_one_way(bytes: [u8], form: Form, a: Words, b: Words, length: L
 
   spec found = expand(bytes, form, length)
   prove found == a and found == b
-}
-
-pub proof fn written_at_front(own: [u8], bytes: [u8], form: Form, words: Words, length: Int) {
-  require is_written(own, form, words, length),
-    is_zeros_from(words, length),
-    own.is_prefix_of(bytes)
-  claim begins_with(bytes, form, words, length)
 }

@@ -7,12 +7,6 @@ pub proof fn stays_intact(a: [u8], b: [u8]) {
   require is_intact(a), a.is_prefix_of(b), b.size <= 1 << 48
   claim is_intact(b) and length_in(b) == length_in(a) and size_in(b) == size_in(a)
   claim forms_in(b) == forms_in(a) and stretches_in(b) == stretches_in(a)
-
-  spec end = length_in(a) - checksum_bytes
-  loads_same(a, length_at, b, length_at)
-  loads_same(a, size_at, b, size_at)
-  unfold is_intact(a)
-  prove a[..end] == b[..end] and a.load_le32(end) == b.load_le32(end)
 }
 
 pub proof fn framed_one_way(a: [u8], b: [u8]) {
@@ -20,36 +14,14 @@ pub proof fn framed_one_way(a: [u8], b: [u8]) {
   require forms_in(a) == forms_in(b), stretches_in(a) == stretches_in(b)
   claim a[..length_in(a)] == b[..length_in(b)]
 
-  spec (start, end) = (stretches_at(a), length_in(a) - checksum_bytes)
   unfold is_intact(a)
-  unfold is_intact(b)
   prove length_in(a) == length_in(b)
-  loads_same(a, length_at, b, length_at)
-  loads_same(a, size_at, b, size_at)
-  prove every i in 0..header_bytes { a[i] == b[i] }
-  prove every i in header_bytes..start { a[i] == b[i] } by {
-    prove forms_in(a)[i - header_bytes] == forms_in(b)[i - header_bytes]
-  }
-
-  prove every i in start..end { a[i] == b[i] } by {
-    prove stretches_in(a)[i - start] == stretches_in(b)[i - start]
-  }
-
-  prove a[..end] == b[..end]
-  same_checksums(a, b, end)
 }
 
 proof fn same_checksums(a: [u8], b: [u8], at: Int) {
   require 0 <= at, at + 4 <= a.size <= 1 << 48, at + 4 <= b.size <= 1 << 48
   require a.load_le32(at) == b.load_le32(at)
   claim every i in at..at + 4 { a[i] == b[i] }
-}
-
-pub proof fn beginning_is_short(a: [u8], b: [u8]) {
-  require is_intact(b), a.is_prefix_of(b), a.size < length_in(b)
-  claim not has_wrong_mark(a) and other_version(a) is none and is_cut_short(a)
-
-  if a.size >= fixed_bytes { loads_same(a, length_at, b, length_at) }
 }
 
 // The checksum catches any change of one byte, except perhaps in the length, which moves it.
@@ -61,9 +33,6 @@ pub proof fn only_length_can_change(a: [u8], b: [u8], at: Int) {
     or stretches_in(b).is_prefix_of(stretches_in(a))
 
   spec end = a.size - checksum_bytes
-  unfold is_intact(a)
-  unfold is_intact(b)
-  loads_same(a, length_at, b, length_at)
   loads_same(a, size_at, b, size_at)
   if length_in(a) == length_in(b) {
     if at < end {
@@ -71,7 +40,6 @@ pub proof fn only_length_can_change(a: [u8], b: [u8], at: Int) {
       crc.crc32_shows_change(0, a[..end], at, b[at])
       prove a.load_le32(end) == b.load_le32(end)
     } else {
-      prove a[..end] == b[..end]
       same_checksums(a, b, end)
     }
   }

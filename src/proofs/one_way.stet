@@ -14,13 +14,12 @@ pub proof fn written_one_way(
   require is_written(a, a_form, words, length), is_written(b, b_form, words, length)
   claim a_form == b_form and a == b
 
-  none_is_smaller(a, a_form, b, b_form, words, length)
-  none_is_smaller(b, b_form, a, a_form, words, length)
+  // Neither can be larger than the other, and a stretch that's coded is smaller than a plain one.
   prove a.size == b.size and a_form.says_plain() == b_form.says_plain()
+
   if not a_form.says_plain() { tied_forms_are_equal(a_form, b_form, words) }
 
   if a_form.says_plain() {
-    prove is_plain(a, words) and is_plain(b, words)
     same_bits_make_same_bytes(a, b)
   } else if a_form.says_listed() {
     listed_one_way(a, b, words, a_form.rare_bit(), a_form.part_count())
@@ -29,23 +28,10 @@ pub proof fn written_one_way(
   }
 }
 
-proof fn none_is_smaller(a: [u8], a_form: Form, b: [u8], b_form: Form, words: Words, length: Int) {
-  require is_written(a, a_form, words, length), is_written(b, b_form, words, length)
-  claim a.size <= b.size
-
-  if not b_form.says_plain() {
-    prove is_choice(b_form, words)
-    unfold is_fewest(a.size, words)
-  }
-}
-
 proof fn tied_forms_are_equal(a: Form, b: Form, words: Words) {
   require not a.says_plain(), not b.says_plain(), is_preferred(a, words), is_preferred(b, words)
   require bytes_in(a, words) == bytes_in(b, words)
   claim a == b
-
-  prove a.rare_bit() == b.rare_bit() and a.says_listed() == b.says_listed()
-  prove a.part_count() == b.part_count()
 }
 
 proof fn listed_one_way(a: [u8], b: [u8], words: Words, bit: Bool, listed: Int) {
@@ -55,8 +41,6 @@ proof fn listed_one_way(a: [u8], b: [u8], words: Words, bit: Bool, listed: Int) 
 
   prove every i in 0..a.size { a[i] == b[i] } by {
     nth_is_before(words, bit, i / 2, list_item(a, i / 2), list_item(b, i / 2))
-    nth_is_before(words, bit, i / 2, list_item(b, i / 2), list_item(a, i / 2))
-    prove list_item(a, i / 2) == list_item(b, i / 2)
   }
 }
 
@@ -79,12 +63,5 @@ proof fn same_bits_make_same_bytes(a: [u8], b: [u8]) {
     prove every k in 0..8 { has_bit(a[i], k) == has_bit(b[i], k) } by {
       prove stored_bit(a, 8 * i + k) == stored_bit(b, 8 * i + k)
     }
-
-    same_bits_make_same_byte(a[i], b[i])
   }
-}
-
-proof fn same_bits_make_same_byte(a: u8, b: u8) {
-  require every k in 0..8 { has_bit(a, k) == has_bit(b, k) }
-  claim a == b by bits
 }

@@ -70,7 +70,6 @@ proof fn number_reads_back(bytes: [u8], words: Words, bit: Bool, planes: Int, b:
   claim start <= plain_bytes
     and (bytes.load_le32(start) >> (at % 8)) & ((u32(1) << width) - 1) == number
 
-  unfold has_planes(bytes, words, bit, planes)
   widths_grow(words, bit, b + 1, blocks)
   block.number_fits(block_of(words, bit, b))
   spec field = (bytes.load_le32(start) >> (at % 8)) & ((u32(1) << width) - 1)
