@@ -18,7 +18,10 @@ None.
 11. A saved vector with any one byte changed is refused, and every proper beginning of one is refused
     as cut short.
 12. Loading takes time and memory in proportion to the bytes that it reads, whatever size they claim.
-    Saving, loading and comparing never expand the whole row.
+    Saving, loading, comparing and taking the opposite never expand the whole row.
+13. The opposite of a vector has its size, and differs from it at every position. It's a vector like
+    any other, so it keeps all these rules.
+14. Asking for the opposite never changes the original.
 
 ## Other rules
 - A saved vector ends where its header says that it does. So if damage raises that length beyond the
@@ -31,3 +34,5 @@ None.
 - Where a stretch lists its blocks, a report puts one of each block's two bytes under counts, and the
   other under pattern numbers.
 - A report's total leaves out the BitVector record, the allocator's rounding and the shared tables.
+- An opposite is stored just as a builder would store its bits (rule 9), so it can take more or fewer
+  bytes than the original. Only a short last stretch, or one with exactly 512 ones, changes size.
