@@ -2,9 +2,9 @@
 // and zeros without being expanded.
 //
 // src/block.stet codes 16 bits, src/stretch.stet stores 64 such blocks, and src/samples.stet and
-// src/hints.stet lead a query to the right stretch. src/builder.stet has the Builder, and
-// src/saving.stet saves and loads. The claims here and in those two are the ones that callers rely
-// on, and src/proofs/ has their lemmas.
+// src/hints.stet lead a query to the right stretch. src/builder.stet has the Builder,
+// src/saving.stet saves and loads, and src/opposite.stet makes a vector's opposite. The claims here
+// and in those three are the ones that callers rely on, and src/proofs/ has their lemmas.
 
 pub module
 
@@ -12,7 +12,7 @@ must be proved
 must not panic
 must terminate
 
-part src/builder, src/written, src/saving
+part src/builder, src/written, src/saving, src/opposite
 part src/proofs/building, src/proofs/querying, src/proofs/comparing, src/proofs/saving
 
 import masks

@@ -275,3 +275,13 @@ test "a loaded vector has the original's bytes, samples and hints" (
   vector = BitVector.of_bools(row(:zeros, 40_000 * Int(has_gap), 0) + joined(parts))
   expect_same(BitVector.load(vector.save()), vector)
 }
+
+test "an opposite matches a scan, and has the bytes, samples and hints that a builder gives" (
+  parts: [Part; 3],
+  has_gap: Bool,
+) {
+  bits = row(:zeros, 40_000 * Int(has_gap), 0) + joined(parts)
+  opposite = BitVector.of_bools(bits).opposite()
+  expect_same(opposite, BitVector.of_bools(bits.map(bit => not bit)))
+  if not has_gap { expect_scan_agrees(opposite, bits.map(bit => not bit)) }
+}

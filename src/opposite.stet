@@ -1,0 +1,38 @@
+// Makes the opposite of a vector, a stretch at a time.
+
+part of rrr
+
+// Returns a vector with a one wherever this one has a zero, and a zero wherever it has a one.
+pub simd fn BitVector.opposite(self) -> BitVector {
+  claim result.size == @size and result.ones == @zeros()
+  claim every i in 0..@size { result.bits[i] != @bits[i] }
+  claim never panics
+
+  spec bits = @bits.map(bit => not bit)
+  var written = Written.new()
+  written.bytes.reserve_exact(@bytes.size)
+  for index in 0..@samples.count {
+    invariant written.bits == bits[..min(index * stretch.size, @size)]
+
+    entry = @samples.entry(index)
+    length = min(@size - index * stretch.size, stretch.size)
+    spec so_far = bits[..index * stretch.size + length]
+    words = stretch.expand(@bytes[entry.start..], entry.form, length)
+      else panic("a vector's own stretch expands")
+    written.add(inverted(words, length), length, proof_only(so_far))
+  }
+
+  var vector = written.finish(@size)
+  vector.bytes.shrink_to_fit()
+  vector
+}
+
+// Inverts the first `length` bits, and leaves the zeros that fill out a short stretch.
+inline fn inverted(words: Words, length: stretch.Length) -> Words {
+  claim every p in 0..stretch.size { bit_of(result, p) == (p < length and not bit_of(words, p)) }
+
+  var row = [u64(0); stretch.word_count]
+  set_range(edit row, 0, length)
+  for w in 0..stretch.word_count { row[w] &= ~words[w] }
+  row
+}

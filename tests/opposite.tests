@@ -1,0 +1,69 @@
+import rrr { BitVector }
+import ./model
+import /src/rows { Part, joined }
+
+const short_row = [false, true, true, false, true]
+
+// The model is given the opposite bits, so this also checks the form of each stretch.
+fn expect_opposite(bits: [Bool]) {
+  vector = BitVector.of_bools(bits)
+  opposite = vector.opposite()
+  expect opposite.save() == model.saved(bits.map(bit => not bit))
+  expect opposite.opposite().has_same_bits(vector) and vector.save() == model.saved(bits)
+}
+
+test "an opposite, worked by hand" {
+  vector = BitVector.of_bools(short_row)
+  opposite = vector.opposite()
+  expect List.filled_by(5, i => opposite.get(i) == true) == [true, false, false, true, false]
+  expect opposite.size == 5 and opposite.ones == 2 and opposite.rank_ones(3) == 1
+  expect opposite.select_one(1) == 3 and opposite.select_one(2) is none
+  expect opposite.select_zero(2) == 4 and opposite.get(5) is none
+  expect vector.ones == 3 and vector.select_one(0) == 1
+}
+
+test "the opposite of the empty vector is empty" {
+  opposite = BitVector.of_bools([]).opposite()
+  expect opposite.size == 0 and opposite.select_one(0) is none and opposite.select_zero(0) is none
+}
+
+test "the opposite of coded stretches, and the opposite of that" {
+  bits = List.filled_by(2048, i => i is 5 | 158 | 159 or (i >= 1024 and i != 1500))
+  vector = BitVector.of_bools(bits)
+  opposite = vector.opposite()
+  expect opposite.ones == 1022 and opposite.rank_ones(1024) == 1021
+  expect opposite.select_one(1021) == 1500 and opposite.select_one(1022) is none
+  expect opposite.select_zero(2) == 159 and opposite.select_zero(3) == 1024
+  expect opposite.opposite().has_same_bits(vector)
+}
+
+test "the opposite of a loaded vector" {
+  bits = List.filled_by(4096, i => match i / 1024 {
+    0 => i % 3 == 0
+    1 => i == 1500
+    2 => i % 16 == 0
+    else => true
+  })
+
+  opposite = BitVector.load(BitVector.of_bools(bits).save()).opposite()
+  expect opposite.ones == 2665 and opposite.rank_ones(1024) == 682
+  expect opposite.select_one(0) == 1 and opposite.select_one(2664) == 3071
+  expect opposite.select_one(2665) is none and opposite.select_zero(342) == 1500
+  expect opposite.report().coded_stretches == 3 and opposite.report().plain_stretches == 1
+}
+
+test "an opposite saves as the opposite bits do, and the original stays as it was" (
+  parts: [Part; 3],
+) {
+  expect_opposite(joined(parts))
+}
+
+// The zeros that fill it out don't change places, so it may be coded in just one of the two.
+test "the opposite of a short last stretch" {
+  lead = each(0, 1024)
+  for length in [1, 8, 16, 17, 64, 65, 300, 512, 513, 1000, 1020, 1023] {
+    for ones in [0, 1, length / 2, length - 1, length] {
+      expect_opposite(List.filled_by(lead + length, i => i < lead + ones))
+    }
+  }
+}
