@@ -1,4 +1,5 @@
-// Saves and loads large vectors under limits on time and memory. test/saving.sh runs it.
+// Saves, loads and takes the opposites of large vectors, under limits on time and memory.
+// test/saving.sh runs it.
 import crc
 import random
 import rrr { BitVector, Builder }
@@ -20,18 +21,34 @@ fn best_time<E>(work: fn() fails E) -> Duration {
   best
 }
 
-fn check_speed() {
+fn one_in_16(size: Size) -> BitVector {
   var rng = random.new(1), builder = Builder.new()
-  for _ in 0..1_000_000_000 / 64 {
+  for _ in 0..size / 64 {
     builder.add_bits(rng.next() & rng.next() & rng.next() & rng.next(), 64)
   }
 
-  vector = builder.finish()
+  builder.finish()
+}
+
+fn check_speed() {
+  vector = one_in_16(1_000_000_000)
   bytes = vector.save()
   saving = best_time(() => check(vector.save() == bytes, "the saved bytes"))
   loading = best_time(() => check(BitVector.load(bytes).has_same_bits(vector), "the loaded bits"))
   Console.print("A billion bits save to {bytes.size} bytes in {saving}, and load in {loading}.")
   check(saving < 1s and loading < 2s, "the time taken")
+}
+
+// Unlike the second size, the first ends with a short stretch.
+fn check_opposite_speed() {
+  for size in [1_000_000_000, 1_073_741_824] {
+    vector = one_in_16(size)
+    bytes = vector.save()
+    loading = best_time(() => check(BitVector.load(bytes).ones == vector.ones, "the loaded ones"))
+    making = best_time(() => check(vector.opposite().ones == vector.zeros(), "the opposite's ones"))
+    Console.print("The opposite of {size} bits takes {making}, and loading them takes {loading}.")
+    check(making * 2 <= loading, "the time that an opposite takes")
+  }
 }
 
 // Expanded, this would take 512 MB.
@@ -43,6 +60,15 @@ fn check_long_row() {
   loaded = BitVector.load(vector.save())
   check(loaded.size == 4_294_967_297 and loaded.has_same_bits(vector), "the long row's bits")
   check(loaded.select_one(0) == 4_294_967_296 and loaded.select_one(1) is none, "its selects")
+}
+
+fn check_long_opposite() {
+  var builder = Builder.new()
+  builder.add_run(false, 4_294_967_296)
+  opposite = builder.finish().opposite()
+  check(opposite.size == 4_294_967_296 and opposite.ones == 4_294_967_296, "the long opposite")
+  check(opposite.select_one(4_294_967_295) == 4_294_967_295, "its last one")
+  check(opposite.select_zero(0) is none, "its first zero")
 }
 
 fn check_claimed_sizes() {
@@ -58,6 +84,8 @@ fn check_claimed_sizes() {
 
 fn main() {
   check_speed()
+  check_opposite_speed()
   tasks.isolated(limits: tasks.Limits { memory: 128 << 20 }, () => check_long_row())
+  tasks.isolated(limits: tasks.Limits { memory: 128 << 20 }, () => check_long_opposite())
   tasks.isolated(limits: tasks.Limits { memory: 1 << 20 }, () => check_claimed_sizes())
 }

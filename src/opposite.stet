@@ -17,14 +17,31 @@ pub simd fn BitVector.opposite(self) -> BitVector {
     entry = @samples.entry(index)
     length = min(@size - index * stretch.size, stretch.size)
     spec so_far = bits[..index * stretch.size + length]
-    words = stretch.expand(@bytes[entry.start..], entry.form, length)
-      else panic("a vector's own stretch expands")
-    written.add(inverted(words, length), length, proof_only(so_far))
+    bytes = @own_bytes(entry)
+
+    // There's only one way to store any row, which comparing and loading rely on. So a stretch has
+    // to be stored again if it has no rarer bit, or is filled out with zeros that mustn't change.
+    if entry.ones == stretch.size / 2 or length < stretch.size {
+      words = stretch.expand(bytes, entry.form, length) else panic("a stored stretch expands")
+      written.add(inverted(words, length), length, proof_only(so_far))
+    } else {
+      written.add_opposite(entry, bytes, proof_only(@rows[index]), proof_only(so_far))
+    }
   }
 
   var vector = written.finish(@size)
   vector.bytes.shrink_to_fit()
   vector
+}
+
+// Returns a stretch's bytes, without any that follow it.
+inline fn BitVector.own_bytes(self, entry: Entry) -> [u8] {
+  proved require @samples.has(entry)
+  claim never panics
+  claim result == @bytes[entry.start..end_of(@samples, @bytes, entry.index)]
+
+  if entry.index + 1 == @samples.count { return @stretches()[entry.start..] }
+  @bytes[entry.start..@samples.entry(entry.index + 1).start]
 }
 
 // Inverts the first `length` bits, and leaves the zeros that fill out a short stretch.

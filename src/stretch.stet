@@ -19,7 +19,7 @@
 // main memory, and the processor can only start on the next query meanwhile if it knows the way
 // there.
 
-part layout, expanding
+part layout, expanding, inverting
 part proofs/counting, proofs/choosing, proofs/writing, proofs/reading, proofs/unpacking
 part proofs/one_way, proofs/expanding
 

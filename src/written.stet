@@ -95,6 +95,32 @@ simd fn Written.add(edit self, words: Words, length: stretch.Length, bits: Proof
   }
 }
 
+// Stores the opposite of another vector's whole stretch, after which the whole row is `bits`.
+inline fn Written.add_opposite(
+  edit self,
+  entry: Entry,
+  bytes: [u8],
+  words: ProofOnly<Words>,
+  bits: ProofOnly<List<Bool>>,
+) {
+  spec was = old self
+  proved require was.bits.size % stretch.size == 0 and was.bits.is_prefix_of(bits)
+  proved require bits.size == was.bits.size + stretch.size and bits.size <= max_size
+  proved require every p in 0..stretch.size { bits[was.bits.size + p] != bit_of(words, p) }
+  proved require stretch.is_written(bytes, entry.form, words, stretch.size)
+  proved require entry.ones == stretch.count_to(words, true, stretch.size)
+  proved require entry.ones != stretch.size / 2
+  claim never panics
+  claim @bits == bits
+
+  spec opposite = inverted(words, stretch.size)
+  start = @bytes.size
+  form = stretch.write_opposite(bytes, entry.form, edit @bytes, words, proof_only(opposite))
+  @samples.push(entry.count(false), start, form)
+  @bits = bits
+  @rows = proof_only(was.rows + [opposite])
+}
+
 fn Written.finish(take self, size: Size) -> BitVector {
   spec was = old self
   proved require size == was.bits.size

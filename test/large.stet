@@ -63,7 +63,8 @@ fn check_other_builders() {
   for i in 0..size { by_bit.add((row[i / 64] >> (i % 64)) & 1 == 1) }
 
   by_word = BitVector.of_words(row, size)
-  for vector in [BitVector.load(by_word.save()), by_word, by_bit.finish()] {
+  opposite = BitVector.of_words(row.map(word => ~word), size).opposite()
+  for vector in [BitVector.load(by_word.save()), by_word, by_bit.finish(), opposite] {
     var ones = 0
     for index, word in row[..row.size - 1] {
       if index % 97 == 0 { check_word(vector, word, 64 * index, ones) }

@@ -68,6 +68,8 @@ fn main() {
       check("  from words", () => BitVector.of_words(row, 64 * words - 37))
       check("  by a builder", () => added_in_turn(row))
       check_loaded(added_in_turn(row).save())
+      original = BitVector.of_words(row, 64 * words - 37)
+      check("  its opposite", () => original.opposite())
     }
   })
 }

@@ -67,3 +67,22 @@ test "the opposite of a short last stretch" {
     }
   }
 }
+
+// With 512 ones, it's the ones that are coded in both. The stretch after it shows where it ended.
+test "the opposite of a stretch with about as many ones as zeros" {
+  ones = each(511..=513)
+  after = List.filled_by(1024, i => i % 16 == 0)
+  expect_opposite(List.filled_by(1024, i => i < ones) + after)
+  expect_opposite(List.filled_by(1024, i => i * 397 % 1024 < ones) + after)
+}
+
+// It has full blocks and no empty ones, so it needs five planes and 132 bytes, and its opposite
+// needs four and 124.
+test "a stretch with 512 ones can be plain while its opposite is coded" {
+  counts = List.filled(10, 16) + List.filled(28, 7) + List.filled(26, 6)
+  bits = List.filled_by(1024, i => i % 16 < counts[i / 16])
+  vector = BitVector.of_bools(bits)
+  expect vector.ones == 512 and vector.report().plain_stretches == 1
+  expect vector.opposite().report().coded_stretches == 1
+  expect_opposite(bits + bits)
+}

@@ -53,6 +53,11 @@ test "loading still reads version 1, in every form" {
   expect List.filled_by(loaded.size, i => loaded.get(i) == true) == row_of_every_form()
 }
 
+test "the opposite of every form is saved as FORMAT.md says" {
+  opposite = BitVector.load(from_hex(version_1_hex)).opposite()
+  expect opposite.save() == model.saved(row_of_every_form().map(bit => not bit))
+}
+
 test "saving follows FORMAT.md, in no more bytes than the report's total" (parts: [Part; 3]) {
   bits = joined(parts)
   vector = BitVector.of_bools(bits)

@@ -1,0 +1,36 @@
+// Stores the opposite of a stretch without expanding it.
+
+part of stretch
+
+pub spec fn are_opposite(a: Words, b: Words) -> Bool {
+  every position in 0..size { bit_of(a, position) != bit_of(b, position) }
+}
+
+// Given a whole stretch's bytes, appends what `write` would for its opposite. A coded stretch keeps
+// its bytes, since its rare bits stay where they are. That isn't so if half of its bits are ones,
+// since then it's the ones that are coded, both before and after.
+pub inline fn write_opposite(
+  bytes: [u8],
+  form: Form,
+  edit out: List<u8>,
+  _words: ProofOnly<Words>,
+  _opposite: ProofOnly<Words>,
+) -> Form {
+  proved require is_written(bytes, form, _words, size) and are_opposite(_words, _opposite)
+  proved require count_to(_words, true, size) != size / 2
+  claim never panics
+  claim (old out).is_prefix_of(out) and is_written(out[old out.size..], result, _opposite, size)
+
+  if form.is_coded() {
+    out.extend(bytes)
+    return form.flipped()
+  }
+
+  var inverted = [u8(0); plain_bytes]
+  for i in 0..plain_bytes { inverted[i] = ~bytes[i] }
+  out.extend(inverted)
+  form
+}
+
+// The same coding, of the other bit.
+fn Form.flipped(self) -> Form { Form { bits: (@bits + 16) % 32 } }
