@@ -22,12 +22,14 @@ pub inline fn write_opposite(
   claim (old out).is_prefix_of(out) and is_written(out[old out.size..], result, _opposite, size)
 
   if form.is_coded() {
+    proof coded_opposite_is_written(bytes, form, _words, _opposite)
     out.extend(bytes)
     return form.flipped()
   }
 
   var inverted = [u8(0); plain_bytes]
   for i in 0..plain_bytes { inverted[i] = ~bytes[i] }
+  proof plain_opposite_is_written(bytes, inverted, _words, _opposite)
   out.extend(inverted)
   form
 }

@@ -7,12 +7,18 @@ pub simd fn BitVector.opposite(self) -> BitVector {
   claim result.size == @size and result.ones == @zeros()
   claim every i in 0..@size { result.bits[i] != @bits[i] }
   claim never panics
+  claim terminates
 
   spec bits = @bits.map(bit => not bit)
   var written = Written.new()
   written.bytes.reserve_exact(@bytes.size)
   for index in 0..@samples.count {
     invariant written.bits == bits[..min(index * stretch.size, @size)]
+
+    proof {
+      stretch_is_written(self, index)
+      samples_give_count(self, index, true)
+    }
 
     entry = @samples.entry(index)
     length = min(@size - index * stretch.size, stretch.size)
@@ -52,4 +58,27 @@ inline fn inverted(words: Words, length: stretch.Length) -> Words {
   set_range(edit row, 0, length)
   for w in 0..stretch.word_count { row[w] &= ~words[w] }
   row
+}
+
+// Taking the opposite twice loses nothing.
+pub proof fn opposite_undoes_itself(vector: BitVector) {
+  claim vector.opposite().opposite().has_same_bits(vector)
+}
+
+// The ranks and the selects of ones and zeros change places.
+pub proof fn opposite_swaps_ranks(vector: BitVector, position: Int) {
+  require 0 <= position <= vector.size
+  claim vector.opposite().rank_ones(position) == vector.rank_zeros(position)
+  claim vector.opposite().rank_zeros(position) == vector.rank_ones(position)
+
+  scan.opposite_counts(vector.bits, vector.opposite().bits, position)
+}
+
+pub proof fn opposite_swaps_selects(vector: BitVector, n: Int) {
+  spec opposite = vector.opposite()
+  claim opposite.select_one(n) == vector.select_zero(n)
+  claim opposite.select_zero(n) == vector.select_one(n)
+
+  if opposite.select_one(n) is some(at) { scan.opposite_counts(vector.bits, opposite.bits, at) }
+  if opposite.select_zero(n) is some(at) { scan.opposite_counts(vector.bits, opposite.bits, at) }
 }

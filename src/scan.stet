@@ -65,3 +65,12 @@ pub proof fn rank_in_part(words: Words, bits: [Bool], bit: Bool, start: Int, cou
 
   if count > 0 { rank_in_part(words, bits, bit, start, count - 1) }
 }
+
+pub proof fn opposite_counts(a: [Bool], b: [Bool], end: Int) {
+  require 0 <= end <= a.size, a.size == b.size, every i in 0..a.size { a[i] != b[i] }
+  decreases end
+  claim b[..end].count_of(true) == a[..end].count_of(false)
+  claim b[..end].count_of(false) == a[..end].count_of(true)
+
+  if end > 0 { opposite_counts(a, b, end - 1) }
+}

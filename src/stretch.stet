@@ -21,7 +21,7 @@
 
 part layout, expanding, inverting
 part proofs/counting, proofs/choosing, proofs/writing, proofs/reading, proofs/unpacking
-part proofs/one_way, proofs/expanding
+part proofs/one_way, proofs/expanding, proofs/inverting
 
 import masks
 import ./block

@@ -119,6 +119,26 @@ inline fn Written.add_opposite(
   @samples.push(entry.count(false), start, form)
   @bits = bits
   @rows = proof_only(was.rows + [opposite])
+  proof {
+    stretch.opposite_counts(words, opposite, false, stretch.size)
+    stretch.counts_add_up(words, stretch.size)
+    new_row(was.bits, bits, was.rows.size, opposite)
+  }
+
+  prove every i in 0..was.rows.size { is_row(bits, i, @rows[i], @samples.total(i)) } by {
+    row_stays(was.bits, bits, i, was.rows[i], was.samples.total(i))
+  }
+
+  prove every i in 0..was.rows.size {
+    is_between(
+      @bytes,
+      @samples.start(i),
+      @samples.start(i + 1),
+      @samples.form(i),
+      @rows[i],
+      length_of(bits.size, i),
+    )
+  }
 }
 
 fn Written.finish(take self, size: Size) -> BitVector {
