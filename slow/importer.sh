@@ -37,6 +37,12 @@ fn save_and_load(vector: BitVector) -> Text {
   "{loaded.has_same_bits(first)}, with {bytes[used..].size} left"
 }
 
+fn invert(vector: BitVector) -> BitVector {
+  claim result.size == vector.size and every i in 0..vector.size { result.bits[i] != vector.bits[i] }
+
+  vector.opposite()
+}
+
 fn main() {
   var builder = Builder.new()
   builder.add(true)
@@ -45,6 +51,7 @@ fn main() {
   _ = ask(builder.finish())
   _ = ask(BitVector.of_bools([false, true, true]))
   _ = ask(BitVector.of_words([0b110], 3))
+  _ = ask(invert(BitVector.of_bools([false, true, true])))
   _ = save_and_load(BitVector.of_bools([false, true, true]))
 }
 END
