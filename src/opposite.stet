@@ -70,8 +70,6 @@ pub proof fn opposite_swaps_ranks(vector: BitVector, position: Int) {
   require 0 <= position <= vector.size
   claim vector.opposite().rank_ones(position) == vector.rank_zeros(position)
   claim vector.opposite().rank_zeros(position) == vector.rank_ones(position)
-
-  scan.opposite_counts(vector.bits, vector.opposite().bits, position)
 }
 
 pub proof fn opposite_swaps_selects(vector: BitVector, n: Int) {

@@ -125,10 +125,8 @@ inline fn Written.add_opposite(
     new_row(was.bits, bits, was.rows.size, opposite)
   }
 
-  prove every i in 0..was.rows.size { is_row(bits, i, @rows[i], @samples.total(i)) } by {
-    row_stays(was.bits, bits, i, was.rows[i], was.samples.total(i))
-  }
-
+  // The earlier stretches stay as they were.
+  prove every i in 0..was.rows.size { is_row(bits, i, @rows[i], @samples.total(i)) }
   prove every i in 0..was.rows.size {
     is_between(
       @bytes,

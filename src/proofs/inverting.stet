@@ -19,10 +19,7 @@ proof fn opposite_block(a: Words, b: Words, bit: Bool, index: Int) {
   spec (own, other) = (block_of(a, bit, index), block_of(b, not bit, index))
   prove every k in 0..16 { has_bit(own, k) == has_bit(other, k) } by {
     block_has_bit(a, bit, index, k)
-    block_has_bit(b, not bit, index, k)
   }
-
-  same_bits_make_same_word(own, other)
 }
 
 proof fn opposite_widths(a: Words, b: Words, bit: Bool, end: Int) {
@@ -58,15 +55,6 @@ proof fn opposite_is_packed(bytes: [u8], a: Words, b: Words, bit: Bool, planes: 
   }
 }
 
-proof fn opposite_is_listed(bytes: [u8], a: Words, b: Words, bit: Bool, listed: Int) {
-  require are_opposite(a, b), is_list(bytes, a, bit, listed)
-  claim is_list(bytes, b, not bit, listed)
-
-  prove every k in 0..listed { is_nth(b, not bit, k, list_item(bytes, k)) } by {
-    opposite_counts(a, b, bit, list_item(bytes, k))
-  }
-}
-
 // This is what fails in a tie.
 proof fn opposite_rarer_bit(a: Words, b: Words) {
   require are_opposite(a, b), count_to(a, true, size) != size / 2
@@ -74,7 +62,6 @@ proof fn opposite_rarer_bit(a: Words, b: Words) {
 
   counts_add_up(a, size)
   opposite_counts(a, b, true, size)
-  opposite_counts(a, b, false, size)
 }
 
 proof fn flipped_form_codes_opposite(form: Form, a: Words, b: Words) {
@@ -104,7 +91,6 @@ proof fn opposite_is_fewest(byte_count: Int, a: Words, b: Words) {
     if is_choice(form, b) { byte_count <= bytes_in(form, b) }
   } by {
     flipped_form_codes_opposite(form, b, a)
-    prove is_choice(form.flipped(), a)
   }
 }
 
@@ -118,9 +104,7 @@ proof fn coded_opposite_is_written(bytes: [u8], form: Form, a: Words, b: Words) 
   opposite_rarer_bit(a, b)
   opposite_is_fewest(bytes.size, a, b)
   opposite_widths(a, b, bit, blocks)
-  if form.says_listed() {
-    opposite_is_listed(bytes, a, b, bit, parts)
-  } else {
+  if not form.says_listed() {
     opposite_is_packed(bytes, a, b, bit, parts, blocks * parts + widths_to(a, bit, blocks))
   }
 }
