@@ -40,6 +40,7 @@ demo/main.stet is a longer example. `stet build demo/main.stet -o tmp/demo` buil
 | `select_one(n)`, `select_zero(n)` | The position of the one, or zero, that has n others before it, or none if there's no such bit. |
 | `report()` | The bytes spent on counts, pattern numbers, plain stretches, sampled totals, select hints and padding. Print it, or read its fields. |
 | `has_same_bits(other)` | Whether two vectors hold the same bits. It neither expands nor saves them. |
+| `opposite()` | A new vector of the same size, with a one wherever this one has a zero, and a zero wherever it has a one. It can't fail, and leaves the original as it was. |
 | `save()` | The vector as bytes, which depend on its bits alone. [FORMAT.md](FORMAT.md) describes them. |
 | `BitVector.load(bytes)` | Loads exactly one saved vector. |
 | `BitVector.load_first(bytes)` | Loads the vector at the front, and ignores what follows. Returns `(vector, bytes used)`. |
@@ -72,8 +73,10 @@ bench/index.stet times a whole job. It builds five rows of 200 million bits, whi
 
 A saved vector has the stretches as they're stored, a byte for each one's form, and 25 bytes more. Loading expands one stretch at a time, stores it again as a builder would, and checks that this gives the same bytes. A billion bits, with a one in 16, save to 50 MB in about 0.02 seconds, and load in about 0.3 (bench/saving.stet).
 
+Their opposite takes about 0.06 seconds. A coded stretch keeps its bytes, and only its form changes to say that the other bit is the rare one. A plain one has its bytes inverted. A short last stretch, or one with exactly 512 ones, is expanded and stored again, so a row made only of those takes about as long as loading it.
+
 ## What's proved
-These hold for every vector, of any size, however it was built or loaded.
+These hold for every vector, of any size, whether it was built, loaded or made as an opposite.
 - **You get back the bits that you put in.** `get` returns the bit that was given to `of_bools`, `of_words` or a builder, and none exactly when the position is outside the vector. `size`, `ones` and `zeros()` count those same bits.
 - **Each rank is what a plain scan would count,** for ones and for zeros.
 - **Each select is where a plain scan would find it,** for ones and for zeros. It says that there is none exactly when n is negative, or isn't below the number of such bits that were put in.
@@ -87,9 +90,10 @@ These hold for every vector, of any size, however it was built or loaded.
 - **Two vectors compare as the same, and save to the same bytes, exactly when they hold the same bits.**
 - **A saved vector is never larger than its report's total.**
 - **A saved vector with any one byte changed is refused,** by both ways of loading, whatever follows it. Every proper beginning of one is refused as cut short, and any refusal gives the first reason that applies.
+- **An opposite has the original's size, and differs from it at every position.** The totals, ranks and selects of ones and zeros change places, and the opposite of an opposite is the same as the original. The original can't change, since the compiler only lets the call read it.
 - **No valid call panics or loops forever,** unless memory runs out. Loading is valid for any bytes. The invalid calls are listed below.
 
-The claims are on the public functions in rrr.stet, src/builder.stet and src/saving.stet. They're stated in terms of `bits`, a field of a vector or a builder that only proofs have, and your own claims can use it too. What the tuned code takes for granted is proved on the way: that a stretch's words are zeros after its length, that zeros follow a short plain stretch, that the bytes are padded, and that a sample's 15 bits of ones are enough for a group and for a window.
+The claims are on the public functions in rrr.stet, src/builder.stet, src/saving.stet and src/opposite.stet. They're stated in terms of `bits`, a field of a vector or a builder that only proofs have, and your own claims can use it too. What the tuned code takes for granted is proved on the way: that a stretch's words are zeros after its length, that zeros follow a short plain stretch, that the bytes are padded, and that a sample's 15 bits of ones are enough for a group and for a window.
 
 The proofs take the compiler, the standard library's claims and the computed constants on trust. The two coding tables are too large for a proof to look through, so the build tries all 65,536 blocks against them, and the proofs rest on its verdict that each decodes to itself.
 
@@ -100,7 +104,8 @@ The proofs take the compiler, the standard library's claims and the computed con
 - How a report or a `LoadError` is printed.
 - The saved bytes are as FORMAT.md says. They're compared with a slow writer that follows that page, and with tests/version_1.hex, which has every form of stretch and must never be saved again.
 - A loaded vector has the original's samples and hints, and so its report and its speed.
-- The time and memory that saving and loading take. test/saving.sh limits them for a billion bits, for 2^32 zeros, and for forged sizes.
+- An opposite has the samples and hints that a builder would give its bits, and so the same report and speed.
+- The time and memory that saving, loading and taking the opposite need. test/saving.sh limits them for a billion bits, for 2^32 zeros, and for forged sizes. It gives the opposite of a billion bits half as long as loading them.
 - A report's total agrees with the memory that the allocator really hands out, spare room included. That's tested on vectors of 25 million bits, to within 35 bytes of rounding, after 160 bytes for the lists' headers.
 - A select's first guess is good in an even row. A bad guess only costs time.
 - Compiled code gives a plain scan's answers too. test/large.stet tests that at about two million positions of a row of 9.6 billion bits. `stet test --scripts` doesn't optimize it, so use `stet build` to try it optimized, with your machine's vector instructions.
