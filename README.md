@@ -77,27 +77,35 @@ Their opposite takes about 0.06 seconds. A coded stretch keeps its bytes, and on
 
 ## What's proved
 These hold for every vector, of any size, whether it was built, loaded or made as an opposite.
+
+Answers:
 - **You get back the bits that you put in.** `get` returns the bit that was given to `of_bools`, `of_words` or a builder, and none exactly when the position is outside the vector. `size`, `ones` and `zeros()` count those same bits.
 - **Each rank is what a plain scan would count,** for ones and for zeros.
-- **Each select is where a plain scan would find it,** for ones and for zeros. It says that there is none exactly when n is negative, or isn't below the number of such bits that were put in.
-- **A stretch is coded only when that's smaller.** In a finished vector, a coded stretch takes fewer bits than it holds, and a plain one takes just its bits, rounded up to a byte. In its report, the counts, pattern numbers and plain stretches add up to at most the uncompressed size, less a byte for each coded stretch.
+- **Each select is where a plain scan would find it,** for ones and for zeros. It says that there is none exactly when n is negative, or the vector has n or fewer such bits.
+- **An opposite has the original's size, and differs from it at every position.** The totals, ranks and selects of ones and zeros change places, and the opposite of an opposite is the same as the original. The original can't change, since the compiler only lets the call read it.
+- **No valid call panics or loops forever,** unless memory runs out. Loading is valid for any bytes. The invalid calls are under "What's checked at run time".
+
+Space:
+- **A stretch is coded only when that's smaller.** A coded stretch saves at least a byte, and a plain one takes just its bits, rounded up to a byte.
 - **A stretch is coded whenever coding its rarer bit saves a byte,** and in the smallest form that does so. A short last stretch is first filled out with zeros. Coding the other bit isn't tried, though it would sometimes be smaller.
-- **A report's total is all the bytes in the vector's five lists,** each counted once, if a group of samples takes 16 bytes, and a sample or a hint takes 4. That they do is only tested.
-- **Each of those bytes is in the right row,** and the numbers of coded and plain stretches are right.
-- **A vector is never much larger than its bits.** Its samples and hints take at most 5 bytes for each stretch, plus 31, and its report's total is at most 104% of the uncompressed size, plus 250 bytes.
-- **Loading what you saved gives you back exactly your bits.** So does `load_first`, whatever follows, and it uses as many bytes as were saved.
-- **Whatever loads saves to exactly the bytes that were read.** Loading checks its stretches for that on every call, and it's proved that the check never refuses what was really saved.
+- **A report counts each stored byte once, in the right row,** and its numbers of coded and plain stretches are right.
+- **A report's total is at most 104% of the uncompressed size, plus 250 bytes.** Of that, the sampled totals and select hints are at most 5 bytes for each stretch, plus 31.
+
+The last two are about the bytes that a report counts. That those match the memory really taken is only tested. They leave out the BitVector record and the allocator's overhead, which add about 200 bytes to a small vector.
+
+Saving, loading and comparing:
+- **Loading what you saved gives you back exactly your bits.** So does `load_first`, whatever follows, and it uses as many bytes as were saved. This is proved where one release does both. That it still reads what an earlier release saved is only tested.
+- **Whatever loads saves to exactly the bytes that were read.** Loading checks that on every call, and it's proved that the check never refuses what was really saved.
 - **Two vectors compare as the same, and save to the same bytes, exactly when they hold the same bits.**
 - **A saved vector is never larger than its report's total.**
-- **A saved vector with any one byte changed is refused,** by both ways of loading, whatever follows it. Every proper beginning of one is refused as cut short, and any refusal gives the first reason that applies.
-- **An opposite has the original's size, and differs from it at every position.** The totals, ranks and selects of ones and zeros change places, and the opposite of an opposite is the same as the original. The original can't change, since the compiler only lets the call read it.
-- **No valid call panics or loops forever,** unless memory runs out. Loading is valid for any bytes. The invalid calls are listed below.
+- **A saved vector with any one byte changed is refused,** by both ways of loading, whatever follows it. Wider damage is very likely to be caught by the 32-bit checksum, but bytes that were changed on purpose can load as other bits.
+- **A saved vector with its end cut off is refused as cut short,** and any refusal gives the first reason in the table that applies. So damage that raises the length in the header can be called cut short too.
 
-The claims are on the public functions in rrr.stet, src/builder.stet, src/saving.stet and src/opposite.stet. They're stated in terms of `bits`, a field of a vector or a builder that only proofs have, and your own claims can use it too. What the tuned code takes for granted is proved on the way: that a stretch's words are zeros after its length, that zeros follow a short plain stretch, that the bytes are padded, and that a sample's 15 bits of ones are enough for a group and for a window.
+The claims are in rrr.stet, src/builder.stet, src/saving.stet and src/opposite.stet. They speak of `bits`, the row that a vector or a builder holds. Only proofs have that field, and your own claims can use it too.
 
 The proofs take the compiler, the standard library's claims and the computed constants on trust. The two coding tables are too large for a proof to look through, so the build tries all 65,536 blocks against them, and the proofs rest on its verdict that each decodes to itself.
 
-`stet add` still says that the package has a dozen unproved guards, since it doesn't run the proofs. Those tests stay in the code, but `stet prove` here shows that none can fail. A program that says `must not panic` and `must terminate` can make every call, as the one in slow/importer.sh does. That script takes a minute or two, so `stet test` leaves it out. Run it after you change a claim.
+`stet add` says that the package has a dozen unproved guards, since it doesn't run the proofs. Those checks stay in the code, but `stet prove` here shows that none can fail. A program that says `must not panic` and `must terminate` can make every call, as the one in slow/importer.sh does. That script takes a minute or two, so `stet test` leaves it out. Run it after you change a claim.
 
 ## What's only tested
 - Pattern numbers go in order of value, and take as few bits as their count allows.
