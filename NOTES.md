@@ -22,6 +22,8 @@ None.
 13. The opposite of a vector has its size, and differs from it at every position. It's a vector like
     any other, so it keeps all these rules.
 14. Asking for the opposite never changes the original.
+15. Making a vector, in any way, never needs more than a quarter over its report's total, plus 4 MB.
+    That leaves out what the call is given. A finished vector keeps no spare room.
 
 ## Other rules
 - A saved vector ends where its header says that it does. So if damage raises that length beyond the

@@ -58,6 +58,8 @@ Loading fails with a `LoadError`, which you can match or print. It gives the fir
 ## How it's stored
 A block of 16 bits is stored as its count of ones, and its number among all the patterns with that count (RRR coding). A stretch of 64 blocks is stored that way if it saves at least a byte, and otherwise stays plain. Its counts take as few bits as the largest needs, and if it has only a few ones, or only a few zeros, it may just list the blocks that have them. In a long vector, the sampled totals and select hints add 3.5 to 3.9% of the uncompressed size, so one of random bits ends up that much larger than it began. A vector also has up to 250 bytes of fixed costs, besides the allocator's headers, and all vectors share about 260 KB of tables.
 
+Making a vector, in any way, fits in a quarter more than its report's total, plus 4 MB, besides what the call is given. A finished vector keeps no spare room. For a builder, `of_bools` and an opposite, that relies on Stet's native runtime, which can enlarge a long list without holding two of it.
+
 `get` and the ranks take constant time. A select guesses where to look, and if that fails it searches the samples, which takes logarithmic time at worst. These are nanoseconds for a query at a random place, from bench/main.stet on one core of a 2.7 GHz Xeon with AVX-512. Building from words runs at 7 billion bits a second or more.
 
 | Ones | Size, against uncompressed | Rank, 4 million bits | Select a one | Rank, 1 billion bits | Select a one |
@@ -114,6 +116,7 @@ The proofs take the compiler, the standard library's claims and the computed con
 - A loaded vector has the original's samples and hints, and so its report and its speed.
 - An opposite has the samples and hints that a builder would give its bits, and so the same report and speed.
 - The time and memory that saving, loading and taking the opposite need. test/saving.sh limits them for a billion bits, for 2^32 zeros, and for forged sizes. It gives the opposite of a billion bits half as long as loading them.
+- The memory that making a vector needs. test/making.sh holds each way of making one to the limit above, in a native build, on rows of ten textures.
 - A report's total agrees with the memory that the allocator really hands out, spare room included. That's tested on vectors of 25 million bits, to within 35 bytes of rounding, after 160 bytes for the lists' headers.
 - A select's first guess is good in an even row. A bad guess only costs time.
 - Compiled code gives a plain scan's answers too. test/large.stet tests that at about two million positions of a row of 9.6 billion bits. `stet test --scripts` doesn't optimize it, so use `stet build` to try it optimized, with your machine's vector instructions.

@@ -18,6 +18,7 @@ part src/proofs/building, src/proofs/querying, src/proofs/comparing, src/proofs/
 import masks
 import ./src/frame { Contents }
 import ./src/hints { Hints }
+import ./src/pile { Pile }
 import ./src/report as space
 import ./src/samples { Entry, SampleWriter, Samples }
 import ./src/scan
@@ -91,9 +92,9 @@ pub simd fn BitVector.of_words(words: [u64], size: Size) -> BitVector {
   claim result.size == size
   claim every i in 0..size { result.bits[i] == has_bit(words[i / 64], i % 64) }
 
-  // Measuring first is quicker than moving the bytes afterward, and never holds them twice.
+  // Measuring first lets the bytes go straight to their place.
   count = size.ceil_div(stretch.size)
-  var written = Written.new(), byte_count = 0
+  var byte_count = 0
   for index in 0..count {
     invariant 0 <= byte_count <= index * stretch.plain_bytes
 
@@ -101,7 +102,7 @@ pub simd fn BitVector.of_words(words: [u64], size: Size) -> BitVector {
     byte_count += stretch.plan(cut_stretch(words, index, length), length).byte_count
   }
 
-  written.bytes.reserve_exact(byte_count + stretch.padding)
+  var written = Written.new(count, byte_count)
   spec bits = range_list(0, size).map(i => has_bit(words[i / 64], i % 64))
   for index in 0..count {
     invariant written.bits == bits[..min(index * stretch.size, size)]

@@ -29,7 +29,7 @@ pub fn Builder.new() -> Builder {
   claim result.size == 0 and result.bits == []
 
   pending = Pending { words: [0; stretch.word_count], singles: [0; stretch.size] }
-  Builder { size: 0, pending, written: Written.new(), bits: proof_only([]) }
+  Builder { size: 0, pending, written: Written.new(0, 0), bits: proof_only([]) }
 }
 
 pub inline fn Builder.add(edit self, bit: Bool) {
@@ -105,9 +105,7 @@ pub fn Builder.finish(take self) -> BitVector {
   claim result.size == old @size and result.bits == old @bits
 
   if @size % stretch.size != 0 { @pending.write(@size % stretch.size, edit @written, @bits) }
-  var vector = @written.finish(@size)
-  vector.bytes.shrink_to_fit()
-  vector
+  @written.finish(@size)
 }
 
 // Moves the first `length` bits to `written`, after which its whole row is `bits`.

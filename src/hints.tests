@@ -1,3 +1,4 @@
+import ./pile { Pile }
 import ./samples { SampleWriter }
 import ./stretch
 
@@ -9,7 +10,7 @@ type Plateau { stretches: Stretches, ones: Ones }
 
 // Each stretch is said to take 100 bytes.
 fn samples_of(counts: [Int]) -> Samples {
-  var unused = List<u8>(), writer = SampleWriter.new()
+  var unused = Pile<u8>.new(0), writer = SampleWriter.new(counts.size)
   form = stretch.write([0; 16], 1024, edit unused)
   for index, count in counts { writer.push(count, 100 * index, form) }
   writer.finish(100 * counts.size)

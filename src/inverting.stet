@@ -12,14 +12,16 @@ pub spec fn are_opposite(a: Words, b: Words) -> Bool {
 pub inline fn write_opposite(
   bytes: [u8],
   form: Form,
-  edit out: List<u8>,
+  edit out: Pile<u8>,
   _words: ProofOnly<Words>,
   _opposite: ProofOnly<Words>,
 ) -> Form {
+  spec before = old out.items
   proved require is_written(bytes, form, _words, size) and are_opposite(_words, _opposite)
   proved require count_to(_words, true, size) != size / 2
   claim never panics
-  claim (old out).is_prefix_of(out) and is_written(out[old out.size..], result, _opposite, size)
+  claim before.is_prefix_of(out.items)
+  claim is_written(out.items[before.size..], result, _opposite, size)
 
   if form.is_coded() {
     proof coded_opposite_is_written(bytes, form, _words, _opposite)

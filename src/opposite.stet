@@ -10,8 +10,9 @@ pub simd fn BitVector.opposite(self) -> BitVector {
   claim terminates
 
   spec bits = @bits.map(bit => not bit)
-  var written = Written.new()
-  written.bytes.reserve_exact(@bytes.size)
+
+  // No bytes are promised, since the opposite can take fewer than this vector does.
+  var written = Written.new(@samples.count, 0)
   for index in 0..@samples.count {
     invariant written.bits == bits[..min(index * stretch.size, @size)]
 
@@ -35,9 +36,7 @@ pub simd fn BitVector.opposite(self) -> BitVector {
     }
   }
 
-  var vector = written.finish(@size)
-  vector.bytes.shrink_to_fit()
-  vector
+  written.finish(@size)
 }
 
 // Returns a stretch's bytes, without any that follow it.

@@ -9,6 +9,7 @@
 part proofs/samples
 
 import ./broadword
+import ./pile { Pile }
 import ./stretch { Form }
 
 const group_shift = 5
@@ -225,18 +226,21 @@ pub fn Samples.search(self, bit: Bool, n: Size, first: Size, last: Size) -> Size
 // Collects the samples, as the stretches are written.
 pub type SampleWriter {
   pub readonly ones: Size = 0,
-  groups: List<Group> = [],
-  samples: List<u32> = [],
+  groups: Pile<Group>,
+  samples: Pile<u32>,
+  // Where the last group starts.
+  group_start: Size = 0,
 }
-  claim @groups.size == (@samples.size + group_stretches - 1) / group_stretches
-  claim are_samples(@groups, @samples, @samples.size, @ones)
-    and @ones <= @samples.size * stretch.size
+  claim @groups.items.size == 0 or @group_start == @groups.items[@groups.items.size - 1].start
+  claim @groups.items.size == (@samples.items.size + group_stretches - 1) / group_stretches
+  claim are_samples(@groups.items, @samples.items, @samples.items.size, @ones)
+    and @ones <= @samples.items.size * stretch.size
   // The last group is no fuller than its stretches so far could make it, so the next sample fits.
-  claim @samples.size == 0
+  claim @samples.items.size == 0
     or has_room(
-      @groups[@groups.size - 1],
-      @samples[@samples.size - 1],
-      (@samples.size - 1) % group_stretches,
+      @groups.items[@groups.items.size - 1],
+      @samples.items[@samples.items.size - 1],
+      (@samples.items.size - 1) % group_stretches,
       @ones,
     )
 
@@ -245,18 +249,26 @@ spec fn has_room(group: Group, last: u32, earlier: Int, ones: Int) -> Bool {
     and start_in_group(last) <= earlier * stretch.plain_bytes
 }
 
-pub spec fn SampleWriter.count(self) -> Int { @samples.size }
-pub spec fn SampleWriter.start(self, index: Int) -> Int { start_at(@groups, @samples, index) }
-pub spec fn SampleWriter.form(self, index: Int) -> Form { form_at(@samples, index) }
+pub spec fn SampleWriter.count(self) -> Int { @samples.items.size }
 
-pub spec fn SampleWriter.total(self, index: Int) -> Int {
-  total_at(@groups, @samples, @samples.size, @ones, index)
+pub spec fn SampleWriter.start(self, index: Int) -> Int {
+  start_at(@groups.items, @samples.items, index)
 }
 
-pub fn SampleWriter.new() -> SampleWriter {
+pub spec fn SampleWriter.form(self, index: Int) -> Form { form_at(@samples.items, index) }
+
+pub spec fn SampleWriter.total(self, index: Int) -> Int {
+  total_at(@groups.items, @samples.items, @samples.items.size, @ones, index)
+}
+
+// At least `count` stretches have to follow, or the samples are left with spare room.
+pub fn SampleWriter.new(count: Size) -> SampleWriter {
   claim result.count() == 0 and result.ones == 0
 
-  SampleWriter {}
+  SampleWriter {
+    groups: Pile.new(count.ceil_div(group_stretches) + 1),
+    samples: Pile.new(count + window),
+  }
 }
 
 // Adds the next stretch.
@@ -273,21 +285,34 @@ pub inline fn SampleWriter.push(edit self, ones: stretch.Ones, start: Size, form
   claim every i in 0..index { @form(i) == was.form(i) }
 
   ones_field = @ones_field()
-  if @samples.size % group_stretches == 0 { @groups.push(Group { ones_before: @ones, start }) }
+  if @samples.size() % group_stretches == 0 {
+    @groups.extend([Group { ones_before: @ones, start }])
+    @group_start = start
+  }
 
-  spec group = @groups[index / group_stretches]
+  spec group = @groups.items[index / group_stretches]
   prove 0 <= start - group.start <= index % group_stretches * stretch.plain_bytes
-  in_group: StartInGroup = start - @groups[@samples.size / group_stretches].start
+  in_group: StartInGroup = start - @group_start
   proof {
     fields_come_apart(@ones % ones_range, in_group, form.bits)
     low_bits_give_distance(group.ones_before, @ones)
   }
 
-  @samples.push(ones_field | u32((in_group << start_shift) | form.bits))
+  @samples.extend([ones_field | u32((in_group << start_shift) | form.bits)])
   @ones += ones
   proof {
-    earlier_samples_stay(was.groups, was.samples, was.ones, @groups, @samples, index + 1, @ones)
-    one_more_sample(was.groups, was.samples, was.ones, @groups, @samples, @ones)
+    earlier_samples_stay(
+      was.groups.items,
+      was.samples.items,
+      was.ones,
+      @groups.items,
+      @samples.items,
+      index + 1,
+      @ones,
+    )
+    one_more_sample(
+      was.groups.items, was.samples.items, was.ones, @groups.items, @samples.items, @ones,
+    )
   }
 }
 
@@ -300,15 +325,12 @@ pub fn SampleWriter.finish(take self, end: Size) -> Samples {
   claim every i in 0..result.count { result.start(i) == was.start(i) }
   claim every i in 0..result.count { result.form(i) == was.form(i) }
 
-  (count, ones, last) = (@samples.size, @ones, @ones_field())
-  var groups = take @groups, samples = take @samples
-  groups.reserve_exact(1)
-  groups.push(Group { ones_before: ones, start: end })
-  groups.shrink_to_fit()
-  samples.reserve_exact(window)
-  samples.grow_by(window, last)
-  samples.shrink_to_fit()
-  proof padding_keeps_samples(was.groups, was.samples, groups, samples, ones)
+  (count, ones, last) = (@samples.size(), @ones, @ones_field())
+  var group_pile = take @groups, sample_pile = take @samples
+  group_pile.extend([Group { ones_before: ones, start: end }])
+  sample_pile.extend([last; window])
+  (groups, samples) = (group_pile.finish(), sample_pile.finish())
+  proof padding_keeps_samples(was.groups.items, was.samples.items, groups, samples, ones)
   Samples { count, groups, samples }
 }
 

@@ -99,8 +99,7 @@ fn rebuild(contents: Contents) -> BitVector? {
     }
   }
 
-  var written = Written.new()
-  written.bytes.reserve_exact(contents.stretches.size + stretch.padding)
+  var written = Written.new(contents.forms.size, contents.stretches.size)
   for index, form_byte in contents.forms {
     invariant written.bits.size == min(index * stretch.size, contents.size)
     invariant every saved: BitVector {
@@ -108,32 +107,37 @@ fn rebuild(contents: Contents) -> BitVector? {
     }
 
     // What's been stored again never outgrows what was given, so it says where to read next.
-    invariant written.bytes.size <= contents.stretches.size
+    invariant written.bytes.items.size <= contents.stretches.size
 
     form = Form { bits: try stretch.FormBits.of(form_byte) }
     length = min(contents.size - index * stretch.size, stretch.size)
     prove every saved: BitVector {
       if saved.has_contents(size, forms, stretches) {
         index < saved.rows.size
-          and stretch.begins_with(stretches[written.bytes.size..], form, saved.rows[index], length)
+          and stretch.begins_with(
+            stretches[written.bytes.items.size..],
+            form,
+            saved.rows[index],
+            length,
+          )
       }
     } by {
       stretch_is_written(saved, index)
     }
 
-    words = try stretch.expand(contents.stretches[written.bytes.size..], form, length)
+    words = try stretch.expand(contents.stretches[written.bytes.size()..], form, length)
     spec bits = written.bits + range_list(0, length).map(p => bit_of(words, p))
     spec before = written
     written.add(words, length, proof_only(bits))
     prove every saved: BitVector {
       if saved.has_contents(size, forms, stretches) {
-        written.has_first(index + 1, saved) and written.bytes.size <= stretches.size
+        written.has_first(index + 1, saved) and written.bytes.items.size <= stretches.size
       }
     } by {
       one_more_is_rebuilt(before, written, saved, index)
     }
 
-    if written.bytes.size > contents.stretches.size { return none }
+    if written.bytes.size() > contents.stretches.size { return none }
   }
 
   written.finish(contents.size)

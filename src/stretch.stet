@@ -26,6 +26,7 @@ part proofs/one_way, proofs/expanding, proofs/inverting
 import masks
 import ./block
 import ./broadword
+import ./pile { Pile }
 
 pub const blocks = 64
 pub const size = blocks * block.size
@@ -146,14 +147,16 @@ inline fn or_plain(coded: Plan, length: Length) -> Plan {
 }
 
 // Appends those bits to `out`, as `plan` says.
-pub inline fn write(words: Words, length: Length, edit out: List<u8>) -> Form {
+pub inline fn write(words: Words, length: Length, edit out: Pile<u8>) -> Form {
+  spec before = old out.items
   proved require is_zeros_from(words, length)
   claim never panics
-  claim (old out).is_prefix_of(out) and is_written(out[old out.size..], result, words, length)
+  claim before.is_prefix_of(out.items)
+  claim is_written(out.items[before.size..], result, words, length)
 
   // Eight bits for each byte written are fewer than the stretch has, so rounding can't hide a loss.
-  claim if result.is_coded() { 8 * (out.size - old out.size) < length }
-  claim if not result.is_coded() { out.size - old out.size == length.ceil_div(8) }
+  claim if result.is_coded() { 8 * (out.items.size - before.size) < length }
+  claim if not result.is_coded() { out.items.size - before.size == length.ceil_div(8) }
 
   Plan { form, byte_count } = plan(words, length)
   if form.is_listed() {
@@ -192,13 +195,14 @@ pub inline fn count_ones(words: Words) -> Ones {
   ones
 }
 
-inline fn write_list(words: Words, is_flipped: Bool, listed: Listed, edit out: List<u8>) {
+inline fn write_list(words: Words, is_flipped: Bool, listed: Listed, edit out: Pile<u8>) {
   spec bit = not is_flipped
+  spec before = old out.items
   proved require listed == count_to(words, bit, size)
   proved require every b in 0..blocks { block_count(words, bit, b) <= 1 }
   claim never panics
-  claim out.size == old out.size + 2 * listed
-  claim (old out).is_prefix_of(out) and is_list(out[old out.size..], words, bit, listed)
+  claim out.items.size == before.size + 2 * listed
+  claim before.is_prefix_of(out.items) and is_list(out.items[before.size..], words, bit, listed)
 
   stored = to_bytes(words, is_flipped)
   var rest = masks.bitmask_x64(b => stored.load_le16(2 * b) != 0)
@@ -208,13 +212,13 @@ inline fn write_list(words: Words, is_flipped: Bool, listed: Listed, edit out: L
     invariant 0 <= done <= blocks and count_to(words, bit, 16 * done) == _k
 
     // What's been written lists the rare bits of the blocks that are done.
-    invariant out == old out + list and list.size == 2 * _k and is_list(list, words, bit, _k)
+    invariant out.items == before + list and list.size == 2 * _k and is_list(list, words, bit, _k)
 
     index = masks.first_set_bit(rest)
     proof next_listed_block(words, bit, rest, done, index)
     item = u16(index * block.size) + block.encode(stored.load_le16(2 * index)).number
     proof list_grows(list, words, bit, _k, item)
-    out.put_le16(item)
+    out.extend(item.le_bytes())
     rest = masks.clear_first_set_bit(rest)
     spec list = list + [u8.wrap(item), u8.wrap(item >> 8)]
     spec done = index + 1

@@ -1,3 +1,4 @@
+import ./pile { Pile }
 import ./rows { Texture, row, to_words }
 
 fn words_of(bits: [Bool]) -> Words {
@@ -7,9 +8,9 @@ fn words_of(bits: [Bool]) -> Words {
 }
 
 fn stored(bits: [Bool]) -> (Form, List<u8>) {
-  var bytes = List<u8>()
+  var bytes = Pile<u8>.new(0)
   form = write(words_of(bits), bits.size, edit bytes)
-  (form, bytes)
+  (form, bytes.finish())
 }
 
 // What follows a stretch mustn't affect it, so this puts ones there. The exception is a short plain

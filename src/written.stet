@@ -5,20 +5,20 @@ part of rrr
 // The stretches that have been stored so far. Proofs also remember their bits, and their words.
 type Written {
   samples: SampleWriter,
-  bytes: List<u8>,
+  bytes: Pile<u8>,
   bits: ProofOnly<List<Bool>>,
   rows: ProofOnly<List<Words>>,
 }
   claim @rows.size == @samples.count()
     and @rows.size == (@bits.size + stretch.size - 1) / stretch.size
   claim @samples.ones == scan.rank(@bits, true, @bits.size)
-  claim (if @rows.size == 0 { @bytes.size } else { @samples.start(0) }) == 0
+  claim (if @rows.size == 0 { @bytes.items.size } else { @samples.start(0) }) == 0
   claim every i in 0..@rows.size { is_row(@bits, i, @rows[i], @samples.total(i)) }
   claim every i in 0..@rows.size {
     is_between(
-      @bytes,
+      @bytes.items,
       @samples.start(i),
-      if i + 1 < @rows.size { @samples.start(i + 1) } else { @bytes.size },
+      if i + 1 < @rows.size { @samples.start(i + 1) } else { @bytes.items.size },
       @samples.form(i),
       @rows[i],
       length_of(@bits.size, i),
@@ -54,10 +54,16 @@ spec fn is_between(
   0 <= start <= end <= bytes.size and stretch.is_written(bytes[start..end], form, words, length)
 }
 
-fn Written.new() -> Written {
+// At least this many stretches and bytes have to follow, or the vector is left with spare room.
+fn Written.new(count: Size, byte_count: Size) -> Written {
   claim result.bits == []
 
-  Written { samples: SampleWriter.new(), bytes: [], bits: proof_only([]), rows: proof_only([]) }
+  Written {
+    samples: SampleWriter.new(count),
+    bytes: Pile.new(byte_count + stretch.padding),
+    bits: proof_only([]),
+    rows: proof_only([]),
+  }
 }
 
 // Stores the first `length` bits of `words`, after which the whole row is `bits`.
@@ -68,10 +74,10 @@ simd fn Written.add(edit self, words: Words, length: stretch.Length, bits: Proof
   proved require scan.is_part(words, bits, was.bits.size)
   claim never panics
   claim @bits == bits
-  claim @rows == was.rows + [words] and @samples.start(was.rows.size) == was.bytes.size
+  claim @rows == was.rows + [words] and @samples.start(was.rows.size) == was.bytes.items.size
 
   spec count = was.rows.size
-  start = @bytes.size
+  start = @bytes.size()
   form = stretch.write(words, length, edit @bytes)
   @samples.push(stretch.count_ones(words), start, form)
   @bits = bits
@@ -85,7 +91,7 @@ simd fn Written.add(edit self, words: Words, length: stretch.Length, bits: Proof
   // The earlier stretches' bytes stay where they were.
   prove every i in 0..count {
     is_between(
-      @bytes,
+      @bytes.items,
       @samples.start(i),
       @samples.start(i + 1),
       @samples.form(i),
@@ -114,7 +120,7 @@ inline fn Written.add_opposite(
   claim @bits == bits
 
   spec opposite = inverted(words, stretch.size)
-  start = @bytes.size
+  start = @bytes.size()
   form = stretch.write_opposite(bytes, entry.form, edit @bytes, words, proof_only(opposite))
   @samples.push(entry.count(false), start, form)
   @bits = bits
@@ -129,7 +135,7 @@ inline fn Written.add_opposite(
   prove every i in 0..was.rows.size { is_row(bits, i, @rows[i], @samples.total(i)) }
   prove every i in 0..was.rows.size {
     is_between(
-      @bytes,
+      @bytes.items,
       @samples.start(i),
       @samples.start(i + 1),
       @samples.form(i),
@@ -146,11 +152,11 @@ fn Written.finish(take self, size: Size) -> BitVector {
   claim result.bits == was.bits
 
   Written { samples: writer, bytes: stored, bits, rows } = take self
-  (ones, end) = (writer.ones, stored.size)
+  (ones, end) = (writer.ones, stored.size())
   all = writer.finish(end)
-  var bytes = stored
-  bytes.reserve_exact(stretch.padding)
-  bytes.grow_by(stretch.padding, 0)
+  var padded = stored
+  padded.extend([u8(0); stretch.padding])
+  bytes = padded.finish()
 
   proof scan.rank_is_count(bits, true, size)
 

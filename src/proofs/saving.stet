@@ -4,7 +4,7 @@ part of rrr
 
 // Whether a vector's first `count` stretches have been written again, and took as many bytes.
 spec fn Written.has_first(self, count: Int, vector: BitVector) -> Bool {
-  @bits.is_prefix_of(vector.bits) and @bytes.size == vector.bytes_before(count)
+  @bits.is_prefix_of(vector.bits) and @bytes.items.size == vector.bytes_before(count)
 }
 
 proof fn one_more_is_rebuilt(before: Written, after: Written, vector: BitVector, index: Int) {
@@ -12,11 +12,11 @@ proof fn one_more_is_rebuilt(before: Written, after: Written, vector: BitVector,
   require before.bits.size == index * stretch.size, before.bits.is_prefix_of(after.bits)
   require after.bits.size == before.bits.size + length_of(vector.size, index)
   require after.rows == before.rows + [vector.rows[index]],
-    after.samples.start(index) == before.bytes.size
-  claim after.has_first(index + 1, vector) and after.bytes.size <= vector.unpadded().size
+    after.samples.start(index) == before.bytes.items.size
+  claim after.has_first(index + 1, vector) and after.bytes.items.size <= vector.unpadded().size
 
   spec (words, form) = (vector.rows[index], after.samples.form(index))
   stretch_is_written(vector, index)
   prove after.rows.size == index + 1 and after.rows[index] == words
-  written_alike(vector, index, after.bytes, after.bytes.size, form)
+  written_alike(vector, index, after.bytes.items, after.bytes.items.size, form)
 }
