@@ -82,6 +82,31 @@ test "every proper beginning is cut short, even if it's also damaged" {
   for size in 0..bytes.size { expect_refused(bytes[..size], :cut_short) }
 }
 
+test "a length that five bits couldn't have is damaged, once there are 25 bytes" {
+  var bytes = saved(short_row)
+  bytes[10] = 1
+  expect bytes.size == 27
+  expect_refused(bytes, :damaged)
+  expect_refused(bytes + List.filled(1_000_000, u8(0)), :damaged)
+  expect_refused(bytes[..25], :damaged)
+  expect_refused(bytes[..24], :cut_short)
+}
+
+fn with_header(bytes: [u8], length: u64, size: u64) -> List<u8> {
+  var changed = copy bytes
+  changed.store_le64(5, length)
+  changed.store_le64(13, size)
+  changed
+}
+
+test "a raised length is cut short only while plain stretches could fill it" {
+  bytes = saved(List.filled_by(2048, i => i is 5 | 158 | 159 or (i >= 1024 and i != 1500)))
+  expect bytes.size == 47
+  expect_refused(with_header(bytes, 283, 2048), :cut_short)
+  expect_refused(with_header(bytes, 284, 2048), :damaged)
+  expect_refused(with_header(bytes, 283, (1 << 56) + 1), :damaged)
+}
+
 test "every change of one byte is refused" {
   original = saved(mixed_row())
 
