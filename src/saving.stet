@@ -187,6 +187,18 @@ pub proof fn beginning_is_cut_short(vector: BitVector, bytes: [u8]) {
   claim BitVector.load_first(bytes) fails :cut_short and BitVector.load(bytes) fails :cut_short
 }
 
+// A reader that waits while it's told "cut short" never waits for more than a vector of the
+// header's size could need: 25 bytes, a byte for each stretch, and the bits, eight to a byte.
+pub proof fn wait_is_bounded(bytes: [u8]) {
+  spec size = frame.size_in(bytes)
+
+  require bytes.size >= 25
+  require BitVector.load_first(bytes) fails :cut_short or BitVector.load(bytes) fails :cut_short
+
+  claim size <= max_size
+  claim bytes.size < frame.length_in(bytes) <= 25 + (size + 1023) / 1024 + (size + 7) / 8
+}
+
 // That's so whatever follows the vector.
 pub proof fn changed_byte_is_refused(vector: BitVector, bytes: [u8], at: Int) {
   spec saved = vector.save()
