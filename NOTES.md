@@ -24,12 +24,12 @@ None.
 14. Asking for the opposite never changes the original.
 15. Making a vector, in any way, never needs more than a quarter over its report's total, plus 4 MB.
     That leaves out what the call is given. A finished vector keeps no spare room.
+16. Once there are 25 bytes, "cut short" never has me wait for more than the header's size would save
+    to with every stretch plain, or for a size over 2^56 bits.
 
 ## Other rules
-- A saved vector ends where its header says that it does. So if damage raises that length beyond the
-  bytes that there are, the reason given is "cut short", which comes before "damaged".
-- Bytes that agree with the mark and the version, but are fewer than an empty vector saves to, are cut
-  short whatever length they claim.
+- A header whose length is too small for its size is still cut short until that many bytes have come,
+  and then it's damaged.
 - A stretch that would take as many bytes coded as plain stays plain. Its sample is the same size
   either way, so it isn't part of the comparison.
 - A report's percentages are of the uncompressed size, and an empty vector's report has none.

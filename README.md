@@ -51,9 +51,11 @@ Loading fails with a `LoadError`, which you can match or print. It gives the fir
 |-|-|
 | `:not_a_saved_vector` | The bytes disagree with the mark. |
 | `:unknown_version(found)` | This release doesn't know their format version. |
-| `:cut_short` | They end before their header says that the vector does. |
+| `:cut_short` | There are fewer than 25, or they end before their header says that the vector does, and that header could be true. |
 | `:damaged` | They're anything else that saving wouldn't have written, even with a right checksum. |
 | `:extra_bytes(count)` | More bytes follow the vector. Only `load` gives this. |
+
+Once there are 25 bytes, with the right mark and version, a header that can't be true is damaged, however few bytes follow. It can't be true if its size is over 2^56 bits, or if its length is more than that size would save to with every stretch plain. Lesser damage to the length can still be called cut short.
 
 ## How it's stored
 A block of 16 bits is stored as its count of ones, and its number among all the patterns with that count (RRR coding). A stretch of 64 blocks is stored that way if it saves at least a byte, and otherwise stays plain. Its counts take as few bits as the largest needs, and if it has only a few ones, or only a few zeros, it may just list the blocks that have them. In a long vector, the sampled totals and select hints add 3.5 to 3.9% of the uncompressed size, so one of random bits ends up that much larger than it began. A vector also has up to 250 bytes of fixed costs, besides the allocator's headers, and all vectors share about 260 KB of tables.
@@ -101,7 +103,8 @@ Saving, loading and comparing:
 - **Two vectors compare as the same, and save to the same bytes, exactly when they hold the same bits.**
 - **A saved vector is never larger than its report's total.**
 - **A saved vector with any one byte changed is refused,** by both ways of loading, whatever follows it. Wider damage is very likely to be caught by the 32-bit checksum, but bytes that were changed on purpose can load as other bits.
-- **A saved vector with its end cut off is refused as cut short,** and any refusal gives the first reason in the table that applies. So damage that raises the length in the header can be called cut short too.
+- **A saved vector with its end cut off is refused as cut short,** and any refusal gives the first reason in the table that applies.
+- **"Cut short" never has you wait for more bytes than the header's size could need,** with every stretch plain.
 
 The claims are in rrr.stet, src/builder.stet, src/saving.stet and src/opposite.stet. They speak of `bits`, the row that a vector or a builder holds. Only proofs have that field, and your own claims can use it too.
 

@@ -73,7 +73,16 @@ pub spec fn other_version(bytes: [u8]) -> u8? {
   if bytes.size > version_at and bytes[version_at] != version { bytes[version_at] } else { none }
 }
 
-pub spec fn is_cut_short(bytes: [u8]) -> Bool { bytes.size < max(length_in(bytes), fixed_bytes) }
+// No vector is longer than 2^56 bits, or saves to more bytes than it would if every stretch were
+// plain.
+spec fn could_be_true(bytes: [u8]) -> Bool {
+  size_in(bytes) <= 1 << 56
+    and length_in(bytes) <= stretches_at(bytes) + (size_in(bytes) + 7) / 8 + checksum_bytes
+}
+
+pub spec fn is_cut_short(bytes: [u8]) -> Bool {
+  bytes.size < fixed_bytes or (could_be_true(bytes) and bytes.size < length_in(bytes))
+}
 
 // Whether the bytes begin with a whole frame, whose checksum is right.
 pub spec fn is_intact(bytes: [u8]) -> Bool {
@@ -89,7 +98,7 @@ pub spec fn is_intact(bytes: [u8]) -> Bool {
 
   end = length_in(bytes) - checksum_bytes
   bytes.size <= 1 << 48
-    and size_in(bytes) <= 1 << 56
+    and could_be_true(bytes)
     and stretches_at(bytes) <= end
     and bytes.load_le32(end) == crc.crc32_of(0, bytes[..end])
 }
@@ -107,7 +116,7 @@ pub spec fn Contents.have_every_form(self) -> Bool {
 }
 
 pub fn write(contents: Contents) -> List<u8> {
-  proved require contents.have_every_form()
+  proved require contents.have_every_form() and contents.stretches.size <= (contents.size + 7) / 8
   claim never panics
   claim contents.are_in(result) and length_in(result) == result.size
 
@@ -142,14 +151,19 @@ pub fn read(bytes: [u8]) -> Contents fails LoadError {
 
   if not mark.starts_with(bytes.first_items(mark.size)) { fail :not_a_saved_vector }
   if bytes.get(version_at) is some(found) and found != version { fail :unknown_version(found) }
-  if bytes.size < fixed_bytes or bytes.load_le64(length_at) > u64(bytes.size) { fail :cut_short }
+  if bytes.size < fixed_bytes { fail :cut_short }
 
-  end = Int(bytes.load_le64(length_at)) - checksum_bytes
+  // A reader may wait for more bytes when it's told "cut short", so the header is checked first.
+  size = Size.of(bytes.load_le64(size_at)) else fail :damaged
+  start = header_bytes + size.ceil_div(stretch.size)
+  length = bytes.load_le64(length_at)
+  if length > u64(start + size.ceil_div(8) + checksum_bytes) { fail :damaged }
+  if length > u64(bytes.size) { fail :cut_short }
+
+  end = Int(length) - checksum_bytes
   if end < header_bytes or bytes.load_le32(end) != crc.crc32(0, bytes[..end]) { fail :damaged }
 
   // Each stretch takes at least its form's byte, so the bytes limit the size that they can claim.
-  size = Size.of(bytes.load_le64(size_at)) else fail :damaged
-  start = header_bytes + size.ceil_div(stretch.size)
   if start > end { fail :damaged }
   Contents { size, forms: bytes[header_bytes..start], stretches: bytes[start..end] }
 }

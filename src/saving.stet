@@ -26,6 +26,7 @@ pub fn BitVector.save(self) -> List<u8> {
 
   // The samples and hints are left out, since a loader would have to work them out to check them.
   forms = @forms()
+  proof no_longer_than_plain(self, @rows.size)
   frame.write(Contents { size: @size, forms, stretches: @stretches() })
 }
 

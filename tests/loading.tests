@@ -107,6 +107,21 @@ test "a raised length is cut short only while plain stretches could fill it" {
   expect_refused(with_header(bytes, 283, (1 << 56) + 1), :damaged)
 }
 
+test "the longest length that's waited for is that of a row with every stretch plain" (size: u16) {
+  bits = List.filled(Int(size) % 5000 + 1, false)
+  longest = model.framed(u64(bits.size), bits.chunks(1024).map(stretch => model.plain(stretch)))
+  expect_refused(longest[..25], :cut_short)
+  expect_refused(with_header(longest[..25], u64(longest.size + 1), u64(bits.size)), :damaged)
+}
+
+test "the largest size is waited for, and so is a length that's too short for its size" {
+  longest: u64 = 25 + (1 << 46) + (1 << 53)
+  expect_refused(with_header(saved([]), longest, 1 << 56), :cut_short)
+  expect_refused(with_header(saved([]), longest + 1, 1 << 56), :damaged)
+  expect_refused(with_header(saved([]), u64.max_value(), 1 << 56), :damaged)
+  expect_refused(with_header(saved([]), 26, 1 << 56), :cut_short)
+}
+
 test "every change of one byte is refused" {
   original = saved(mixed_row())
 

@@ -1,6 +1,17 @@
-// Lemmas about rebuilding a vector from what was saved.
+// Lemmas about saving a vector, and rebuilding it from what was saved.
 
 part of rrr
+
+proof fn no_longer_than_plain(vector: BitVector, count: Int) {
+  require 0 <= count <= vector.rows.size
+  decreases count
+  claim vector.bytes_before(count) <= (min(count * stretch.size, vector.size) + 7) / 8
+
+  if count > 0 {
+    no_longer_than_plain(vector, count - 1)
+    coded_only_when_smaller(vector, count - 1)
+  }
+}
 
 // Whether a vector's first `count` stretches have been written again, and took as many bytes.
 spec fn Written.has_first(self, count: Int, vector: BitVector) -> Bool {
