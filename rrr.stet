@@ -47,6 +47,8 @@ pub type BitVector {
   claim every i in 0..@rows.size { is_row(@bits, i, @rows[i], @samples.total(i)) }
   claim @one_hints.are_for(@samples, true) and @zero_hints.are_for(@samples, false)
   claim @one_hints.are_few_for(@samples) and @zero_hints.are_few_for(@samples)
+  claim @one_hints.are_enough_for(@samples, @ones)
+  claim @zero_hints.are_enough_for(@samples, @size - @ones)
   // The bytes are the stretches, end to end, and then a padding of zeros.
   claim @bytes.size >= stretch.padding and end_of(@samples, @bytes, -1) == 0
   claim every i in 0..@rows.size {

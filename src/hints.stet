@@ -32,6 +32,14 @@ pub spec fn Hints.are_few_for(self, samples: Samples) -> Bool {
   @places.size <= (samples.count + spacing - 1) / spacing + 1
 }
 
+// Whether they cover all `total` of those bits, and either each has its own, or there's one for
+// every 64 stretches. A row that fits in one window needs none.
+pub spec fn Hints.are_enough_for(self, samples: Samples, total: Int) -> Bool {
+  if total == 0 or samples.count <= window { return true }
+  gaps = @places.size - 1
+  gaps > 0 and total <= gaps << @shift and (@shift == 0 or samples.count <= 64 * gaps)
+}
+
 // Whether a stretch is the first, or is no further on than some hint.
 pub spec fn Hints.reach(self, index: Int) -> Bool {
   index == 0 or any hint in @places { index <= hint / parts }
@@ -45,6 +53,7 @@ pub fn Hints.new(samples: Samples, bit: Bool, total: Size) -> Hints {
   proved require total <= samples.before(bit, samples.count)
   claim never panics
   claim result.are_for(samples, bit) and result.are_few_for(samples)
+  claim result.are_enough_for(samples, total)
 
   if total == 0 or samples.count <= window or samples.count * parts > 1 << 32 { return Hints {} }
 
