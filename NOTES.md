@@ -26,6 +26,7 @@ None.
     That leaves out what the call is given. A finished vector keeps no spare room.
 16. Once there are 25 bytes, "cut short" never has me wait for more than the header's size would save
     to with every stretch plain, or for a size over 2^56 bits.
+17. Selects have no sudden step in speed at 2^38 bits, or at any larger size.
 
 ## Other rules
 - A header whose length is too small for its size is still cut short until that many bytes have come,

@@ -62,7 +62,7 @@ A block of 16 bits is stored as its count of ones, and its number among all the 
 
 Making a vector, in any way, fits in a quarter more than its report's total, plus 4 MB, besides what the call is given. A finished vector keeps no spare room. For a builder, `of_bools` and an opposite, that relies on Stet's native runtime, which can enlarge a long list without holding two of it.
 
-`get` and the ranks take constant time. A select guesses where to look, and if that fails it searches the samples, which takes logarithmic time at worst. These are nanoseconds for a query at a random place, from bench/main.stet on one core of a 2.7 GHz Xeon with AVX-512. Building from words runs at 7 billion bits a second or more.
+`get` and the ranks take constant time. A select guesses where to look, and if that fails it searches the samples, which takes logarithmic time at worst. Beyond 2^38 bits, each of the hints that it guesses from is twice as large, so there are about half as many. These are nanoseconds for a query at a random place, from bench/main.stet on one core of a 2.7 GHz Xeon with AVX-512. Building from words runs at 7 billion bits a second or more.
 
 | Ones | Size, against uncompressed | Rank, 4 million bits | Select a one | Rank, 1 billion bits | Select a one |
 |-|-:|-:|-:|-:|-:|
@@ -97,6 +97,9 @@ Space:
 
 The last two are about the bytes that a report counts. That those match the memory really taken is only tested. They leave out the BitVector record and the allocator's overhead, which add about 200 bytes to a small vector.
 
+Speed:
+- **A vector of any size has select hints,** unless it has 16 stretches or fewer. For its ones, and for its zeros, either every bit has a hint, or there's at least one for every 64 stretches on average. How long a select takes is only tested.
+
 Saving, loading and comparing:
 - **Loading what you saved gives you back exactly your bits.** So does `load_first`, whatever follows, and it uses as many bytes as were saved. This is proved where one release does both. That it still reads what an earlier release saved is only tested.
 - **Whatever loads saves to exactly the bytes that were read.** Loading checks that on every call, and it's proved that the check never refuses what was really saved.
@@ -122,6 +125,7 @@ The proofs take the compiler, the standard library's claims and the computed con
 - The memory that making a vector needs. test/making.sh holds each way of making one to the limit above, in a native build, on rows of ten textures.
 - A report's total agrees with the memory that the allocator really hands out, spare room included. That's tested on vectors of 25 million bits, to within 35 bytes of rounding, after 160 bytes for the lists' headers.
 - A select's first guess is good in an even row. A bad guess only costs time.
+- Selects take at most twice as long just past 2^38 bits as at that size. slow/selects.sh tests that. It takes 3 GB, so `stet test` leaves it out.
 - Compiled code gives a plain scan's answers too. test/large.stet tests that at about two million positions of a row of 9.6 billion bits. `stet test --scripts` doesn't optimize it, so use `stet build` to try it optimized, with your machine's vector instructions.
 
 ## What's checked at run time

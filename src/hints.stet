@@ -14,60 +14,109 @@ const parts = 16
 
 type Shift = Int where 0 <= it < 63
 
+// Places take 32 bits each if that can number them all, as it can in a row of up to 2^38 bits.
+// A longer row's take 64, so it has about half as many in the same space.
+type Places = narrow(List<u32>) | wide(List<Size>)
+
+// Returns a place and the next, or none if there's no next.
+inline fn Places.pair(self, at: Size) -> (Size, Size)? {
+  claim never panics
+  claim (result is none) == (at + 1 >= @size())
+  claim if result is some(pair) { pair.0 == @item(at) and pair.1 == @item(at + 1) }
+
+  match self {
+    :narrow(items) if at + 1 < items.size => (items[at], items[at + 1])
+    :wide(items) if at + 1 < items.size => (items[at], items[at + 1])
+    else => none
+  }
+}
+
+fn Places.with_room(is_wide: Bool, count: Int) -> Places {
+  claim never panics
+  claim result.size() == 0 and (result is :wide(_)) == is_wide
+
+  var places: Places = if is_wide { :wide([]) } else { :narrow([]) }
+  match edit places {
+    :narrow(items) => items.reserve_exact(count)
+    :wide(items) => items.reserve_exact(count)
+  }
+
+  places
+}
+
+inline fn Places.push(edit self, place: Size) {
+  spec was = old self
+  proved require was is :wide(_) or place < 1 << 32
+  claim never panics
+  claim @size() == was.size() + 1 and (self is :wide(_)) == (was is :wide(_))
+  claim @item(was.size()) == place and every at in 0..was.size() { @item(at) == was.item(at) }
+
+  match edit self {
+    :narrow(items) => items.push(u32(place))
+    :wide(items) => items.push(place)
+  }
+}
+
 // Item i of `places` is where to find the bit with i << shift like it before it. The list ends with
 // a place in the last stretch, so every such bit lies between two items. If the list is empty, a
 // select searches all the samples.
-pub type Hints { shift: Shift = 0, places: List<u32> = [] }
-  claim every at in 1..@places.size { @places[at - 1] <= @places[at] }
+pub type Hints { shift: Shift = 0, places: Places = :narrow([]) }
+  claim every at in 1..@places.size() { @places.item(at - 1) <= @places.item(at) }
 
 // Whether these are hints for those samples' ones, or for their zeros.
 pub spec fn Hints.are_for(self, samples: Samples, bit: Bool) -> Bool {
   opaque
-  @places.size == 0
-    or (are_places(@places, @shift, samples, bit, @places.size - 1)
-      and @places[@places.size - 1] == samples.count * parts - 1)
+  @places.size() == 0
+    or (are_places(@places, @shift, samples, bit, @places.size() - 1)
+      and @places.item(@places.size() - 1) == samples.count * parts - 1)
 }
 
 pub spec fn Hints.are_few_for(self, samples: Samples) -> Bool {
-  @places.size <= (samples.count + spacing - 1) / spacing + 1
+  @stored_bytes() <= 4 * ((samples.count + spacing - 1) / spacing + 1)
 }
 
 // Whether they cover all `total` of those bits, and either each has its own, or there's one for
 // every 64 stretches. A row that fits in one window needs none.
 pub spec fn Hints.are_enough_for(self, samples: Samples, total: Int) -> Bool {
   if total == 0 or samples.count <= window { return true }
-  gaps = @places.size - 1
+  gaps = @places.size() - 1
   gaps > 0 and total <= gaps << @shift and (@shift == 0 or samples.count <= 64 * gaps)
 }
 
 // Whether a stretch is the first, or is no further on than some hint.
 pub spec fn Hints.reach(self, index: Int) -> Bool {
-  index == 0 or any hint in @places { index <= hint / parts }
+  index == 0 or any at in 0..@places.size() { index <= @places.item(at) / parts }
 }
 
-pub spec fn Hints.stored_bytes(self) -> Int { 4 * @places.size }
+pub spec fn Hints.stored_bytes(self) -> Int {
+  if @places is :wide(_) { 8 * @places.size() } else { 4 * @places.size() }
+}
 
 // `total` is the number of bits that equal `bit`. A vector gets no hints if it's too short to need
-// them, or too long for 32 bits to number its places.
+// them.
 pub fn Hints.new(samples: Samples, bit: Bool, total: Size) -> Hints {
   proved require total <= samples.before(bit, samples.count)
   claim never panics
   claim result.are_for(samples, bit) and result.are_few_for(samples)
   claim result.are_enough_for(samples, total)
 
-  if total == 0 or samples.count <= window or samples.count * parts > 1 << 32 { return Hints {} }
+  if total == 0 or samples.count <= window { return Hints {} }
 
-  shift = u64((total - 1) / samples.count.ceil_div(spacing)).bit_width()
-  var places = List<u32>(), index = 0
-  places.reserve_exact(total.ceil_div(1 << shift) + 1)
+  // There's space for this many narrow places, of which one is for the end.
+  room = samples.count.ceil_div(spacing) + 1
+  is_wide = samples.count * parts > 1 << 32
+  most_hints = (if is_wide { room / 2 } else { room }) - 1
+  shift = least_shift(total, most_hints)
+  var places = Places.with_room(is_wide, total.ceil_div(1 << shift) + 1), index = 0
   for n in 0..total by 1 << shift {
-    invariant n == places.size << shift
+    invariant n == places.size() << shift and (places is :wide(_)) == is_wide
+    invariant are_places(places, shift, samples, bit, places.size())
 
     // The search never has to go back, since it hasn't passed the next bit to be hinted.
     invariant 0 <= index < samples.count and samples.before(bit, index) <= n
-    invariant places.size == 0
+    invariant places.size() == 0
       or (samples.holds(bit, n - (1 << shift), index)
-        and places[places.size - 1] == place_of(samples, bit, n - (1 << shift), index))
+        and places.item(places.size() - 1) == place_of(samples, bit, n - (1 << shift), index))
 
     spec last_index = index
     while not samples.entry(index).holds(bit, n) {
@@ -77,15 +126,24 @@ pub fn Hints.new(samples: Samples, bit: Bool, total: Size) -> Hints {
       index += 1
     }
 
-    proof if places.size > 0 {
+    proof if places.size() > 0 {
       places_rise(samples, bit, n - (1 << shift), last_index, n, index)
     }
 
-    places.push(u32(place(samples, bit, n, index)))
+    places.push(place(samples, bit, n, index))
   }
 
-  places.push(u32(samples.count * parts - 1))
+  proof hints_are_counted(total, shift, most_hints, places.size())
+  places.push(samples.count * parts - 1)
   Hints { shift, places }
+}
+
+fn least_shift(total: Size, most_hints: Size) -> Shift {
+  proved require total > 0 and most_hints > 0
+  claim never panics
+  claim total <= most_hints << result and (result == 0 or most_hints << result < 2 * total)
+
+  u64((total - 1) / most_hints).bit_width()
 }
 
 inline fn place(samples: Samples, bit: Bool, n: Size, index: Size) -> Int {
@@ -98,21 +156,26 @@ inline fn place(samples: Samples, bit: Bool, n: Size, index: Size) -> Int {
   index * parts + (n - entry.before(bit)) * parts / entry.count(bit)
 }
 
-pub fn Hints.byte_count(self) -> Size { 4 * @places.size }
+pub fn Hints.byte_count(self) -> Size {
+  claim result == @stored_bytes()
+
+  match @places {
+    :narrow(items) => 4 * items.size
+    :wide(items) => 8 * items.size
+  }
+}
 
 // Returns the stretch that's likeliest to hold the bit with n like it before it.
 pub inline fn Hints.guess_stretch(self, n: Size) -> Size {
   claim never panics
   claim @reach(result)
 
-  at = n >> @shift
-  if at + 1 >= @places.size { return 0 }
+  (before, after) = @places.pair(n >> @shift) else return 0
 
   // Where the bits are spread evenly, n's place between its hints says roughly where to look.
   // Rotating n makes that a fraction of 2^64, with an error that's too small to matter.
-  (before, after) = (u64(@places[at]), u64(@places[at + 1]))
   fraction = u64(n).rotate_right(@shift)
-  Int((before + fraction.mul_high(after - before)) / parts)
+  Int((u64(before) + fraction.mul_high(u64(after - before))) / parts)
 }
 
 // Returns the stretch that does hold it, however uneven the row.
@@ -121,7 +184,6 @@ pub fn Hints.find_stretch(self, samples: Samples, bit: Bool, n: Size) -> Size {
   claim never panics
   claim result < samples.count and samples.holds(bit, n, result)
 
-  at = n >> @shift
-  if at + 1 >= @places.size { return samples.search(bit, n, 0, samples.count - 1) }
-  samples.search(bit, n, @places[at] / parts, @places[at + 1] / parts)
+  (before, after) = @places.pair(n >> @shift) else (0, samples.count * parts - 1)
+  samples.search(bit, n, before / parts, after / parts)
 }

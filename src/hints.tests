@@ -63,3 +63,20 @@ test "in an even row, a bit's stretch and that stretch's start are guessed exact
 
   for index in 0..128 { expect all.guess_start(index) == 100 * index }
 }
+
+// Only a row of over 2^38 bits gets wide places, and slow/selects.sh tries one of those.
+test "wide places lead where narrow ones do" (counts: [Ones; 40], bit: Bool) {
+  all = samples_of(counts)
+  total = stretch.matching(bit, 1024 * counts.size, counts.sum())
+  narrow = Hints.new(all, bit, total)
+  :narrow(items) = narrow.places else panic("a short row's places are narrow")
+  var places = Places.with_room(true, items.size)
+  for item in items { places.push(item) }
+
+  wide = Hints { shift: narrow.shift, places }
+  expect wide.byte_count() == 2 * narrow.byte_count()
+  for n in 0..total by 97 {
+    expect wide.guess_stretch(n) == narrow.guess_stretch(n)
+    expect wide.find_stretch(all, bit, n) == narrow.find_stretch(all, bit, n)
+  }
+}

@@ -2,6 +2,21 @@
 
 part of hints
 
+spec fn Places.size(self) -> Int {
+  match self {
+    :narrow(items) => items.size
+    :wide(items) => items.size
+  }
+}
+
+spec fn Places.item(self, at: Int) -> Int {
+  if at < 0 or at >= @size() { return 0 }
+  match self {
+    :narrow(items) => items[at]
+    :wide(items) => items[at]
+  }
+}
+
 // The part of a stretch that has the bit with `rest` like it before it, if its `count` are even.
 spec fn part_of(rest: Int, count: Int) -> Int {
   opaque
@@ -17,14 +32,20 @@ spec fn place_of(samples: Samples, bit: Bool, n: Int, index: Int) -> Int {
 }
 
 // Whether each place is that of its bit, and none is before the last.
-spec fn are_places(places: [u32], shift: Shift, samples: Samples, bit: Bool, count: Int) -> Bool {
-  0 <= count <= places.size
-    and (every at in 0..count { samples.holds(bit, at << shift, places[at] / parts) })
-    and (every at in 0..places.size { places[at] < samples.count * parts })
-    and every at in 1..places.size { places[at - 1] <= places[at] }
+spec fn are_places(places: Places, shift: Shift, samples: Samples, bit: Bool, count: Int) -> Bool {
+  0 <= count <= places.size()
+    and (every at in 0..count { samples.holds(bit, at << shift, places.item(at) / parts) })
+    and (every at in 0..places.size() { places.item(at) < samples.count * parts })
+    and every at in 1..places.size() { places.item(at - 1) <= places.item(at) }
 }
 
 proof fn places_rise(samples: Samples, bit: Bool, a: Int, first: Int, b: Int, second: Int) {
   require a <= b, first <= second, samples.holds(bit, a, first), samples.holds(bit, b, second)
   claim place_of(samples, bit, a, first) <= place_of(samples, bit, b, second)
+}
+
+proof fn hints_are_counted(total: Int, shift: Shift, most: Int, count: Int) {
+  require total > 0, (count - 1) << shift < total <= count << shift
+  require total <= most << shift, shift == 0 or most << shift < 2 * total
+  claim 0 < count <= most and (shift == 0 or most < 2 * count)
 }
