@@ -1,4 +1,4 @@
-import rrr { BitVector }
+import rrr { BitVector, Report }
 
 // Where each line's amount ends, with its unit, and where its percent sign is.
 fn expect_straight(text: Str) {
@@ -32,4 +32,49 @@ test "a longer vector's report can have a single byte" {
   text = "{BitVector.of_bools(List.filled_by(1025, i => i == 1024)).report()}"
   expect text.lines()[3] == "  plain stretches                1 byte    0.8%"
   expect_straight(text)
+}
+
+// Any number of digits is as likely as another, and so are 0 and 1.
+type Magnitude = Int where 0 <= it <= 56
+type Amount = zero | one | other(Magnitude)
+
+fn Amount.value(self) -> Size {
+  match self {
+    :zero => 0
+    :one => 1
+    :other(magnitude) => 1 << magnitude
+  }
+}
+
+fn counted(n: Int, noun: Str) -> Text { "{n.with_commas()} {noun}{if n == 1 { "" } else { "s" }}" }
+
+test "any report has the right nouns and straight columns, no wider than they need be" (
+  amounts: [Amount; 7],
+) {
+  sizes = amounts.map(amount => amount.value())
+  report = Report {
+    bits: sizes[6],
+    count_bytes: sizes[0],
+    number_bytes: sizes[1],
+    plain_bytes: sizes[2],
+    sample_bytes: sizes[3],
+    hint_bytes: sizes[4],
+    padding_bytes: sizes[5],
+  }
+
+  text = "{report}"
+  expect text.starts_with("{counted(report.bits, "bit")}; ")
+  expect_straight(text)
+
+  rows = text.lines()[1..].map(row => row)
+  for i, bytes in sizes[..6] + [report.total_bytes(), report.uncompressed_bytes()] {
+    expect "{rows[i]} ".contains(" {counted(bytes, "byte")} ")
+  }
+
+  // A column has its usual width, unless something fills a wider one.
+  usual_width = if report.bits == 0 { 39 } else { 47 }
+  is_amount_full = rows.any(row => row[18] != ' ')
+  is_percent_full = rows.any(row => row.contains("%") and not row[18..].trim().contains("  "))
+  expect rows.all(row => row.size >= usual_width)
+  expect rows[0].size == usual_width or is_amount_full or is_percent_full
 }
