@@ -1,7 +1,8 @@
 # Notes
 
 ## Open questions
-None.
+- In a report, does an "amount" include its unit? I took it to, so "1 byte" ends in the same column as
+  "212 bytes", and its digit is one column to the right of the others' last digits.
 
 ## Rules that must always hold
 1. I get back every bit that I put in, and no others.
@@ -34,6 +35,8 @@ None.
 - A stretch that would take as many bytes coded as plain stays plain. Its sample is the same size
   either way, so it isn't part of the comparison.
 - A report's percentages are of the uncompressed size, and an empty vector's report has none.
+- A report says "1 bit" and "1 byte". Its amounts end in one column, and its percentages in another.
+  A column is widened only when something wouldn't fit in it.
 - Where a stretch lists its blocks, a report puts one of each block's two bytes under counts, and the
   other under pattern numbers.
 - A report's total leaves out the BitVector record, the allocator's rounding and the shared tables.

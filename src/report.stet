@@ -27,29 +27,46 @@ pub fn Report.total_bytes(self) -> Int {
 // What the same bits would take at eight to a byte, with nothing to speed up queries.
 pub fn Report.uncompressed_bytes(self) -> Size { @bits.ceil_div(8) }
 
+// The columns are this wide, unless something in them is wider.
+const least_amount_width = 21
+const least_percent_width = 7
+
 pub Report is Shown {
   fn text(self) -> Text {
-    stretches = "{@coded_stretches.with_commas()} coded, {@plain_stretches.with_commas()} plain"
-    lines = [
-      "{@bits.with_commas()} bits; stretches: {stretches}",
-      @line("counts", @count_bytes),
-      @line("pattern numbers", @number_bytes),
-      @line("plain stretches", @plain_bytes),
-      @line("sampled totals", @sample_bytes),
-      @line("select hints", @hint_bytes),
-      @line("padding", @padding_bytes),
-      @line("total", @total_bytes()),
-      @line("uncompressed", @uncompressed_bytes()),
+    rows = [
+      @row("counts", @count_bytes),
+      @row("pattern numbers", @number_bytes),
+      @row("plain stretches", @plain_bytes),
+      @row("sampled totals", @sample_bytes),
+      @row("select hints", @hint_bytes),
+      @row("padding", @padding_bytes),
+      @row("total", @total_bytes()),
+      @row("uncompressed", @uncompressed_bytes()),
     ]
 
-    lines.join("\n")
+    var amount_width = least_amount_width, percent_width = least_percent_width
+    for row in rows {
+      amount_width = max(amount_width, row.amount.size)
+      if row.percent is some(percent) { percent_width = max(percent_width, percent.size) }
+    }
+
+    stretches = "{@coded_stretches.with_commas()} coded, {@plain_stretches.with_commas()} plain"
+    var text = "{@bits.with_noun("bit")}; stretches: {stretches}"
+    for row in rows {
+      text.add("\n  {row.label.pad_end(15)} {row.amount.pad_start(amount_width)}")
+      if row.percent is some(percent) { text.add(" {percent.pad_start(percent_width)}") }
+    }
+
+    text
   }
 }
 
-fn Report.line(self, label: Str, bytes: Int) -> Text {
-  amount = "  {label.pad_end(15)} {bytes.with_commas().pad_start(15)} bytes"
-  if @bits == 0 { return amount }
+type Row { label: Str, amount: Text, percent: Text? }
+
+fn Report.row(self, label: Str, bytes: Int) -> Row {
+  amount = bytes.with_noun("byte")
+  if @bits == 0 { return Row { label, amount, percent: none } }
 
   percent = 100.0 * F64(bytes) / F64(@uncompressed_bytes())
-  "{amount} {percent.to_fixed(1).pad_start(6)}%"
+  Row { label, amount, percent: "{percent.to_fixed(1)}%" }
 }

@@ -38,7 +38,7 @@ test "a longer vector's report can have a single byte" {
 type Magnitude = Int where 0 <= it <= 56
 type Amount = zero | one | other(Magnitude)
 
-fn Amount.value(self) -> Size {
+fn Amount.value(self) -> Int {
   match self {
     :zero => 0
     :one => 1
