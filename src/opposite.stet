@@ -29,6 +29,8 @@ pub simd fn BitVector.opposite(self) -> BitVector {
     // There's only one way to store any row, which comparing and loading rely on. So a stretch has
     // to be stored again if it has no rarer bit, or is filled out with zeros that mustn't change.
     if entry.ones == stretch.size / 2 or length < stretch.size {
+      // These bytes are just what was written for the stretch, so they do expand.
+      prove stretch.begins_with(bytes, entry.form, @rows[index], length)
       words = stretch.expand(bytes, entry.form, length) else panic("a stored stretch expands")
       written.add(inverted(words, length), length, proof_only(so_far))
     } else {

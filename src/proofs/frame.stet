@@ -14,8 +14,26 @@ pub proof fn framed_one_way(a: [u8], b: [u8]) {
   require forms_in(a) == forms_in(b), stretches_in(a) == stretches_in(b)
   claim a[..length_in(a)] == b[..length_in(b)]
 
+  spec (start, end) = (stretches_at(a), length_in(a) - checksum_bytes)
   unfold is_intact(a)
+  unfold is_intact(b)
   prove length_in(a) == length_in(b)
+  loads_same(a, length_at, b, length_at)
+  loads_same(a, size_at, b, size_at)
+
+  // The header, the forms and the stretches are the same, and so the checksum is too.
+  prove a[..end] == b[..end] by {
+    prove every i in 0..header_bytes { a[i] == b[i] }
+    prove every i in header_bytes..start { a[i] == b[i] } by {
+      prove forms_in(a)[i - header_bytes] == forms_in(b)[i - header_bytes]
+    }
+
+    prove every i in start..end { a[i] == b[i] } by {
+      prove stretches_in(a)[i - start] == stretches_in(b)[i - start]
+    }
+  }
+
+  same_checksums(a, b, end)
 }
 
 proof fn same_checksums(a: [u8], b: [u8], at: Int) {
