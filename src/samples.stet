@@ -293,23 +293,14 @@ pub inline fn SampleWriter.push(edit self, ones: stretch.Ones, start: Size, form
   spec group = @groups.items[index / group_stretches]
   prove 0 <= start - group.start <= index % group_stretches * stretch.plain_bytes
   in_group: StartInGroup = start - @group_start
-  proof {
-    fields_come_apart(@ones % ones_range, in_group, form.bits)
-    low_bits_give_distance(group.ones_before, @ones)
-  }
+  proof fields_come_apart(@ones % ones_range, in_group, form.bits)
+
+  // The group's total and the sample's low bits are enough to give this stretch's total.
+  proof low_bits_give_distance(group.ones_before, @ones)
 
   @samples.extend([ones_field | u32((in_group << start_shift) | form.bits)])
   @ones += ones
   proof {
-    earlier_samples_stay(
-      was.groups.items,
-      was.samples.items,
-      was.ones,
-      @groups.items,
-      @samples.items,
-      index + 1,
-      @ones,
-    )
     one_more_sample(
       was.groups.items, was.samples.items, was.ones, @groups.items, @samples.items, @ones,
     )

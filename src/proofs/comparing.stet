@@ -84,6 +84,8 @@ proof fn stored_alike_have_same_bits(a: BitVector, b: BitVector) {
   stored_alike_have_same_rows(a, b, a.rows.size)
   prove every i in 0..a.size { a.bits[i] == b.bits[i] } by {
     stretch_has_bits(a, i / stretch.size, true, i % stretch.size)
+
+    // The other vector's bit comes from the same words.
     stretch_has_bits(b, i / stretch.size, true, i % stretch.size)
   }
 }

@@ -14,32 +14,11 @@ pub proof fn framed_one_way(a: [u8], b: [u8]) {
   require forms_in(a) == forms_in(b), stretches_in(a) == stretches_in(b)
   claim a[..length_in(a)] == b[..length_in(b)]
 
-  spec (start, end) = (stretches_at(a), length_in(a) - checksum_bytes)
-  unfold is_intact(a)
-  unfold is_intact(b)
-  prove length_in(a) == length_in(b)
-  loads_same(a, length_at, b, length_at)
+  spec end = length_in(a) - checksum_bytes
   loads_same(a, size_at, b, size_at)
 
   // The header, the forms and the stretches are the same, and so the checksum is too.
-  prove a[..end] == b[..end] by {
-    prove every i in 0..header_bytes { a[i] == b[i] }
-    prove every i in header_bytes..start { a[i] == b[i] } by {
-      prove forms_in(a)[i - header_bytes] == forms_in(b)[i - header_bytes]
-    }
-
-    prove every i in start..end { a[i] == b[i] } by {
-      prove stretches_in(a)[i - start] == stretches_in(b)[i - start]
-    }
-  }
-
-  same_checksums(a, b, end)
-}
-
-proof fn same_checksums(a: [u8], b: [u8], at: Int) {
-  require 0 <= at, at + 4 <= a.size <= 1 << 48, at + 4 <= b.size <= 1 << 48
-  require a.load_le32(at) == b.load_le32(at)
-  claim every i in at..at + 4 { a[i] == b[i] }
+  prove a[..end] == b[..end]
 }
 
 // The checksum catches any change of one byte, except perhaps in the length, which moves it.
@@ -53,13 +32,7 @@ pub proof fn only_length_can_change(a: [u8], b: [u8], at: Int) {
   spec end = a.size - checksum_bytes
   loads_same(a, size_at, b, size_at)
   if length_in(a) == length_in(b) {
-    if at < end {
-      prove b[..end] == a[..end].with_item_at(at, b[at])
-      crc.crc32_shows_change(0, a[..end], at, b[at])
-      prove a.load_le32(end) == b.load_le32(end)
-    } else {
-      same_checksums(a, b, end)
-    }
+    if at < end { crc.crc32_shows_change(0, a[..end], at, b[at]) }
   }
 
   prove length_at <= at < size_at

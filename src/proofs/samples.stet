@@ -64,30 +64,6 @@ proof fn passed_samples_come_first(all: Samples, bit: Bool, n: Size, start: Size
   }
 }
 
-// Adding to the ends of the lists doesn't change what they say about the stretches so far.
-proof fn earlier_samples_stay(
-  groups: [Group],
-  samples: [u32],
-  ones: Int,
-  more_groups: [Group],
-  more: [u32],
-  count: Int,
-  more_ones: Int,
-) {
-  require groups.is_prefix_of(more_groups), samples.is_prefix_of(more)
-  require samples.size <= count, samples.size <= group_stretches * groups.size
-  claim every i in 0..samples.size {
-    total_at(more_groups, more, count, more_ones, i)
-      == total_at(groups, samples, samples.size, ones, i)
-  }
-
-  claim every i in 0..samples.size {
-    start_at(more_groups, more, i) == start_at(groups, samples, i)
-  }
-
-  claim every i in 0..samples.size { form_at(more, i) == form_at(samples, i) }
-}
-
 proof fn one_more_sample(
   groups: [Group],
   samples: [u32],

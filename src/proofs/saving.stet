@@ -7,10 +7,7 @@ proof fn no_longer_than_plain(vector: BitVector, count: Int) {
   decreases count
   claim vector.bytes_before(count) <= (min(count * stretch.size, vector.size) + 7) / 8
 
-  if count > 0 {
-    no_longer_than_plain(vector, count - 1)
-    coded_only_when_smaller(vector, count - 1)
-  }
+  if count > 0 { no_longer_than_plain(vector, count - 1) }
 }
 
 // Whether a vector's first `count` stretches have been written again, and took as many bytes.
