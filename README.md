@@ -95,7 +95,7 @@ Space:
 - **A report counts each stored byte once, in the right row,** and its numbers of coded and plain stretches are right.
 - **A report's total is at most 104% of the uncompressed size, plus 250 bytes.** Of that, the sampled totals and select hints are at most 5 bytes for each stretch, plus 31.
 
-The last two are about the bytes that a report counts. That those match the memory really taken is only tested. They leave out the BitVector record and the allocator's overhead, which add about 200 bytes to a small vector.
+The last two are about the bytes that a report counts. That those match the memory really taken is only tested. They leave out the BitVector record and the allocator's overhead, which add about 220 bytes to a small vector.
 
 Speed:
 - **A vector of any size has select hints,** unless it has 16 stretches or fewer. For its ones, and for its zeros, either every bit has a hint, or there's at least one for every 64 stretches on average. How long a select takes is only tested.
