@@ -11,8 +11,10 @@ pub simd fn BitVector.opposite(self) -> BitVector {
 
   spec bits = @bits.map(bit => not bit)
 
-  // No bytes are promised, since the opposite can take fewer than this vector does.
-  var written = Written.new(@samples.count, 0)
+  // The opposite can take fewer bytes, so this is the least that it could. A stretch with 512 ones
+  // has four planes or five, so it loses at most one, and a short last stretch could lose all.
+  least_bytes = @stretches().size - @samples.count * stretch.plane_bytes - stretch.plain_bytes
+  var written = Written.new(@samples.count, max(least_bytes, 0))
   for index in 0..@samples.count {
     invariant written.bits == bits[..min(index * stretch.size, @size)]
 

@@ -33,7 +33,7 @@ pub const size = blocks * block.size
 pub const word_count = size / 64
 
 pub const plain_bytes = size / 8
-const plane_bytes = blocks / 8
+pub const plane_bytes = blocks / 8
 const max_planes = 5
 const max_listed = 4
 

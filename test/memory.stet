@@ -52,6 +52,18 @@ fn added_in_turn(row: [u64]) -> BitVector {
   builder.finish()
 }
 
+// Each whole stretch has 512 ones, and its opposite needs a plane fewer. The last is short, and all
+// ones, so its opposite takes no bytes.
+fn with_smaller_opposite() -> BitVector {
+  row = List.filled_by(words, index => match index % 16 {
+    0..=6 => u64.max_value()
+    7 => 0xffff_fffc_8000_8000
+    else => 0x8000_8000_8000_8000
+  })
+
+  BitVector.of_words(row, 64 * words - 37)
+}
+
 fn main() {
   // What's left is only counted exactly under a limit.
   tasks.isolated(limits: tasks.Limits { memory: 1 << 30 }, () => {
@@ -71,5 +83,8 @@ fn main() {
       original = BitVector.of_words(row, 64 * words - 37)
       check("  its opposite", () => original.opposite())
     }
+
+    larger = with_smaller_opposite()
+    check("an opposite that's smaller", () => larger.opposite())
   })
 }
