@@ -107,7 +107,7 @@ Saving, loading and comparing:
 - **A saved vector is never larger than its report's total.**
 - **A saved vector with any one byte changed is refused,** by both ways of loading, whatever follows it. Wider damage is very likely to be caught by the 32-bit checksum, but bytes that were changed on purpose can load as other bits.
 - **A saved vector with its end cut off is refused as cut short,** and any refusal gives the first reason in the table that applies.
-- **"Cut short" never has you wait for more bytes than the header's size could need,** with every stretch plain.
+- **Once there are 25 bytes, "cut short" never has you wait for more bytes than the header's size could need,** with every stretch plain.
 
 The claims are in rrr.stet, src/builder.stet, src/saving.stet and src/opposite.stet. They speak of `bits`, the row that a vector or a builder holds. Only proofs have that field, and your own claims can use it too.
 
