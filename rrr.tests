@@ -1,6 +1,7 @@
 import sim
 import tasks
-import ./src/rows { Part, PartLength, Texture, joined, row, to_words }
+import ./tests/examples { short_row }
+import ./tests/rows { Part, PartLength, Texture, joined, row, to_words }
 
 // Asks every question that the vector can answer, and compares the answers with a plain scan's.
 fn expect_scan_agrees(vector: BitVector, bits: [Bool]) {
@@ -30,13 +31,13 @@ fn expect_same(a: BitVector, b: BitVector) {
 fn parsed(digits: Str) -> List<Bool> { digits.bytes.map(digit => digit == '1') }
 
 test "ranks, worked by hand" {
-  vector = BitVector.of_bools(parsed("01101"))
+  vector = BitVector.of_bools(short_row)
   expect [0, 1, 2, 3, 4, 5].map(position => vector.rank_ones(position)) == [0, 0, 1, 2, 2, 3]
   expect [0, 1, 2, 3, 4, 5].map(position => vector.rank_zeros(position)) == [0, 1, 1, 1, 2, 2]
 }
 
 test "selects, worked by hand" {
-  vector = BitVector.of_bools(parsed("01101"))
+  vector = BitVector.of_bools(short_row)
   expect vector.select_one(0) == 1 and vector.select_one(1) == 2 and vector.select_one(2) == 4
   expect vector.select_zero(0) == 0 and vector.select_zero(1) == 3
 
@@ -155,7 +156,7 @@ test "a run can start and end on either side of the edge of a word or a stretch"
 }
 
 test "a rank outside the vector is the caller's mistake" {
-  vector = BitVector.of_bools(parsed("01101"))
+  vector = BitVector.of_bools(short_row)
   position = each(-1, 6)
   sim.allow_panics(2)
   expect tasks.isolated(() => vector.rank_ones(position)) fails tasks.StopReport { .. }
@@ -245,9 +246,9 @@ fn compare_as_same(a: [Bool], b: [Bool]) -> Bool {
 }
 
 test "comparing, worked by hand" {
-  expect compare_as_same(parsed("01101"), parsed("01101")) and compare_as_same([], [])
-  expect not compare_as_same(parsed("01101"), parsed("011010"))
-  expect not compare_as_same(parsed("01101"), parsed("10101"))
+  expect compare_as_same(short_row, short_row) and compare_as_same([], [])
+  expect not compare_as_same(short_row, parsed("011010"))
+  expect not compare_as_same(short_row, parsed("10101"))
   expect not compare_as_same(row(:zeros, 1023, 0), row(:zeros, 1024, 0))
 }
 

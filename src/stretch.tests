@@ -1,5 +1,5 @@
 import ./pile { Pile }
-import ./rows { Texture, row, to_words }
+import /tests/rows { Texture, row, to_words }
 
 fn words_of(bits: [Bool]) -> Words {
   var words = [u64(0); word_count]

@@ -1,8 +1,7 @@
 import rrr { BitVector, LoadError }
+import ./examples { coded_row, saved, short_row }
 import ./model { Stored }
-import /src/rows { Part, joined }
-
-const short_row = [false, true, true, false, true]
+import ./rows { Part, joined }
 
 // Its stretches are plain, listed, coded with one plane, and short and plain.
 fn mixed_row() -> List<Bool> {
@@ -13,8 +12,6 @@ fn mixed_row() -> List<Bool> {
     else => true
   })
 }
-
-fn saved(bits: [Bool]) -> List<u8> { BitVector.of_bools(bits).save() }
 
 fn with_right_checksum(bytes: [u8]) -> List<u8> { model.with_checksum(bytes[..bytes.size - 4]) }
 
@@ -100,7 +97,7 @@ fn with_header(bytes: [u8], length: u64, size: u64) -> List<u8> {
 }
 
 test "a raised length is cut short only while plain stretches could fill it" {
-  bytes = saved(List.filled_by(2048, i => i is 5 | 158 | 159 or (i >= 1024 and i != 1500)))
+  bytes = saved(coded_row())
   expect bytes.size == 47
   expect_refused(with_header(bytes, 283, 2048), :cut_short)
   expect_refused(with_header(bytes, 284, 2048), :damaged)

@@ -1,8 +1,7 @@
 import rrr { BitVector }
+import ./examples { coded_row, short_row }
 import ./model
-import /src/rows { Part, joined }
-
-const short_row = [false, true, true, false, true]
+import ./rows { Part, joined }
 
 // The model is given the opposite bits, so this also checks the form of each stretch.
 fn expect_opposite(bits: [Bool]) {
@@ -28,8 +27,7 @@ test "the opposite of the empty vector is empty" {
 }
 
 test "the opposite of coded stretches, and the opposite of that" {
-  bits = List.filled_by(2048, i => i is 5 | 158 | 159 or (i >= 1024 and i != 1500))
-  vector = BitVector.of_bools(bits)
+  vector = BitVector.of_bools(coded_row())
   opposite = vector.opposite()
   expect opposite.ones == 1022 and opposite.rank_ones(1024) == 1021
   expect opposite.select_one(1021) == 1500 and opposite.select_one(1022) is none

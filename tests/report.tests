@@ -1,15 +1,18 @@
 import rrr { BitVector, Report }
 
+// Every line but the heading.
+fn amount_lines(text: Str) -> List<Str> { text.lines().split_off(1) }
+
 // Where each line's amount ends, with its unit, and where its percent sign is.
 fn expect_straight(text: Str) {
-  rows = text.lines()[1..].map(row => row)
-  amount_ends = rows.map(row => {
-    at = row.find_bytes(" byte") else panic("a row has an amount")
-    at + if row[at..].starts_with(" bytes") { 6 } else { 5 }
+  lines = amount_lines(text)
+  amount_ends = lines.map(line => {
+    at = line.find_bytes(" byte") else panic("a line has an amount")
+    at + if line[at..].starts_with(" bytes") { 6 } else { 5 }
   })
 
-  expect rows.size == 8 and Set.of(amount_ends).size == 1
-  expect Set.of(rows.map(row => row.find('%'))).size == 1
+  expect lines.size == 8 and Set.of(amount_ends).size == 1
+  expect Set.of(lines.map(line => line.find('%'))).size == 1
 }
 
 test "the report of a single bit" {
@@ -66,15 +69,15 @@ test "any report has the right nouns and straight columns, no wider than they ne
   expect text.starts_with("{counted(report.bits, "bit")}; ")
   expect_straight(text)
 
-  rows = text.lines()[1..].map(row => row)
+  lines = amount_lines(text)
   for i, bytes in sizes[..6] + [report.total_bytes(), report.uncompressed_bytes()] {
-    expect "{rows[i]} ".contains(" {counted(bytes, "byte")} ")
+    expect "{lines[i]} ".contains(" {counted(bytes, "byte")} ")
   }
 
   // A column has its usual width, unless something fills a wider one.
   usual_width = if report.bits == 0 { 39 } else { 47 }
-  is_amount_full = rows.any(row => row[18] != ' ')
-  is_percent_full = rows.any(row => row.contains("%") and not row[18..].trim().contains("  "))
-  expect rows.all(row => row.size >= usual_width)
-  expect rows[0].size == usual_width or is_amount_full or is_percent_full
+  is_amount_full = lines.any(line => line[18] != ' ')
+  is_percent_full = lines.any(line => line.contains("%") and not line[18..].trim().contains("  "))
+  expect lines.all(line => line.size >= usual_width)
+  expect lines[0].size == usual_width or is_amount_full or is_percent_full
 }

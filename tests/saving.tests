@@ -1,7 +1,8 @@
 import codec
 import rrr { BitVector, Builder }
+import ./examples { coded_row, saved, short_row }
 import ./model
-import /src/rows { Part, joined }
+import ./rows { Part, joined }
 
 // Saved by a separate program that was written from FORMAT.md. Never save it again: if a test of it
 // fails, the format has changed, and users' vectors no longer load.
@@ -27,16 +28,11 @@ fn row_of_every_form() -> List<Bool> {
   bits + List.filled_by(1024 + 77, i => i % 3 == 0)
 }
 
-const short_row = [false, true, true, false, true]
-
-fn saved(bits: [Bool]) -> List<u8> { BitVector.of_bools(bits).save() }
-
 test "the examples in FORMAT.md" {
   expect saved(short_row)
     == from_hex("89525252 01 1b00000000000000 0500000000000000 0f 16 fbf1d57a")
 
-  bits = List.filled_by(2048, i => i is 5 | 158 | 159 or (i >= 1024 and i != 1500))
-  expect saved(bits) == from_hex("""
+  expect saved(coded_row()) == from_hex("""
     89525252 01 2f00000000000000 0008000000000000 0a 11
     0100000000000000 0002000000000000 7507 dc01 6d13e605
     """)
