@@ -1,7 +1,7 @@
-import rrr { BitVector, LoadError }
+import rrr { BitVector, LoadError, expect_same }
 import ./examples { coded_row, saved, short_row }
 import ./model { Stored }
-import ./rows { Part, joined }
+import ./rows { Part, joined, row }
 
 // Its stretches are plain, listed, coded with one plane, and short and plain.
 fn mixed_row() -> List<Bool> {
@@ -35,6 +35,15 @@ test "a loaded vector answers as the original did" {
 test "the empty vector loads" {
   loaded = BitVector.load(saved([]))
   expect loaded.size == 0 and loaded.select_one(0) is none and loaded.select_zero(0) is none
+}
+
+// The long gap gives it hints, and a second group of samples.
+test "a loaded vector has the original's bytes, samples and hints" (
+  parts: [Part; 3],
+  has_gap: Bool,
+) {
+  vector = BitVector.of_bools(row(:zeros, 40_000 * Int(has_gap), 0) + joined(parts))
+  expect_same(BitVector.load(vector.save()), vector)
 }
 
 test "vectors that are end to end load in turn" {

@@ -1,7 +1,8 @@
-import rrr { BitVector }
+import rrr { BitVector, expect_same }
 import ./examples { coded_row, short_row }
 import ./model
-import ./rows { Part, joined }
+import ./rows { Part, joined, row }
+import ./scanning { expect_scan_agrees }
 
 // The model is given the opposite bits, so this also checks the form of each stretch.
 fn expect_opposite(bits: [Bool]) {
@@ -54,6 +55,16 @@ test "an opposite saves as the opposite bits do, and the original stays as it wa
   parts: [Part; 3],
 ) {
   expect_opposite(joined(parts))
+}
+
+test "an opposite matches a scan, and has the bytes, samples and hints that a builder gives" (
+  parts: [Part; 3],
+  has_gap: Bool,
+) {
+  bits = row(:zeros, 40_000 * Int(has_gap), 0) + joined(parts)
+  opposite = BitVector.of_bools(bits).opposite()
+  expect_same(opposite, BitVector.of_bools(bits.map(bit => not bit)))
+  if not has_gap { expect_scan_agrees(opposite, bits.map(bit => not bit)) }
 }
 
 // The zeros that fill it out don't change places, so it may be coded in just one of the two.

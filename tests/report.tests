@@ -1,4 +1,58 @@
-import rrr { BitVector, Report }
+import rrr { BitVector, Report, stretch_and_padding_bytes }
+import ./rows { Part, joined, row }
+
+test "a report, worked by hand" {
+  // The first stretch has two planes, and numbers of 7 and 4 bits. The second takes no bytes, and
+  // the third is 3 plain ones.
+  bits = List.filled_by(2048, i => i == 5 or i == 6 or i == 700) + row(:alternating, 20, 0)
+  expect "{BitVector.of_bools(bits).report()}" == """
+    2,068 bits; stretches: 2 coded, 1 plain
+      counts                       16 bytes    6.2%
+      pattern numbers               2 bytes    0.8%
+      plain stretches               3 bytes    1.2%
+      sampled totals               28 bytes   10.8%
+      select hints                  0 bytes    0.0%
+      padding                     212 bytes   81.9%
+      total                       261 bytes  100.8%
+      uncompressed                259 bytes  100.0%
+    """
+}
+
+test "a report gives one byte of each listed block to counts, and one to numbers" {
+  is_flipped = each(false, true)
+  report = BitVector.of_bools(List.filled_by(1024, i => (i % 400 == 0) != is_flipped)).report()
+  expect report.count_bytes == 3 and report.number_bytes == 3 and report.plain_bytes == 0
+}
+
+test "an empty vector's report has only padding, and no percentages" {
+  report = BitVector.of_bools([]).report()
+  expect report == Report { bits: 0, padding_bytes: 212 } and not "{report}".contains("%")
+}
+
+test "a report accounts for every byte, and coding never costs space" (parts: [Part; 4]) {
+  bits = joined(parts)
+  vector = BitVector.of_bools(bits)
+  report = vector.report()
+  stored = report.count_bytes + report.number_bytes + report.plain_bytes
+  expect stored + report.padding_bytes == stretch_and_padding_bytes(vector)
+  expect report.coded_stretches + report.plain_stretches == bits.size.ceil_div(1024)
+
+  // Each coded stretch saves at least a byte.
+  expect stored <= bits.size.ceil_div(8) - report.coded_stretches
+}
+
+// The last two bits start a new sample, group and pair of hints.
+test "samples and hints can take all that their limit allows, which is over 4% of a short row" {
+  report = BitVector.of_bools(row(:alternating, (1 << 18) + 2, 0)).report()
+  expect report.sample_bytes + report.hint_bytes == 5 * 257 + 31
+}
+
+test "samples and hints add under 4% at any density" {
+  report = BitVector.of_bools(row(:scattered(each(0, 1, 50, 100)), 1 << 18, 1)).report()
+  expect 100 * (report.sample_bytes + report.hint_bytes) < 4 * report.uncompressed_bytes()
+}
+
+// The rest of these are about how a report is printed.
 
 // Every line but the heading.
 fn amount_lines(text: Str) -> List<Str> { text.lines().split_off(1) }
