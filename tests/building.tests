@@ -62,6 +62,20 @@ test "a run can start and end on either side of the edge of a word or a stretch"
   }
 }
 
+test "a copy of a builder carries on apart from the original" {
+  var original = Builder.new()
+  original.add_run(false, 1022)
+  original.add(true)
+  var copied = copy original
+  original.add_run(true, 2)
+  copied.add_run(false, 3)
+
+  (first, second) = (original.finish(), copied.finish())
+  expect first.size == 1025 and first.ones == 3
+  expect first.select_one(2) == 1024 and first.select_zero(1022) is none
+  expect second.size == 1026 and second.ones == 1 and second.select_zero(1022) == 1023
+}
+
 fn size_after(step: fn(edit Builder)) -> Size {
   var builder = Builder.new()
   step(edit builder)

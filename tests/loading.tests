@@ -98,6 +98,16 @@ test "a length that five bits couldn't have is damaged, once there are 25 bytes"
   expect_refused(bytes[..24], :cut_short)
 }
 
+test "a length of 26 is damaged for no bits, and waited for only until it comes for one bit" {
+  var bytes = saved([])
+  expect bytes.size == 25
+  bytes[5] = 26
+  expect_refused(bytes, :damaged)
+  bytes[13] = 1
+  expect_refused(bytes, :cut_short)
+  expect_refused(bytes + [0], :damaged)
+}
+
 fn with_header(bytes: [u8], length: u64, size: u64) -> List<u8> {
   var changed = copy bytes
   changed.store_le64(5, length)

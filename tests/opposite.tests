@@ -1,4 +1,4 @@
-import rrr { BitVector, expect_same }
+import rrr { BitVector, Builder, expect_same }
 import ./examples { coded_row, short_row }
 import ./model
 import ./rows { Part, joined, row }
@@ -94,4 +94,25 @@ test "a stretch with 512 ones can be plain while its opposite is coded" {
   expect vector.ones == 512 and vector.report().plain_stretches == 1
   expect vector.opposite().report().coded_stretches == 1
   expect_opposite(bits + bits)
+}
+
+// Its stretches take turns to be stored again and to keep their bytes, and the last is short.
+test "the opposite of a long row is saved, loaded and turned back" {
+  var builder = Builder.new()
+  for _ in 0..5000 {
+    builder.add_run(true, 512)
+    builder.add_run(false, 512)
+    builder.add(true)
+    builder.add_run(false, 1023)
+  }
+
+  builder.add_run(true, 300)
+  vector = builder.finish()
+  bytes = vector.opposite().save()
+  expect vector.save().size == 220_064 and bytes.size == 220_026
+
+  loaded = BitVector.load(bytes)
+  expect loaded.size == 10_240_300 and loaded.ones == 7_675_000
+  expect loaded.select_one(7_674_999) == 10_239_999 and loaded.select_zero(2_565_000) == 10_240_000
+  expect loaded.opposite().has_same_bits(vector)
 }

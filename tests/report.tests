@@ -41,6 +41,16 @@ test "a report accounts for every byte, and coding never costs space" (parts: [P
   expect stored <= bits.size.ceil_div(8) - report.coded_stretches
 }
 
+test "a row gets hints with its 17th stretch, and they aren't saved" {
+  shorter = BitVector.of_bools(row(:zeros, 16_384, 0))
+  expect shorter.report().sample_bytes == 80 and shorter.report().hint_bytes == 0
+  expect shorter.report().total_bytes() == 292 and shorter.save().size == 41
+
+  longer = BitVector.of_bools(row(:zeros, 16_385, 0))
+  expect longer.report().sample_bytes == 84 and longer.report().hint_bytes == 12
+  expect longer.report().total_bytes() == 308 and longer.save().size == 42
+}
+
 // The last two bits start a new sample, group and pair of hints.
 test "samples and hints can take all that their limit allows, which is over 4% of a short row" {
   report = BitVector.of_bools(row(:alternating, (1 << 18) + 2, 0)).report()
@@ -67,6 +77,36 @@ fn expect_straight(text: Str) {
 
   expect lines.size == 8 and Set.of(amount_ends).size == 1
   expect Set.of(lines.map(line => line.find('%'))).size == 1
+}
+
+test "the report of the empty vector" {
+  text = "{BitVector.of_bools([]).report()}"
+  expect amount_lines(text).all(line => line.size == 39)
+  expect text == """
+    0 bits; stretches: 0 coded, 0 plain
+      counts                        0 bytes
+      pattern numbers               0 bytes
+      plain stretches               0 bytes
+      sampled totals                0 bytes
+      select hints                  0 bytes
+      padding                     212 bytes
+      total                       212 bytes
+      uncompressed                  0 bytes
+    """
+}
+
+test "the report of 17 bits, whose widest percentages just fill their column" {
+  expect "{BitVector.of_bools(List.filled_by(17, i => i == 16)).report()}" == """
+    17 bits; stretches: 1 coded, 0 plain
+      counts                         1 byte   33.3%
+      pattern numbers                1 byte   33.3%
+      plain stretches               0 bytes    0.0%
+      sampled totals               20 bytes  666.7%
+      select hints                  0 bytes    0.0%
+      padding                     212 bytes 7066.7%
+      total                       234 bytes 7800.0%
+      uncompressed                  3 bytes  100.0%
+    """
 }
 
 test "the report of a single bit" {
