@@ -75,7 +75,7 @@ Making a vector, in any way, fits in a quarter more than its report's total, plu
 
 bench/index.stet times a whole job. It builds five rows of 200 million bits, which take 73 MB, and asks them 30 million questions, in about 1.6 seconds. Much of that is spent waiting for memory, so it takes up to twice as long when other programs compete for the cache.
 
-A saved vector has the stretches as they're stored, a byte for each one's form, and 25 bytes more. Loading expands one stretch at a time, stores it again as a builder would, and checks that this gives the same bytes. A billion bits, with a one in 16, save to 50 MB in about 0.02 seconds, and load in about 0.3 (bench/saving.stet).
+A saved vector has the stretches as they're stored, a byte for each one's form, and 25 bytes more. Loading expands one stretch at a time, stores it again as a builder would, and checks that this gives the same bytes. A billion bits, with a one in 16, save to 50 MB in about 0.02 seconds, and load in about 0.3 (checks/saving.stet).
 
 Their opposite takes about 0.06 seconds. A coded stretch keeps its bytes, and only its form changes to say that the other bit is the rare one. A plain one has its bytes inverted. A short last stretch, or one with exactly 512 ones, is expanded and stored again, so a row made only of those takes about as long as loading it.
 
@@ -126,7 +126,7 @@ The proofs take the compiler, the standard library's claims and the computed con
 - A report's total agrees with the memory that the allocator really hands out, spare room included. That's tested on vectors of 25 million bits, to within 35 bytes of rounding, after 160 bytes for the lists' headers.
 - A select's first guess is good in an even row. A bad guess only costs time.
 - Selects take at most twice as long just past 2^38 bits as at that size. slow/selects.sh tests that. It takes 3 GB, so `stet test` leaves it out.
-- Compiled code gives a plain scan's answers too. test/large.stet tests that at about two million positions of a row of 9.6 billion bits. `stet test --scripts` doesn't optimize it, so use `stet build` to try it optimized, with your machine's vector instructions.
+- Compiled code gives a plain scan's answers too. checks/large.stet tests that at about two million positions of a row of 9.6 billion bits. `stet test --scripts` doesn't optimize it, so use `stet build` to try it optimized, with your machine's vector instructions.
 
 ## What's checked at run time
 A call panics if it asks for a rank outside 0 to `size`, gives `add_bits` a count outside 0 to 64, gives `add_run` a negative count, takes a builder past `max_size` (2^56) bits, or gives `of_words` a size that's negative or more than its words hold.

@@ -2,6 +2,7 @@
 // size in millions of bits.
 import random
 import rrr { BitVector }
+import /checks/support/checking { best_time }
 
 const queries = 1_000_000
 
@@ -33,13 +34,11 @@ fn runs(words: Size) -> List<u64> {
 
 // Returns the best of three rounds, in nanoseconds a query, for random arguments below `limit`.
 fn time_queries(limit: Size, query: fn(Int) -> Int) -> Text {
-  var rng = random.new(2), best: Duration = 1h, checksum = 0
+  var rng = random.new(2), checksum = 0
   arguments = List.filled_by(queries, _ => rng.below(limit))
-  for _ in 0..3 {
-    start = Clock.monotonic()
+  best = best_time(() => {
     for argument in arguments { checksum +%= query(argument) }
-    best = min(best, Clock.monotonic() - start)
-  }
+  })
 
   // Using the answers keeps the compiler from dropping the work.
   if checksum < 0 { panic("a query's answer was negative") }

@@ -1,6 +1,6 @@
 #!/bin/sh
-# Builds and runs bench/selects.stet, which takes about 3 GB. Run it from the top of the package.
+# Builds and runs checks/selects.stet, which takes about 3 GB. Run it from the top of the package.
 set -eu
 
-stet build bench/selects.stet -o tmp/selects
+stet build checks/selects.stet -o tmp/selects
 tmp/selects

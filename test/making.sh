@@ -1,7 +1,7 @@
 #!/bin/sh
-# Builds and runs bench/making.stet. It's too slow unoptimized, and the optimizer can change when a
-# list grows.
+# Builds and runs checks/making.stet. It's too slow unoptimized, and the optimizer can change
+# when a list grows.
 set -eu
 
-stet build bench/making.stet -o tmp/making
+stet build checks/making.stet -o tmp/making
 tmp/making

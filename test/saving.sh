@@ -1,7 +1,6 @@
 #!/bin/sh
-# Builds and runs bench/saving.stet. Its limits on time are for optimized code, which a .stet script
-# doesn't get.
+# Builds and runs checks/saving.stet. Its limits on time are for optimized code.
 set -eu
 
-stet build bench/saving.stet -o tmp/saving
+stet build checks/saving.stet -o tmp/saving
 tmp/saving

@@ -1,9 +1,11 @@
 // Compares a report's total with the memory that the allocator has really handed out. Unlike
 // `bytes.memory_size`, that includes any spare room that a list was left with.
+// test/memory.sh runs it, without optimizing it.
 import random
 import rrr { BitVector, Builder }
 import runtime
 import tasks
+import ./support/checking { check }
 
 // The allocator adds a header of 32 bytes to each of a vector's five lists, and rounds it up to 8.
 const headers = 5 * 32
@@ -16,7 +18,7 @@ fn memory_left() -> Int {
   runtime.read(:memory_left) else panic("memory can be measured")
 }
 
-fn check(what: Str, build: fn() -> BitVector) {
+fn check_made(what: Str, build: fn() -> BitVector) {
   before = memory_left()
   vector = build()
   taken = before - memory_left()
@@ -43,7 +45,7 @@ fn while_loaded(saved: [u8]) -> (Int, Int) {
 
 fn compare(what: Str, reported: Int, taken: Int) {
   Console.print("{what}: {reported} bytes reported, {taken} taken")
-  if not (0 <= taken - headers - reported <= most_rounding) { panic("wrong: the report's total") }
+  check(0 <= taken - headers - reported <= most_rounding, "the report's total")
 }
 
 fn added_in_turn(row: [u64]) -> BitVector {
@@ -77,14 +79,14 @@ fn main() {
 
       // Lists are small at first, so a first build fills the pools.
       Console.print("{added_in_turn(row).ones} ones")
-      check("  from words", () => BitVector.of_words(row, 64 * words - 37))
-      check("  by a builder", () => added_in_turn(row))
+      check_made("  from words", () => BitVector.of_words(row, 64 * words - 37))
+      check_made("  by a builder", () => added_in_turn(row))
       check_loaded(added_in_turn(row).save())
       original = BitVector.of_words(row, 64 * words - 37)
-      check("  its opposite", () => original.opposite())
+      check_made("  its opposite", () => original.opposite())
     }
 
     larger = with_smaller_opposite()
-    check("an opposite that's smaller", () => larger.opposite())
+    check_made("an opposite that's smaller", () => larger.opposite())
   })
 }

@@ -4,22 +4,7 @@ import crc
 import random
 import rrr { BitVector, Builder }
 import tasks
-
-fn check(holds: Bool, what: Str) {
-  if not holds { panic("wrong: {what}") }
-}
-
-// Returns the best of three rounds, since other scripts run at the same time.
-fn best_time<E>(work: fn() fails E) -> Duration {
-  var best: Duration = 1h
-  for _ in 0..3 {
-    start = Clock.monotonic()
-    work()
-    best = min(best, Clock.monotonic() - start)
-  }
-
-  best
-}
+import ./support/checking { best_time, check }
 
 fn one_in_16(size: Size) -> BitVector {
   var rng = random.new(1), builder = Builder.new()

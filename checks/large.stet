@@ -1,8 +1,10 @@
-// Checks optimized code on a vector with over 2^32 ones and over 2^32 zeros, which no 32-bit total
+// Checks the answers of a vector with over 2^32 ones and over 2^32 zeros, which no 32-bit total
 // could count. The plain bits are never stored: they're made once to build, and again to scan.
+// test/large.sh runs it, without optimizing it.
 import bytes
 import random
 import rrr { BitVector, Builder }
+import ./support/checking { check }
 
 const words = 150_000_000
 
@@ -24,10 +26,6 @@ fn next_word(edit rng: random.Rng, index: Int) -> u64 {
     9..=12 => 0
     else => u64.max_value()
   }
-}
-
-fn check(holds: Bool, what: Str) {
-  if not holds { panic("wrong: {what}") }
 }
 
 fn check_word(vector: BitVector, word: u64, start: Int, ones_before: Int) {

@@ -2,12 +2,9 @@
 // slow/selects.sh runs it.
 import random
 import rrr { BitVector, Builder }
+import ./support/checking { best_time, check }
 
 const queries = 1_000_000
-
-fn check(holds: Bool, what: Str) {
-  if not holds { panic("wrong: {what}") }
-}
 
 // Returns 1,000 evenly spaced ones, of which the first is at position 0.
 fn spaced_ones(size: Size) -> BitVector {
@@ -23,19 +20,16 @@ fn spaced_ones(size: Size) -> BitVector {
 
 // Returns the time that selects at random take, and checks each answer.
 fn time_selects(vector: BitVector, bit: Bool) -> Duration {
-  var rng = random.new(1), best: Duration = 1h
+  var rng = random.new(1)
   gap = vector.size / 1000
   asked = List.filled_by(queries, _ => rng.below(if bit { vector.ones } else { vector.zeros() }))
   expected = asked.map(n => if bit { n * gap } else { n + min(n / (gap - 1) + 1, 1000) })
-  for _ in 0..5 {
-    start = Clock.monotonic()
+  best = best_time(rounds: 5, work: () => {
     for i, n in asked {
       found = if bit { vector.select_one(n) } else { vector.select_zero(n) }
       check(found == expected[i], "a select")
     }
-
-    best = min(best, Clock.monotonic() - start)
-  }
+  })
 
   Console.print(
     "{vector.size} bits: finding a {Int(bit)} takes {best.micros() * 1000 / queries} ns"
