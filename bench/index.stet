@@ -3,6 +3,7 @@
 // prints the sums of the answers too, so that two builds can be compared.
 import random
 import rrr { BitVector, Builder }
+import /checks/support/long_rows { rare_bits, scattered_words }
 
 const questions_per_order = 2_000_000
 
@@ -10,18 +11,6 @@ type BadSize {}
 
 BadSize is Shown {
   fn text(self) -> Text { "the size has to be a number of bits, from 10000 up" }
-}
-
-// Returns a word whose bits are ones with a chance of 1 in 2^rarity.
-fn rare_bits(edit rng: random.Rng, rarity: Int) -> u64 {
-  var word = u64.max_value()
-  for _ in 0..rarity { word &= rng.next() }
-  word
-}
-
-fn scattered_words(size: Size, rarity: Int) -> List<u64> {
-  var rng = random.new(rarity)
-  List.filled_by(size.ceil_div(64), _ => rare_bits(edit rng, rarity))
 }
 
 // Each bit is a one with a chance of 1 in 1,000.
@@ -121,7 +110,7 @@ fn main() {
 
   var rows = List<(Text, BitVector)>(), building: Duration = 0s, asking: Duration = 0s
   for rarity in [1, 2, 5] {
-    words = scattered_words(size, rarity)
+    words = scattered_words(size.ceil_div(64), rarity, seed: rarity)
     name = "1 in {1 << rarity}"
     rows.push((name, timed("{name}, built", edit building, () => BitVector.of_words(words, size))))
   }

@@ -3,6 +3,7 @@
 import random
 import rrr { BitVector }
 import /checks/support/checking { best_time }
+import /checks/support/long_rows { scattered_words }
 
 const queries = 1_000_000
 
@@ -10,16 +11,6 @@ type BadSize {}
 
 BadSize is Shown {
   fn text(self) -> Text { "the size has to be a number from 1 to 100000" }
-}
-
-// Each bit is a one with a chance of 1 in 2^rarity.
-fn scattered(words: Size, rarity: Int) -> List<u64> {
-  var rng = random.new(1)
-  List.filled_by(words, _ => {
-    var word = u64.max_value()
-    for _ in 0..rarity { word &= rng.next() }
-    word
-  })
 }
 
 // Runs of about 2,000 bits.
@@ -71,6 +62,9 @@ fn main() {
 
   words = millions * 1_000_000 / 64
   Console.print("ones          size %    Gbit/s    get ns   rank ns    one ns   zero ns")
-  for rarity in [1, 2, 4, 7, 10] { measure("1 in {1 << rarity}", scattered(words, rarity)) }
+  for rarity in [1, 2, 4, 7, 10] {
+    measure("1 in {1 << rarity}", scattered_words(words, rarity))
+  }
+
   measure("runs", runs(words))
 }

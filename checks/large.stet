@@ -5,6 +5,7 @@ import bytes
 import random
 import rrr { BitVector, Builder }
 import ./support/checking { check }
+import ./support/long_rows { rare_bits }
 
 const words = 150_000_000
 
@@ -15,14 +16,14 @@ const check_every = 4999
 fn next_word(edit rng: random.Rng, index: Int) -> u64 {
   match index / 100_003 % 16 {
     0 => rng.next()
-    1 => rng.next() & rng.next() & rng.next()
+    1 => rare_bits(edit rng, 3)
     2 => rng.next() | rng.next() | rng.next()
     3 => u64(1) << rng.below(64)
     4 => ~(u64(1) << rng.below(64))
     5 => if rng.below(2) == 0 { 0 } else { u64.max_value() }
     6 => if rng.below(12) == 0 { u64(1) << rng.below(64) } else { 0 }
     7 => if rng.below(12) == 0 { ~(u64(1) << rng.below(64)) } else { u64.max_value() }
-    8 => rng.next() & rng.next()
+    8 => rare_bits(edit rng, 2)
     9..=12 => 0
     else => u64.max_value()
   }

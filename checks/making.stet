@@ -1,7 +1,8 @@
 // Makes large vectors, under limits on memory. test/making.sh runs it.
 import random
-import rrr { BitVector, Builder }
+import rrr { BitVector }
 import tasks
+import ./support/long_rows { by_words, rare_bits, scattered_vector, uneven_half, zeros }
 
 const mb = 1_000_000
 
@@ -16,32 +17,17 @@ fn fits<E: Copy>(what: Str, memory: Int, work: fn() -> Bool fails E) -> Bool {
   is_right
 }
 
-// Returns a word whose bits are ones with a chance of 1 in 2^rarity.
-fn rare_bits(edit rng: random.Rng, rarity: Int) -> u64 {
-  var word = u64.max_value()
-  for _ in 0..rarity { word &= rng.next() }
-  word
-}
-
-fn scattered(size: Size, rarity: Int) -> BitVector {
-  var rng = random.new(1), builder = Builder.new()
-  for _ in 0..size / 64 { builder.add_bits(rare_bits(edit rng, rarity), 64) }
-  builder.finish()
-}
-
-fn zeros(size: Size) -> BitVector {
-  var builder = Builder.new()
-  builder.add_run(false, size)
-  builder.finish()
-}
-
 fn known_rows_fit() -> Bool {
   billion = 1_000_000_000
-  (sparse, long) = (scattered(billion, 4), zeros(1 << 32))
+  (sparse, long) = (scattered_vector(billion, 4), zeros(1 << 32))
   saved = long.save()
   [
-    fits("building with a one in 4", 152 * mb, () => scattered(billion, 2).size == billion),
-    fits("building with a one in 2", 15 * mb, () => scattered(67_111_424, 1).size == 67_111_424),
+    fits("building with a one in 4", 152 * mb, () => scattered_vector(billion, 2).size == billion),
+    fits(
+      "building with a one in 2",
+      15 * mb,
+      () => scattered_vector(67_111_424, 1).size == 67_111_424,
+    ),
     fits("an opposite with a one in 16", 72 * mb, () => sparse.opposite().ones == sparse.zeros()),
     fits("building 2^32 zeros", 29 * mb, () => zeros(1 << 32).zeros() == 1 << 32),
     fits("loading 2^32 zeros", 29 * mb, () => BitVector.load(saved).zeros() == 1 << 32),
@@ -62,22 +48,6 @@ fn row(texture: Texture, word_count: Size) -> List<u64> {
     :growing => uneven_half(index)
     :shrinking => ~uneven_half(index)
   })
-}
-
-// A stretch of these has empty blocks and no full ones, so it has four planes and its opposite
-// five.
-fn uneven_half(index: Size) -> u64 {
-  match index % 16 {
-    0..=6 => 0
-    7 => 0x0000_0003_7fff_7fff
-    else => 0x7fff_7fff_7fff_7fff
-  }
-}
-
-fn by_words(words: [u64], size: Size) -> BitVector {
-  var builder = Builder.new()
-  for word in words { builder.add_bits(word, min(size - builder.size, 64)) }
-  builder.finish()
 }
 
 // Whether a way of making a vector gives these bits, within a quarter over their total, plus 4 MB.

@@ -1,11 +1,11 @@
 // Compares a report's total with the memory that the allocator has really handed out. Unlike
 // `bytes.memory_size`, that includes any spare room that a list was left with.
 // test/memory.sh runs it, without optimizing it.
-import random
-import rrr { BitVector, Builder }
+import rrr { BitVector }
 import runtime
 import tasks
 import ./support/checking { check }
+import ./support/long_rows { by_words, scattered_words, uneven_half }
 
 // The allocator adds a header of 32 bytes to each of a vector's five lists, and rounds it up to 8.
 const headers = 5 * 32
@@ -48,40 +48,23 @@ fn compare(what: Str, reported: Int, taken: Int) {
   check(0 <= taken - headers - reported <= most_rounding, "the report's total")
 }
 
-fn added_in_turn(row: [u64]) -> BitVector {
-  var builder = Builder.new()
-  for word in row { builder.add_bits(word, 64) }
-  builder.finish()
-}
-
 // Each whole stretch has 512 ones, and its opposite needs a plane fewer. The last is short, and all
 // ones, so its opposite takes no bytes.
 fn with_smaller_opposite() -> BitVector {
-  row = List.filled_by(words, index => match index % 16 {
-    0..=6 => u64.max_value()
-    7 => 0xffff_fffc_8000_8000
-    else => 0x8000_8000_8000_8000
-  })
-
-  BitVector.of_words(row, 64 * words - 37)
+  BitVector.of_words(List.filled_by(words, index => ~uneven_half(index)), 64 * words - 37)
 }
 
 fn main() {
   // What's left is only counted exactly under a limit.
   tasks.isolated(limits: tasks.Limits { memory: 1 << 30 }, () => {
     for rarity in [1, 2, 4, 7, 10] {
-      var rng = random.new(rarity)
-      row = List.filled_by(words, _ => {
-        var word = u64.max_value()
-        for _ in 0..rarity { word &= rng.next() }
-        word
-      })
+      row = scattered_words(words, rarity, seed: rarity)
 
       // Lists are small at first, so a first build fills the pools.
-      Console.print("{added_in_turn(row).ones} ones")
+      Console.print("{by_words(row, 64 * words).ones} ones")
       check_made("  from words", () => BitVector.of_words(row, 64 * words - 37))
-      check_made("  by a builder", () => added_in_turn(row))
-      check_loaded(added_in_turn(row).save())
+      check_made("  by a builder", () => by_words(row, 64 * words))
+      check_loaded(by_words(row, 64 * words).save())
       original = BitVector.of_words(row, 64 * words - 37)
       check_made("  its opposite", () => original.opposite())
     }

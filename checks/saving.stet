@@ -1,22 +1,13 @@
 // Saves, loads and takes the opposites of large vectors, under limits on time and memory.
 // test/saving.sh runs it.
 import crc
-import random
 import rrr { BitVector, Builder }
 import tasks
 import ./support/checking { best_time, check }
-
-fn one_in_16(size: Size) -> BitVector {
-  var rng = random.new(1), builder = Builder.new()
-  for _ in 0..size / 64 {
-    builder.add_bits(rng.next() & rng.next() & rng.next() & rng.next(), 64)
-  }
-
-  builder.finish()
-}
+import ./support/long_rows { scattered_vector, zeros }
 
 fn check_speed() {
-  vector = one_in_16(1_000_000_000)
+  vector = scattered_vector(1_000_000_000, 4)
   bytes = vector.save()
   saving = best_time(() => check(vector.save() == bytes, "the saved bytes"))
   loading = best_time(() => check(BitVector.load(bytes).has_same_bits(vector), "the loaded bits"))
@@ -27,7 +18,7 @@ fn check_speed() {
 // Unlike the second size, the first ends with a short stretch.
 fn check_opposite_speed() {
   for size in [1_000_000_000, 1_073_741_824] {
-    vector = one_in_16(size)
+    vector = scattered_vector(size, 4)
     bytes = vector.save()
     loading = best_time(() => check(BitVector.load(bytes).ones == vector.ones, "the loaded ones"))
     making = best_time(() => check(vector.opposite().ones == vector.zeros(), "the opposite's ones"))
@@ -48,9 +39,7 @@ fn check_long_row() {
 }
 
 fn check_long_opposite() {
-  var builder = Builder.new()
-  builder.add_run(false, 4_294_967_296)
-  opposite = builder.finish().opposite()
+  opposite = zeros(4_294_967_296).opposite()
   check(opposite.size == 4_294_967_296 and opposite.ones == 4_294_967_296, "the long opposite")
   check(opposite.select_one(4_294_967_295) == 4_294_967_295, "its last one")
   check(opposite.select_zero(0) is none, "its first zero")
