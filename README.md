@@ -121,7 +121,7 @@ The proofs take the compiler, the standard library's claims and the computed con
 - The saved bytes are as FORMAT.md says. They're compared with a slow writer that follows that page, and with tests/version_1.hex, which has every form of stretch and must never be saved again.
 - A loaded vector has the original's samples and hints, and so its report and its speed.
 - An opposite has the samples and hints that a builder would give its bits, and so the same report and speed.
-- The time and memory that saving, loading and taking the opposite need. test/saving.sh limits them for a billion bits, for 2^32 zeros, and for forged sizes. It gives the opposite of a billion bits half as long as loading them.
+- The time and memory that saving, loading and taking the opposite need. test/saving.sh limits them for a billion bits, for 2^32 zeros, and for forged sizes. test/opposite.sh gives the opposite of a billion bits half as long as loading them.
 - The memory that making a vector needs. test/making.sh holds each way of making one to the limit above, in a native build, on rows of ten textures.
 - A report's total agrees with the memory that the allocator really hands out, spare room included. That's tested on vectors of 25 million bits, to within 35 bytes of rounding, after 160 bytes for the lists' headers.
 - A select's first guess is good in an even row. A bad guess only costs time.

@@ -1,10 +1,9 @@
-// Saves, loads and takes the opposites of large vectors, under limits on time and memory.
-// test/saving.sh runs it.
+// Saves and loads large vectors, under limits on time and memory. test/saving.sh runs it.
 import crc
 import rrr { BitVector, Builder }
 import tasks
 import ./support/checking { best_time, check }
-import ./support/long_rows { scattered_vector, zeros }
+import ./support/long_rows { scattered_vector }
 
 fn check_speed() {
   vector = scattered_vector(1_000_000_000, 4)
@@ -13,18 +12,6 @@ fn check_speed() {
   loading = best_time(() => check(BitVector.load(bytes).has_same_bits(vector), "the loaded bits"))
   Console.print("A billion bits save to {bytes.size} bytes in {saving}, and load in {loading}.")
   check(saving < 1s and loading < 2s, "the time taken")
-}
-
-// Unlike the second size, the first ends with a short stretch.
-fn check_opposite_speed() {
-  for size in [1_000_000_000, 1_073_741_824] {
-    vector = scattered_vector(size, 4)
-    bytes = vector.save()
-    loading = best_time(() => check(BitVector.load(bytes).ones == vector.ones, "the loaded ones"))
-    making = best_time(() => check(vector.opposite().ones == vector.zeros(), "the opposite's ones"))
-    Console.print("The opposite of {size} bits takes {making}, and loading them takes {loading}.")
-    check(making * 2 <= loading, "the time that an opposite takes")
-  }
 }
 
 // Expanded, this would take 512 MB.
@@ -36,13 +23,6 @@ fn check_long_row() {
   loaded = BitVector.load(vector.save())
   check(loaded.size == 4_294_967_297 and loaded.has_same_bits(vector), "the long row's bits")
   check(loaded.select_one(0) == 4_294_967_296 and loaded.select_one(1) is none, "its selects")
-}
-
-fn check_long_opposite() {
-  opposite = zeros(4_294_967_296).opposite()
-  check(opposite.size == 4_294_967_296 and opposite.ones == 4_294_967_296, "the long opposite")
-  check(opposite.select_one(4_294_967_295) == 4_294_967_295, "its last one")
-  check(opposite.select_zero(0) is none, "its first zero")
 }
 
 fn check_claimed_sizes() {
@@ -58,8 +38,6 @@ fn check_claimed_sizes() {
 
 fn main() {
   check_speed()
-  check_opposite_speed()
   tasks.isolated(limits: tasks.Limits { memory: 128 << 20 }, () => check_long_row())
-  tasks.isolated(limits: tasks.Limits { memory: 128 << 20 }, () => check_long_opposite())
   tasks.isolated(limits: tasks.Limits { memory: 1 << 20 }, () => check_claimed_sizes())
 }
