@@ -19,7 +19,8 @@
 // main memory, and the processor can only start on the next query meanwhile if it knows the way
 // there.
 
-part layout, expanding, inverting
+part stretch/layout, stretch/form, stretch/choosing, stretch/writing
+part stretch/expanding, stretch/inverting
 part proofs/counting, proofs/choosing, proofs/writing, proofs/reading, proofs/unpacking
 part proofs/one_way, proofs/expanding, proofs/inverting
 
@@ -34,8 +35,6 @@ pub const word_count = size / 64
 
 pub const plain_bytes = size / 8
 pub const plane_bytes = blocks / 8
-const max_planes = 5
-const max_listed = 4
 
 // Queries load this many bytes from a stretch's start, however short it is, so that many have to
 // follow the last stretch. They have to be zeros, since a short plain stretch is counted as if it
@@ -50,137 +49,9 @@ pub type Words = [u64; word_count]
 // A byte for each block.
 type Row = [u8; blocks]
 
-// Planes and numbers, with room to store a whole word at their end.
-type Packed = [u8; plain_bytes + 8]
-
-// How a stretch is stored, in five bits that are kept in its sample. The top one is set if it's
-// flipped. The other four are its number of listed blocks, or 8 plus its number of planes, or 15 if
-// it's plain.
-pub type Form { pub bits: FormBits }
-pub type FormBits = Int where 0 <= it < 32
-
-type Planes = Int where 0 <= it <= max_planes
-type Listed = Int where 0 <= it <= max_listed
-
-const plain_form = Form { bits: 15 }
-
-fn Form.listed(is_flipped: Bool, listed: Listed) -> Form {
-  claim result.is_coded() and result.is_listed()
-  claim result.is_flipped() == is_flipped and result.parts() == listed
-
-  Form { bits: 16 * Int(is_flipped) + listed }
-}
-
-fn Form.with_planes(is_flipped: Bool, planes: Planes) -> Form {
-  claim result.is_coded() and not result.is_listed()
-  claim result.is_flipped() == is_flipped and result.parts() == planes
-
-  Form { bits: 16 * Int(is_flipped) + 8 + planes }
-}
-
-pub fn Form.is_coded(self) -> Bool { @bits != plain_form.bits }
-fn Form.is_listed(self) -> Bool { @bits & 8 == 0 }
-fn Form.is_flipped(self) -> Bool { @bits >= 16 }
-
-// A coded stretch's number of listed blocks, or of planes.
-fn Form.parts(self) -> Int { @bits % 8 }
-
-// The bytes that a coded stretch spends on its counts. That's one of each listed block's two.
-pub fn Form.count_bytes(self) -> Size {
-  if @is_listed() { @parts() } else { @parts() * plane_bytes }
-}
-
-// How a stretch is to be stored, and the number of bytes that it will take.
-pub data Plan { form: Form, byte_count: Size }
-
-// Chooses a form for the first `length` bits of `words`.
-pub inline fn plan(words: Words, length: Length) -> Plan {
-  claim never panics
-  claim if result.form.is_coded() {
-    can_code(result.form, words)
-      and result.byte_count == bytes_in(result.form, words)
-      and 8 * result.byte_count < length
-  } else {
-    result.byte_count == (length + 7) / 8
-  }
-
-  claim is_fewest(result.byte_count, words)
-  claim is_preferred(result.form, words)
-
-  ones = count_ones(words)
-  is_flipped = ones > size / 2
-  counts = count_blocks(words, is_flipped)
-  var all_counts = u8(0), number_bits = 0
-  for b in 0..blocks {
-    invariant all_counts < 32 and every c in 0..b { counts[c] <= all_counts }
-    invariant every p in 0..=max_planes {
-      all_counts <= low_bits[p] or any c in 0..b { counts[c] > low_bits[p] }
-    }
-
-    all_counts |= counts[b]
-  }
-
-  proof counts_add_up(words, size)
-  listed = matching(not is_flipped, size, ones)
-  if all_counts <= 1 and listed <= max_listed {
-    proof list_is_fewest(words, not is_flipped, min(2 * listed, (length + 7) / 8))
-    return or_plain(Plan { form: Form.listed(is_flipped, listed), byte_count: 2 * listed }, length)
-  }
-
-  widths = block.number_widths(counts)
-  for b in 0..blocks {
-    invariant number_bits == widths_to(words, not is_flipped, b)
-
-    number_bits += widths[b]
-  }
-
-  planes = u64(all_counts).bit_width()
-  byte_count = planes * plane_bytes + (number_bits + 7) / 8
-  proof planes_are_fewest(words, not is_flipped, planes, min(byte_count, (length + 7) / 8))
-  or_plain(Plan { form: Form.with_planes(is_flipped, planes), byte_count }, length)
-}
-
-// A stretch is coded only if that saves a byte.
-inline fn or_plain(coded: Plan, length: Length) -> Plan {
-  byte_count = (length + 7) / 8
-  if coded.byte_count < byte_count { coded } else { Plan { form: plain_form, byte_count } }
-}
-
-// Appends those bits to `out`, as `plan` says.
-pub inline fn write(words: Words, length: Length, edit out: Pile<u8>) -> Form {
-  spec before = old out.items
-  proved require is_zeros_from(words, length)
-  claim never panics
-  claim before.is_prefix_of(out.items)
-  claim is_written(out.items[before.size..], result, words, length)
-
-  // Eight bits for each byte written are fewer than the stretch has, so rounding can't hide a loss.
-  claim if result.is_coded() { 8 * (out.items.size - before.size) < length }
-  claim if not result.is_coded() { out.items.size - before.size == length.ceil_div(8) }
-
-  Plan { form, byte_count } = plan(words, length)
-  if form.is_listed() {
-    write_list(words, form.is_flipped(), form.parts(), edit out)
-  } else if form.is_coded() {
-    packed = pack(words, form.is_flipped(), form.parts())
-    proof stays_stored(packed, packed[..byte_count], form, words)
-    proof end_stays_clear(packed, packed[..byte_count], form, words)
-    out.extend(packed[..byte_count])
-  } else {
-    bytes = to_bytes(words, false)
-    out.extend(bytes[..byte_count])
-  }
-
-  form
-}
-
-inline fn count_blocks(words: Words, is_flipped: Bool) -> Row {
-  claim every b in 0..blocks { result[b] == block_count(words, not is_flipped, b) }
-
-  stored = to_bytes(words, is_flipped)
-  var counts = [u8(0); blocks]
-  for b in 0..blocks { counts[b] = u8(stored.load_le16(2 * b).count_ones()) }
-  counts
+// Returns how many of `length` bits equal `bit`, given how many are ones.
+pub inline fn matching(bit: Bool, length: Int, ones: Int) -> Int {
+  if bit { ones } else { length - ones }
 }
 
 pub inline fn count_ones(words: Words) -> Ones {
@@ -195,34 +66,13 @@ pub inline fn count_ones(words: Words) -> Ones {
   ones
 }
 
-inline fn write_list(words: Words, is_flipped: Bool, listed: Listed, edit out: Pile<u8>) {
-  spec bit = not is_flipped
-  spec before = old out.items
-  proved require listed == count_to(words, bit, size)
-  proved require every b in 0..blocks { block_count(words, bit, b) <= 1 }
-  claim never panics
-  claim out.items.size == before.size + 2 * listed
-  claim before.is_prefix_of(out.items) and is_list(out.items[before.size..], words, bit, listed)
+inline fn count_blocks(words: Words, is_flipped: Bool) -> Row {
+  claim every b in 0..blocks { result[b] == block_count(words, not is_flipped, b) }
 
   stored = to_bytes(words, is_flipped)
-  var rest = masks.bitmask_x64(b => stored.load_le16(2 * b) != 0)
-  spec var done = 0
-  spec var list: [u8] = []
-  for _k in 0..listed {
-    invariant 0 <= done <= blocks and count_to(words, bit, 16 * done) == _k
-
-    // What's been written lists the rare bits of the blocks that are done.
-    invariant out.items == before + list and list.size == 2 * _k and is_list(list, words, bit, _k)
-
-    index = masks.first_set_bit(rest)
-    proof next_listed_block(words, bit, rest, done, index)
-    item = u16(index * block.size) + block.encode(stored.load_le16(2 * index)).number
-    proof list_grows(list, words, bit, _k, item)
-    out.extend(item.le_bytes())
-    rest = masks.clear_first_set_bit(rest)
-    spec list = list + [u8.wrap(item), u8.wrap(item >> 8)]
-    spec done = index + 1
-  }
+  var counts = [u8(0); blocks]
+  for b in 0..blocks { counts[b] = u8(stored.load_le16(2 * b).count_ones()) }
+  counts
 }
 
 inline fn to_bytes(words: Words, is_flipped: Bool) -> [u8; plain_bytes] {
@@ -243,66 +93,6 @@ inline fn to_bytes(words: Words, is_flipped: Bool) -> [u8; plain_bytes] {
 
   proof words_as_bytes(bytes, words, not is_flipped)
   bytes
-}
-
-// Returns a stretch's counts and numbers.
-inline fn pack(words: Words, is_flipped: Bool, planes: Planes) -> Packed {
-  spec bit = not is_flipped
-  spec end = blocks * planes + widths_to(words, bit, blocks)
-  proved require end <= size
-  claim never panics
-  claim is_packed(result, words, bit, planes, end) and is_filled_out(result, end)
-
-  stored = to_bytes(words, is_flipped)
-  counts = count_blocks(words, is_flipped)
-  widths = block.number_widths(counts)
-  var packed = [u8(0); plain_bytes + 8]
-  for p in 0..max_planes {
-    invariant is_packed(packed, words, bit, planes, blocks * min(p, planes))
-
-    spec before = packed
-    plane = masks.bitmask_x64(b => counts[b] & (u8(1) << p) != 0)
-    store_word(edit packed, p * plane_bytes, plane)
-    proof plane_is_stored(before, packed, plane, words, bit, planes, p)
-  }
-
-  // Four numbers have at most 56 bits, so they fit in a word with what's left of the last byte.
-  var at = 8 * planes * plane_bytes, rest = u64(0)
-  for w in 0..word_count {
-    invariant at == blocks * planes + widths_to(words, bit, 4 * w)
-    invariant is_packed(packed, words, bit, planes, at)
-    invariant is_filled_out(packed, at)
-    invariant is_buffer(rest, words, bit, planes, at / 8 * 8, at % 8)
-
-    var width = at % 8
-    for b in 4 * w..4 * w + 4 {
-      invariant 0 <= width <= 7 + 14 * (b - 4 * w)
-      invariant at / 8 * 8 + width == blocks * planes + widths_to(words, bit, b)
-      invariant is_buffer(rest, words, bit, planes, at / 8 * 8, width)
-
-      proof buffer_takes_number(rest, words, bit, planes, at / 8 * 8, width, b)
-      rest |= u64(block.encode(stored.load_le16(2 * b)).number) << width
-      width += widths[b]
-    }
-
-    spec before = packed
-    proof widths_grow(words, bit, 4 * w, blocks)
-    store_word(edit packed, at / 8, rest)
-    proof buffer_is_stored(before, packed, rest, words, bit, planes, at / 8, width)
-    proof buffer_fills_out(before, packed, rest, words, bit, planes, at / 8, width)
-    rest >>= width / 8 * 8
-    at = at / 8 * 8 + width
-  }
-
-  packed
-}
-
-inline fn store_word(edit packed: Packed, at: Int, word: u64) {
-  proved require 0 <= at <= plain_bytes
-  claim never panics
-  claim has_stored(old packed, packed, at, word)
-
-  packed.store_le64(at, word)
 }
 
 // A stretch that `write` has stored. Its bytes run on past its end, to make `padding` of them.
@@ -630,11 +420,6 @@ inline fn Stretch.plain_select(self, bit: Bool, n: Position) -> Int {
   64 * index + in_word
 }
 
-// Returns how many of `length` bits equal `bit`, given how many are ones.
-pub inline fn matching(bit: Bool, length: Int, ones: Int) -> Int {
-  if bit { ones } else { length - ones }
-}
-
 inline fn Stretch.counts(self) -> Row {
   proved require @has_planes()
   claim never panics
@@ -669,8 +454,6 @@ inline fn unpack_counts(bytes: [u8], plane_count: Int) -> Row {
   for b in 0..blocks { counts[b] &= low_bits[plane_count] }
   counts
 }
-
-const low_bits: [u8; 8] = [0, 1, 3, 7, 15, 31, 63, 127]
 
 // Returns a block's bits, and the number of ones in the blocks before it, both as they're stored.
 inline fn Stretch.read_block(self, index: Int) -> (u16, Int) {

@@ -35,6 +35,3 @@ pub inline fn write_opposite(
   out.extend(inverted)
   form
 }
-
-// The same coding, of the other bit.
-fn Form.flipped(self) -> Form { Form { bits: (@bits + 16) % 32 } }
