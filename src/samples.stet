@@ -36,16 +36,30 @@ type Group { ones_before: Size, start: Size }
 // What the samples say about a stretch. `start` is the offset of its first byte.
 pub data Entry { index: Size, ones_before: Int, ones: Int, start: Offset, form: Form }
 
+spec fn Entry.is_in_range(self) -> Bool {
+  @index <= max_stretches and 0 <= @ones_before <= @index * stretch.size and @ones >= 0
+}
+
 // Returns how many of the bits before the stretch equal `bit`.
 pub inline fn Entry.before(self, bit: Bool) -> Int {
+  proved require @is_in_range()
+
   stretch.matching(bit, @index * stretch.size, @ones_before)
 }
 
 // Returns how many of the stretch's own bits equal `bit`, as if it were whole.
-pub inline fn Entry.count(self, bit: Bool) -> Int { stretch.matching(bit, stretch.size, @ones) }
+pub inline fn Entry.count(self, bit: Bool) -> Int {
+  proved require @ones >= 0
+
+  stretch.matching(bit, stretch.size, @ones)
+}
 
 // Whether the stretch holds the bit that equals `bit` and has n such bits before it.
-pub inline fn Entry.holds(self, bit: Bool, n: Size) -> Bool { 0 <= n - @before(bit) < @count(bit) }
+pub inline fn Entry.holds(self, bit: Bool, n: Size) -> Bool {
+  proved require @is_in_range()
+
+  0 <= n - @before(bit) < @count(bit)
+}
 
 // One more group follows the last, and a window of samples, so that a query can always look ahead.
 // They have the totals of the whole vector.

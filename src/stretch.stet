@@ -56,6 +56,8 @@ type Row = [u8; blocks]
 
 // Returns how many of `length` bits equal `bit`, given how many are ones.
 pub inline fn matching(bit: Bool, length: Int, ones: Int) -> Int {
+  proved require length >= 0 and ones >= 0
+
   if bit { ones } else { length - ones }
 }
 
