@@ -123,6 +123,20 @@ pub inline fn sum_before(bytes: u64, start: Position) -> Int {
   u8.wrap((bytes *% (each_byte <<% 8)) >> start)
 }
 
+// Returns the sum of a word's bytes. Written out like this, it's one vector instruction.
+pub inline fn sum_of_bytes(word: u64) -> u64 {
+  claim result == bytes_total(word, 8)
+
+  (word & 255)
+    + ((word >> 8) & 255)
+    + ((word >> 16) & 255)
+    + ((word >> 24) & 255)
+    + ((word >> 32) & 255)
+    + ((word >> 40) & 255)
+    + ((word >> 48) & 255)
+    + (word >> 56)
+}
+
 // Returns a word in which every bit is `bit`.
 pub inline fn filled(bit: Bool) -> u64 { 0 -% u64(Int(bit)) }
 

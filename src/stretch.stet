@@ -19,13 +19,15 @@
 //
 //   form, choosing, writing   what a form is, which one a stretch gets, and how it's stored
 //   queries                   get, rank and select, which pass each form on to its own file
-//   plain, listed, packed     the queries on each form. block_totals helps with the last
+//   plain, listed, packed     the queries on each form
+//   block_totals              the sums that lead a packed stretch's query to its block
+//   running_totals            the vector arithmetic that plain and packed selects share
 //   expanding, inverting      a stored stretch's words, and the bytes of its opposite
 //   layout                    what the bytes have to be, in words that only claims use
 
 part stretch/layout, stretch/form, stretch/choosing, stretch/writing
 part stretch/queries, stretch/plain, stretch/listed, stretch/packed, stretch/block_totals
-part stretch/expanding, stretch/inverting
+part stretch/expanding, stretch/inverting, stretch/running_totals
 part proofs/counting, proofs/choosing, proofs/writing, proofs/reading, proofs/unpacking
 part proofs/one_way, proofs/expanding, proofs/inverting
 
@@ -100,66 +102,4 @@ inline fn to_bytes(words: Words, is_flipped: Bool) -> [u8; plain_bytes] {
 
   proof words_as_bytes(bytes, words, not is_flipped)
   bytes
-}
-
-// Written out like this, it's one vector instruction.
-inline fn sum_of_bytes(word: u64) -> u64 {
-  claim result == broadword.bytes_total(word, 8)
-
-  (word & 255)
-    + ((word >> 8) & 255)
-    + ((word >> 16) & 255)
-    + ((word >> 24) & 255)
-    + ((word >> 32) & 255)
-    + ((word >> 40) & 255)
-    + ((word >> 48) & 255)
-    + (word >> 56)
-}
-
-inline fn running_totals(row: [u64; 8]) -> [u64; 8] {
-  proved require every k in 0..8 { row[k] < 1 << 48 }
-  claim never panics
-  claim result[0] == row[0]
-  claim every k in 1..8 { result[k] == result[k - 1] + row[k] }
-
-  add_earlier(add_earlier(add_earlier(row, 1), 2), 4)
-}
-
-inline fn add_earlier(row: [u64; 8], distance: Int) -> [u64; 8] {
-  proved require distance > 0 and every k in 0..8 { row[k] < 1 << 62 }
-  claim never panics
-  claim every k in 0..8 {
-    result[k] == row[k] + if k >= distance { row[k - distance] } else { 0 }
-  }
-
-  var sums = [u64(0); 8]
-  for k in 0..8 {
-    sums[k] = row[k] + (if k >= distance { row[k - distance] } else { 0 })
-  }
-
-  sums
-}
-
-inline fn running_totals_16(row: [u32; 16]) -> [u32; 16] {
-  proved require every k in 0..16 { row[k] <= 64 }
-  claim never panics
-  claim result[0] == row[0]
-  claim every k in 1..16 { result[k] == result[k - 1] + row[k] }
-
-  add_earlier_16(add_earlier_16(add_earlier_16(add_earlier_16(row, 1), 2), 4), 8)
-}
-
-inline fn add_earlier_16(row: [u32; 16], distance: Int) -> [u32; 16] {
-  proved require distance > 0 and every k in 0..16 { row[k] < 1 << 31 }
-  claim never panics
-  claim every k in 0..16 {
-    result[k] == row[k] + if k >= distance { row[k - distance] } else { 0 }
-  }
-
-  var sums = [u32(0); 16]
-  for k in 0..16 {
-    sums[k] = row[k] + (if k >= distance { row[k - distance] } else { 0 })
-  }
-
-  sums
 }

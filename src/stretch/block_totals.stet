@@ -80,7 +80,8 @@ inline fn sums_of_eights(counts: Row, widths: Row) -> [u64; 8] {
       total_in_eight(widths, e, 8)
     }
 
-    sums[e] = (sum_of_bytes(count_words[e]) << 32) | sum_of_bytes(width_words[e])
+    sums[e] =
+      (broadword.sum_of_bytes(count_words[e]) << 32) | broadword.sum_of_bytes(width_words[e])
     prove sums[e]
       == broadword.bytes_total(count_words[e], 8) * (1 << 32)
         + broadword.bytes_total(width_words[e], 8)

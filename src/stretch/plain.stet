@@ -56,7 +56,7 @@ inline fn Stretch.plain_select(self, bit: Bool, n: Position) -> Int {
     counts[w] = u32(broadword.matches(bytes.load_le64(8 * w), bit).count_ones())
   }
 
-  totals = running_totals_16(counts)
+  totals = running_totals(counts)
   prove every w in 0..word_count { totals[w] == count_to(@words, bit, 64 * w + 64) }
   for w in 0..word_count {
     invariant every v in 0..32 { has_bit32(passed, v) == (v < w and totals[v] <= n) }
