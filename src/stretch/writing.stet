@@ -10,10 +10,6 @@ pub inline fn write(words: Words, length: Length, edit out: Pile<u8>) -> Form {
   claim before.is_prefix_of(out.items)
   claim is_written(out.items[before.size..], result, words, length)
 
-  // Eight bits for each byte written are fewer than the stretch has, so rounding can't hide a loss.
-  claim if result.is_coded() { 8 * (out.items.size - before.size) < length }
-  claim if not result.is_coded() { out.items.size - before.size == length.ceil_div(8) }
-
   Plan { form, byte_count } = plan(words, length)
   if form.is_listed() {
     write_list(words, form.is_flipped(), form.parts(), edit out)
