@@ -92,7 +92,7 @@ Answers:
 Space:
 - **A stretch is coded only when that's smaller.** A coded stretch saves at least a byte, and a plain one takes just its bits, rounded up to a byte.
 - **A stretch is coded whenever coding its rarer bit saves a byte,** and in the smallest form that does so. A short last stretch is first filled out with zeros. Coding the other bit isn't tried, though it would sometimes be smaller.
-- **A report counts each stored byte once, in the right row,** and its numbers of coded and plain stretches are right.
+- **A report counts each stored byte once, on the right line,** and its numbers of coded and plain stretches are right.
 - **A report's total is at most 104% of the uncompressed size, plus 250 bytes.** Of that, the sampled totals and select hints are at most 5 bytes for each stretch, plus 31.
 
 The last two are about the bytes that a report counts. That those match the memory really taken is only tested. They leave out the BitVector record and the allocator's overhead, which add about 220 bytes to a small vector.

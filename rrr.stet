@@ -39,25 +39,27 @@ pub type BitVector {
   bytes: List<u8>,
   // The bits that were put in, and each stretch's words. Only proofs have these, so they're free.
   pub readonly bits: ProofOnly<List<Bool>>,
-  rows: ProofOnly<List<Words>>,
+  stretch_words: ProofOnly<List<Words>>,
 } where ones <= size and samples.count == size.ceil_div(stretch.size)
   claim @size == @bits.size and @ones == @bits.count_of(true)
   // The samples and the hints are those of the bits.
-  claim @rows.size == @samples.count and @samples.total(@samples.count) == @ones
-  claim every i in 0..@rows.size { is_row(@bits, i, @rows[i], @samples.total(i)) }
+  claim @stretch_words.size == @samples.count and @samples.total(@samples.count) == @ones
+  claim every i in 0..@stretch_words.size {
+    is_stretch_of(@bits, i, @stretch_words[i], @samples.total(i))
+  }
   claim @one_hints.are_for(@samples, true) and @zero_hints.are_for(@samples, false)
   claim @one_hints.are_few_for(@samples) and @zero_hints.are_few_for(@samples)
   claim @one_hints.are_enough_for(@samples, @ones)
   claim @zero_hints.are_enough_for(@samples, @size - @ones)
   // The bytes are the stretches, end to end, and then a padding of zeros.
   claim @bytes.size >= stretch.padding and end_of(@samples, @bytes, -1) == 0
-  claim every i in 0..@rows.size {
-    is_between(
+  claim every i in 0..@stretch_words.size {
+    is_written_between(
       @bytes,
       @samples.start(i),
       end_of(@samples, @bytes, i),
       @samples.form(i),
-      @rows[i],
+      @stretch_words[i],
       length_of(@size, i),
     )
   }
@@ -74,7 +76,7 @@ proof fn coded_only_when_smaller(vector: BitVector, index: Int) {
   claim 0 <= start <= end and (not form.is_coded() or form.count_bytes() <= end - start)
 
   // Nor would any coding of its rarer bit take fewer bytes, so it can't just be left plain.
-  claim stretch.is_fewest(end - start, vector.rows[index])
+  claim stretch.is_fewest(end - start, vector.stretch_words[index])
 }
 
 pub fn BitVector.of_bools(bits: [Bool]) -> BitVector {
@@ -130,22 +132,22 @@ inline fn cut_stretch(words: [u64], index: Size, length: stretch.Length) -> Word
   }
 
   rest = words[index * stretch.word_count..]
-  var row = [u64(0); stretch.word_count]
+  var cut = [u64(0); stretch.word_count]
   if length == stretch.size {
-    row.copy_from(rest[..stretch.word_count])
+    cut.copy_from(rest[..stretch.word_count])
   } else {
-    set_range(edit row, 0, length)
-    spec mask = row
+    set_range(edit cut, 0, length)
+    spec mask = cut
     for w in 0..length.ceil_div(64) {
       invariant every v in 0..stretch.word_count {
-        row[v] == if v < w { mask[v] & rest[v] } else { mask[v] }
+        cut[v] == if v < w { mask[v] & rest[v] } else { mask[v] }
       }
 
-      row[w] &= rest[w]
+      cut[w] &= rest[w]
     }
   }
 
-  row
+  cut
 }
 
 pub fn BitVector.zeros(self) -> Size {
@@ -235,16 +237,17 @@ spec fn BitVector.stored_bytes(self) -> Int {
 
 // The bytes that pattern numbers take, and that plain stretches take, from some stretch on.
 spec fn BitVector.number_bytes_from(self, index: Int) -> Int {
-  decreases @rows.size - index
+  decreases @stretch_words.size - index
 
-  if index < 0 or index >= @rows.size { return 0 }
-  stretch.number_bytes_in(@samples.form(index), @rows[index]) + @number_bytes_from(index + 1)
+  if index < 0 or index >= @stretch_words.size { return 0 }
+  stretch.number_bytes_in(@samples.form(index), @stretch_words[index])
+    + @number_bytes_from(index + 1)
 }
 
 spec fn BitVector.plain_bytes_from(self, index: Int) -> Int {
-  decreases @rows.size - index
+  decreases @stretch_words.size - index
 
-  if index < 0 or index >= @rows.size { return 0 }
+  if index < 0 or index >= @stretch_words.size { return 0 }
   here = if @samples.form(index).says_plain() { (length_of(@size, index) + 7) / 8 } else { 0 }
   here + @plain_bytes_from(index + 1)
 }
@@ -258,7 +261,7 @@ pub fn BitVector.report(self) -> Report {
   claim coded_bytes + result.plain_bytes == @bytes.size - stretch.padding
   claim result.bits == @size and result.coded_stretches + result.plain_stretches == @samples.count
 
-  // Each byte is in the right row. The counts are what's left of the stretches.
+  // Each byte is on the right line. The counts are what's left of the stretches.
   claim result.number_bytes == @number_bytes_from(0) and result.plain_bytes == @plain_bytes_from(0)
   claim result.hint_bytes == @one_hints.stored_bytes() + @zero_hints.stored_bytes()
   claim result.sample_bytes == @samples.stored_bytes() - samples.padding
@@ -288,7 +291,7 @@ pub fn BitVector.report(self) -> Report {
       and counted == @bytes.size - stretch.padding - end
     invariant report.coded_stretches + report.plain_stretches == @samples.count - index
 
-    // Each row has the bytes of the stretches that have been visited.
+    // Each line has the bytes of the stretches that have been visited.
     invariant report.plain_bytes == @plain_bytes_from(index)
     invariant report.number_bytes == @number_bytes_from(index)
     invariant counted + report.coded_stretches
@@ -372,7 +375,7 @@ inline fn BitVector.entry_at(self, position: Size) -> Entry {
 inline fn BitVector.stretch(self, entry: Entry) -> Stretch {
   proved require @samples.has(entry)
   claim never panics
-  claim result.words == @rows[entry.index]
+  claim result.words == @stretch_words[entry.index]
 
   proof {
     query_sees_stretch(self, entry.index)
@@ -381,7 +384,7 @@ inline fn BitVector.stretch(self, entry: Entry) -> Stretch {
 
   @prefetch(entry.start)
   bytes = @bytes[entry.start..entry.start + stretch.padding]
-  Stretch.new(entry.form, entry.ones, bytes, proof_only(@rows[entry.index]))
+  Stretch.new(entry.form, entry.ones, bytes, proof_only(@stretch_words[entry.index]))
 }
 
 // Starts to load every cache line that a stretch could reach. Otherwise its pattern number would

@@ -12,7 +12,7 @@ pub data Code { count: Count, number: u16 }
 const pattern_count = 1 << size
 
 // Item k is the number of patterns that have k ones.
-const choose: [Int; size + 1] = row_of_pascals_triangle()
+const choose: [Int; size + 1] = count_patterns()
 
 // The bits that a pattern number needs, for each count.
 const widths: [u8; size + 1] = widths_of_counts()
@@ -60,8 +60,8 @@ pub inline fn number_width(count: u8) -> u8 {
   widths[count]
 }
 
-// The same for a row of counts. Vector code wants a table of 16 bytes, which will do, since a count
-// of 16 takes no bits, just like a count of 0.
+// The same for an array of counts. Vector code wants a table of 16 bytes, which will do, since a
+// count of 16 takes no bits, just like a count of 0.
 pub inline fn number_widths<n>(counts: [u8; n]) -> [u8; n] {
   proved require every b in 0..n { counts[b] <= size }
   claim every b in 0..n { result[b] == width_of(counts[b]) }
@@ -140,10 +140,10 @@ fn is_coded_well(numbers: Table, patterns: Table, bits: u16) -> Bool {
     and (count != 1 or (number < size and bits == 1 << number))
 }
 
-fn row_of_pascals_triangle() -> [Int; size + 1] {
-  var row = [1; size + 1]
-  for k in 1..=size { row[k] = row[k - 1] * (size + 1 - k) / k }
-  row
+fn count_patterns() -> [Int; size + 1] {
+  var found = [1; size + 1]
+  for k in 1..=size { found[k] = found[k - 1] * (size + 1 - k) / k }
+  found
 }
 
 fn widths_of_counts() -> [u8; size + 1] {

@@ -2,8 +2,8 @@ import ./pile { Pile }
 import ./samples { SampleWriter }
 import ./stretch
 
-// Stretches in a row that have the same number of ones. Only their samples are made, so a test can
-// afford many more of them than it could with real bits.
+// Consecutive stretches that have the same number of ones. Only their samples are made, so a test
+// can afford many more of them than it could with real bits.
 type Stretches = Int where 1 <= it <= 120
 type Ones = Int where 0 <= it <= 1024
 type Plateau { stretches: Stretches, ones: Ones }

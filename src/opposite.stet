@@ -32,11 +32,11 @@ pub simd fn BitVector.opposite(self) -> BitVector {
     // to be stored again if it has no rarer bit, or is filled out with zeros that mustn't change.
     if entry.ones == stretch.size / 2 or length < stretch.size {
       // These bytes are just what was written for the stretch, so they do expand.
-      prove stretch.begins_with(bytes, entry.form, @rows[index], length)
+      prove stretch.begins_with(bytes, entry.form, @stretch_words[index], length)
       words = stretch.expand(bytes, entry.form, length) else panic("a stored stretch expands")
       written.add(inverted(words, length), length, proof_only(so_far))
     } else {
-      written.add_opposite(entry, bytes, proof_only(@rows[index]), proof_only(so_far))
+      written.add_opposite(entry, bytes, proof_only(@stretch_words[index]), proof_only(so_far))
     }
   }
 
@@ -57,10 +57,10 @@ inline fn BitVector.own_bytes(self, entry: Entry) -> [u8] {
 inline fn inverted(words: Words, length: stretch.Length) -> Words {
   claim every p in 0..stretch.size { bit_of(result, p) == (p < length and not bit_of(words, p)) }
 
-  var row = [u64(0); stretch.word_count]
-  set_range(edit row, 0, length)
-  for w in 0..stretch.word_count { row[w] &= ~words[w] }
-  row
+  var found = [u64(0); stretch.word_count]
+  set_range(edit found, 0, length)
+  for w in 0..stretch.word_count { found[w] &= ~words[w] }
+  found
 }
 
 // Taking the opposite twice loses nothing.

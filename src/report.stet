@@ -33,40 +33,40 @@ const least_percent_width = 7
 
 pub Report is Shown {
   fn text(self) -> Text {
-    rows = [
-      @row("counts", @count_bytes),
-      @row("pattern numbers", @number_bytes),
-      @row("plain stretches", @plain_bytes),
-      @row("sampled totals", @sample_bytes),
-      @row("select hints", @hint_bytes),
-      @row("padding", @padding_bytes),
-      @row("total", @total_bytes()),
-      @row("uncompressed", @uncompressed_bytes()),
+    lines = [
+      @line("counts", @count_bytes),
+      @line("pattern numbers", @number_bytes),
+      @line("plain stretches", @plain_bytes),
+      @line("sampled totals", @sample_bytes),
+      @line("select hints", @hint_bytes),
+      @line("padding", @padding_bytes),
+      @line("total", @total_bytes()),
+      @line("uncompressed", @uncompressed_bytes()),
     ]
 
     var amount_width = least_amount_width, percent_width = least_percent_width
-    for row in rows {
-      amount_width = max(amount_width, row.amount.size)
-      if row.percent is some(percent) { percent_width = max(percent_width, percent.size) }
+    for line in lines {
+      amount_width = max(amount_width, line.amount.size)
+      if line.percent is some(percent) { percent_width = max(percent_width, percent.size) }
     }
 
     stretches = "{@coded_stretches.with_commas()} coded, {@plain_stretches.with_commas()} plain"
     var text = "{@bits.with_noun("bit")}; stretches: {stretches}"
-    for row in rows {
-      text.add("\n  {row.label.pad_end(15)} {row.amount.pad_start(amount_width)}")
-      if row.percent is some(percent) { text.add(" {percent.pad_start(percent_width)}") }
+    for line in lines {
+      text.add("\n  {line.label.pad_end(15)} {line.amount.pad_start(amount_width)}")
+      if line.percent is some(percent) { text.add(" {percent.pad_start(percent_width)}") }
     }
 
     text
   }
 }
 
-type Row { label: Str, amount: Text, percent: Text? }
+type Line { label: Str, amount: Text, percent: Text? }
 
-fn Report.row(self, label: Str, bytes: Int) -> Row {
+fn Report.line(self, label: Str, bytes: Int) -> Line {
   amount = bytes.with_noun("byte")
-  if @bits == 0 { return Row { label, amount, percent: none } }
+  if @bits == 0 { return Line { label, amount, percent: none } }
 
   percent = 100.0 * F64(bytes) / F64(@uncompressed_bytes())
-  Row { label, amount, percent: "{percent.to_fixed(1)}%" }
+  Line { label, amount, percent: "{percent.to_fixed(1)}%" }
 }

@@ -26,7 +26,7 @@ pub fn BitVector.save(self) -> List<u8> {
 
   // The samples and hints are left out, since a loader would have to work them out to check them.
   forms = @forms()
-  proof no_longer_than_plain(self, @rows.size)
+  proof no_longer_than_plain(self, @stretch_words.size)
   frame.write(Contents { size: @size, forms, stretches: @stretches() })
 }
 
@@ -114,11 +114,11 @@ fn rebuild(contents: Contents) -> BitVector? {
     length = min(contents.size - index * stretch.size, stretch.size)
     prove every saved: BitVector {
       if saved.has_contents(size, forms, stretches) {
-        index < saved.rows.size
+        index < saved.stretch_words.size
           and stretch.begins_with(
             stretches[written.bytes.items.size..],
             form,
-            saved.rows[index],
+            saved.stretch_words[index],
             length,
           )
       }

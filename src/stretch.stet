@@ -54,7 +54,7 @@ pub type Ones = Int where 0 <= it <= size
 pub type Words = [u64; word_count]
 
 // A byte for each block.
-type Row = [u8; blocks]
+type PerBlock = [u8; blocks]
 
 // Returns how many of `length` bits equal `bit`, given how many are ones.
 pub inline fn matching(bit: Bool, length: Int, ones: Int) -> Int {
@@ -75,7 +75,7 @@ pub inline fn count_ones(words: Words) -> Ones {
   ones
 }
 
-inline fn count_blocks(words: Words, is_flipped: Bool) -> Row {
+inline fn count_blocks(words: Words, is_flipped: Bool) -> PerBlock {
   claim every b in 0..blocks { result[b] == block_count(words, not is_flipped, b) }
 
   stored = to_bytes(words, is_flipped)

@@ -149,7 +149,7 @@ test "queries match a scan when the widest numbers start at every bit of a byte"
 }
 
 // Their running total is then as large as a search by bytes allows.
-test "queries match a scan when eight blocks in a row are all ones" {
+test "queries match a scan when eight consecutive blocks are all ones" {
   start = each(0, 16, 128, 896)
   bits = List.filled_by(size, i => start <= i < start + 128)
   expect stored(bits).0 == Form.with_planes(false, 5)

@@ -7,20 +7,22 @@ type Written {
   samples: SampleWriter,
   bytes: Pile<u8>,
   bits: ProofOnly<List<Bool>>,
-  rows: ProofOnly<List<Words>>,
+  stretch_words: ProofOnly<List<Words>>,
 }
-  claim @rows.size == @samples.count()
-    and @rows.size == (@bits.size + stretch.size - 1) / stretch.size
+  claim @stretch_words.size == @samples.count()
+    and @stretch_words.size == (@bits.size + stretch.size - 1) / stretch.size
   claim @samples.ones == scan.rank(@bits, true, @bits.size)
-  claim (if @rows.size == 0 { @bytes.items.size } else { @samples.start(0) }) == 0
-  claim every i in 0..@rows.size { is_row(@bits, i, @rows[i], @samples.total(i)) }
-  claim every i in 0..@rows.size {
-    is_between(
+  claim (if @stretch_words.size == 0 { @bytes.items.size } else { @samples.start(0) }) == 0
+  claim every i in 0..@stretch_words.size {
+    is_stretch_of(@bits, i, @stretch_words[i], @samples.total(i))
+  }
+  claim every i in 0..@stretch_words.size {
+    is_written_between(
       @bytes.items,
       @samples.start(i),
-      if i + 1 < @rows.size { @samples.start(i + 1) } else { @bytes.items.size },
+      if i + 1 < @stretch_words.size { @samples.start(i + 1) } else { @bytes.items.size },
       @samples.form(i),
-      @rows[i],
+      @stretch_words[i],
       length_of(@bits.size, i),
     )
   }
@@ -28,15 +30,15 @@ type Written {
 // The length of a stretch, in a row of this size.
 spec fn length_of(size: Int, index: Int) -> Int { min(size - index * stretch.size, stretch.size) }
 
-// Whether these are a stretch's words, and the number of ones before it.
-spec fn is_row(bits: [Bool], index: Int, words: Words, ones_before: Int) -> Bool {
+// Whether these are the words of stretch `index` of a row, and the number of ones before it.
+spec fn is_stretch_of(bits: [Bool], index: Int, words: Words, ones_before: Int) -> Bool {
   opaque
   scan.is_part(words, bits, index * stretch.size)
     and ones_before == scan.rank(bits, true, index * stretch.size)
 }
 
-// Whether a stretch is stored from `start` up to `end`.
-spec fn is_between(
+// Whether a stretch is written in `bytes`, from `start` up to `end`.
+spec fn is_written_between(
   bytes: [u8],
   start: Int,
   end: Int,
@@ -62,7 +64,7 @@ fn Written.new(count: Size, byte_count: Size) -> Written {
     samples: SampleWriter.new(count),
     bytes: Pile.new(byte_count + stretch.padding),
     bits: proof_only([]),
-    rows: proof_only([]),
+    stretch_words: proof_only([]),
   }
 }
 
@@ -74,28 +76,29 @@ simd fn Written.add(edit self, words: Words, length: stretch.Length, bits: Proof
   proved require scan.is_part(words, bits, was.bits.size)
   claim never panics
   claim @bits == bits
-  claim @rows == was.rows + [words] and @samples.start(was.rows.size) == was.bytes.items.size
+  claim @stretch_words == was.stretch_words + [words]
+    and @samples.start(was.stretch_words.size) == was.bytes.items.size
 
-  spec count = was.rows.size
+  spec count = was.stretch_words.size
   start = @bytes.size()
   form = stretch.write(words, length, edit @bytes)
   @samples.push(stretch.count_ones(words), start, form)
   @bits = bits
-  @rows = proof_only(was.rows + [words])
-  proof new_row(was.bits, bits, count, words)
+  @stretch_words = proof_only(was.stretch_words + [words])
+  proof new_stretch(was.bits, bits, count, words)
 
-  prove every i in 0..count { is_row(bits, i, @rows[i], @samples.total(i)) } by {
-    row_stays(was.bits, bits, i, was.rows[i], was.samples.total(i))
+  prove every i in 0..count { is_stretch_of(bits, i, @stretch_words[i], @samples.total(i)) } by {
+    stretch_stays(was.bits, bits, i, was.stretch_words[i], was.samples.total(i))
   }
 
   // The earlier stretches' bytes stay where they were.
   prove every i in 0..count {
-    is_between(
+    is_written_between(
       @bytes.items,
       @samples.start(i),
       @samples.start(i + 1),
       @samples.form(i),
-      @rows[i],
+      @stretch_words[i],
       length_of(bits.size, i),
     )
   }
@@ -124,22 +127,25 @@ inline fn Written.add_opposite(
   form = stretch.write_opposite(bytes, entry.form, edit @bytes, words, proof_only(opposite))
   @samples.push(entry.count(false), start, form)
   @bits = bits
-  @rows = proof_only(was.rows + [opposite])
+  @stretch_words = proof_only(was.stretch_words + [opposite])
   proof {
     stretch.opposite_counts(words, opposite, false, stretch.size)
     stretch.counts_add_up(words, stretch.size)
-    new_row(was.bits, bits, was.rows.size, opposite)
+    new_stretch(was.bits, bits, was.stretch_words.size, opposite)
   }
 
   // The earlier stretches stay as they were.
-  prove every i in 0..was.rows.size { is_row(bits, i, @rows[i], @samples.total(i)) }
-  prove every i in 0..was.rows.size {
-    is_between(
+  prove every i in 0..was.stretch_words.size {
+    is_stretch_of(bits, i, @stretch_words[i], @samples.total(i))
+  }
+
+  prove every i in 0..was.stretch_words.size {
+    is_written_between(
       @bytes.items,
       @samples.start(i),
       @samples.start(i + 1),
       @samples.form(i),
-      @rows[i],
+      @stretch_words[i],
       length_of(bits.size, i),
     )
   }
@@ -151,7 +157,7 @@ fn Written.finish(take self, size: Size) -> BitVector {
   claim never panics
   claim result.bits == was.bits
 
-  Written { samples: writer, bytes: stored, bits, rows } = take self
+  Written { samples: writer, bytes: stored, bits, stretch_words } = take self
   (ones, end) = (writer.ones, stored.size())
   all = writer.finish(end)
   var padded = stored
@@ -162,7 +168,7 @@ fn Written.finish(take self, size: Size) -> BitVector {
 
   one_hints = Hints.new(all, true, ones)
   zero_hints = Hints.new(all, false, size - ones)
-  BitVector { size, ones, samples: all, one_hints, zero_hints, bytes, bits, rows }
+  BitVector { size, ones, samples: all, one_hints, zero_hints, bytes, bits, stretch_words }
 }
 
 // Where a finished vector's stretch ends.

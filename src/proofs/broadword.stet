@@ -26,7 +26,7 @@ pub proof fn word_count(word: u64) { claim word.count_ones() == ones_below(word,
 
 pub proof fn block_count(bits: u16) { claim bits.count_ones() == ones_below(bits, 16) }
 
-// A search compares a row of rising totals with a limit, and gets a mask of those that passed. They
+// A search compares some rising totals with a limit, and gets a mask of those that passed. They
 // all come first, so counting them finds the first that didn't.
 pub proof fn leading_run(mask: u32) {
   require every k in 1..32 {

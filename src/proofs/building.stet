@@ -2,14 +2,14 @@
 
 part of rrr
 
-proof fn new_row(bits: [Bool], more: [Bool], index: Int, words: Words) {
+proof fn new_stretch(bits: [Bool], more: [Bool], index: Int, words: Words) {
   require bits.size == index * stretch.size,
     bits.is_prefix_of(more),
     more.size <= bits.size + stretch.size
   require scan.is_part(words, more, bits.size)
 
   spec before = scan.rank(bits, true, bits.size)
-  claim is_row(more, index, words, before)
+  claim is_stretch_of(more, index, words, before)
   claim scan.rank(more, true, more.size) == before + stretch.count_to(words, true, stretch.size)
 
   scan.later_bits_keep_rank(bits, more, bits.size)
@@ -17,11 +17,11 @@ proof fn new_row(bits: [Bool], more: [Bool], index: Int, words: Words) {
   scan.rank_grows(more, true, more.size, bits.size + stretch.size)
 }
 
-proof fn row_stays(bits: [Bool], more: [Bool], index: Int, words: Words, ones_before: Int) {
+proof fn stretch_stays(bits: [Bool], more: [Bool], index: Int, words: Words, ones_before: Int) {
   require bits.is_prefix_of(more),
     (index + 1) * stretch.size <= bits.size,
-    is_row(bits, index, words, ones_before)
-  claim is_row(more, index, words, ones_before)
+    is_stretch_of(bits, index, words, ones_before)
+  claim is_stretch_of(more, index, words, ones_before)
 }
 
 // What `set_range` adds to word w.

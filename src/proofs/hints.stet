@@ -31,7 +31,7 @@ spec fn place_of(samples: Samples, bit: Bool, n: Int, index: Int) -> Int {
   index * parts + part_of(n - before, samples.before(bit, index + 1) - before)
 }
 
-// Whether each place is that of its bit, and none is before the last.
+// Whether each place is that of its bit, and the places never fall.
 spec fn are_places(places: Places, shift: Shift, samples: Samples, bit: Bool, count: Int) -> Bool {
   0 <= count <= places.size()
     and (every at in 0..count { samples.holds(bit, at << shift, places.item(at) / parts) })

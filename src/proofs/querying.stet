@@ -3,9 +3,9 @@
 part of rrr
 
 proof fn stretch_has_bits(vector: BitVector, index: Int, bit: Bool, count: Int) {
-  require 0 <= index < vector.rows.size, 0 <= count <= stretch.size
+  require 0 <= index < vector.stretch_words.size, 0 <= count <= stretch.size
 
-  spec (words, position) = (vector.rows[index], index * stretch.size + count)
+  spec (words, position) = (vector.stretch_words[index], index * stretch.size + count)
   claim scan.rank(vector.bits, bit, position)
     == vector.samples.before(bit, index) + stretch.count_to(words, bit, count)
   claim if count < stretch.size { bit_of(words, count) == scan.bit_at(vector.bits, position) }
@@ -14,13 +14,13 @@ proof fn stretch_has_bits(vector: BitVector, index: Int, bit: Bool, count: Int) 
 }
 
 proof fn samples_give_count(vector: BitVector, index: Int, bit: Bool) {
-  require 0 <= index < vector.rows.size
+  require 0 <= index < vector.stretch_words.size
   claim vector.samples.before(bit, index + 1) - vector.samples.before(bit, index)
-    == stretch.count_to(vector.rows[index], bit, stretch.size)
+    == stretch.count_to(vector.stretch_words[index], bit, stretch.size)
 
   stretch_has_bits(vector, index, true, stretch.size)
-  stretch.counts_add_up(vector.rows[index], stretch.size)
-  if index + 1 < vector.rows.size {} else {
+  stretch.counts_add_up(vector.stretch_words[index], stretch.size)
+  if index + 1 < vector.stretch_words.size {} else {
     scan.rank_is_count(vector.bits, true, vector.size)
     scan.rank_grows(vector.bits, true, vector.size, index * stretch.size + stretch.size)
   }
@@ -29,10 +29,10 @@ proof fn samples_give_count(vector: BitVector, index: Int, bit: Bool) {
 // A query loads more than a stretch's own bytes. That only matters to a short plain stretch, which
 // is the last, and so is followed by the padding's zeros.
 proof fn query_sees_stretch(vector: BitVector, index: Int) {
-  require 0 <= index < vector.rows.size
+  require 0 <= index < vector.stretch_words.size
 
   spec (start, form, words) =
-    (vector.samples.start(index), vector.samples.form(index), vector.rows[index])
+    (vector.samples.start(index), vector.samples.form(index), vector.stretch_words[index])
   claim 0 <= start <= vector.bytes.size - stretch.padding
     and stretch.is_stored(vector.bytes[start..start + stretch.padding], form, words)
 
@@ -47,19 +47,19 @@ proof fn query_sees_stretch(vector: BitVector, index: Int) {
 }
 
 proof fn ends_before_padding(vector: BitVector, index: Int) {
-  require 0 <= index < vector.rows.size
-  decreases vector.rows.size - index
+  require 0 <= index < vector.stretch_words.size
+  decreases vector.stretch_words.size - index
   claim end_of(vector.samples, vector.bytes, index) <= vector.bytes.size - stretch.padding
 
-  if index + 1 < vector.rows.size { ends_before_padding(vector, index + 1) }
+  if index + 1 < vector.stretch_words.size { ends_before_padding(vector, index + 1) }
 }
 
 // A coded stretch has nothing but its counts and its pattern numbers.
 proof fn numbers_follow_counts(vector: BitVector, index: Int) {
-  require 0 <= index < vector.rows.size
+  require 0 <= index < vector.stretch_words.size
 
   spec (start, end) = (vector.samples.start(index), end_of(vector.samples, vector.bytes, index))
-  spec (form, words) = (vector.samples.form(index), vector.rows[index])
+  spec (form, words) = (vector.samples.form(index), vector.stretch_words[index])
   claim form.says_plain()
     or end - start == form.count_bytes() + stretch.number_bytes_in(form, words)
 }

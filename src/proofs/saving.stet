@@ -3,7 +3,7 @@
 part of rrr
 
 proof fn no_longer_than_plain(vector: BitVector, count: Int) {
-  require 0 <= count <= vector.rows.size
+  require 0 <= count <= vector.stretch_words.size
   decreases count
   claim vector.bytes_before(count) <= (min(count * stretch.size, vector.size) + 7) / 8
 
@@ -16,15 +16,15 @@ spec fn Written.has_first(self, count: Int, vector: BitVector) -> Bool {
 }
 
 proof fn one_more_is_rebuilt(before: Written, after: Written, vector: BitVector, index: Int) {
-  require 0 <= index < vector.rows.size, before.has_first(index, vector)
+  require 0 <= index < vector.stretch_words.size, before.has_first(index, vector)
   require before.bits.size == index * stretch.size, before.bits.is_prefix_of(after.bits)
   require after.bits.size == before.bits.size + length_of(vector.size, index)
-  require after.rows == before.rows + [vector.rows[index]],
+  require after.stretch_words == before.stretch_words + [vector.stretch_words[index]],
     after.samples.start(index) == before.bytes.items.size
   claim after.has_first(index + 1, vector) and after.bytes.items.size <= vector.unpadded().size
 
-  spec (words, form) = (vector.rows[index], after.samples.form(index))
+  spec (words, form) = (vector.stretch_words[index], after.samples.form(index))
   stretch_is_written(vector, index)
-  prove after.rows.size == index + 1 and after.rows[index] == words
+  prove after.stretch_words.size == index + 1 and after.stretch_words[index] == words
   written_alike(vector, index, after.bytes.items, after.bytes.items.size, form)
 }

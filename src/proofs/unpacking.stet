@@ -83,26 +83,26 @@ proof fn number_reads_back(bytes: [u8], words: Words, bit: Bool, planes: Int, b:
   }
 }
 
-// The sum of a row's first `end` bytes.
-spec fn row_total(row: Row, end: Int) -> Int {
+// The sum of the first `end` items.
+spec fn total_to(items: PerBlock, end: Int) -> Int {
   decreases end
   claim 0 <= result <= 255 * max(end, 0)
 
-  if end <= 0 or end > blocks { 0 } else { row_total(row, end - 1) + row[end - 1] }
+  if end <= 0 or end > blocks { 0 } else { total_to(items, end - 1) + items[end - 1] }
 }
 
-proof fn total_in_eight(row: Row, e: Int, count: Int) {
+proof fn total_in_eight(items: PerBlock, e: Int, count: Int) {
   require 0 <= e < 8, 0 <= count <= 8
   decreases count
-  claim broadword.bytes_total(row.load_le64(8 * e), count)
-    == row_total(row, 8 * e + count) - row_total(row, 8 * e)
+  claim broadword.bytes_total(items.load_le64(8 * e), count)
+    == total_to(items, 8 * e + count) - total_to(items, 8 * e)
 
-  if count > 0 { total_in_eight(row, e, count - 1) }
+  if count > 0 { total_in_eight(items, e, count - 1) }
 }
 
 // The counts of the first 8 * e blocks times 2^32, plus their widths.
-spec fn both_totals(counts: Row, widths: Row, e: Int) -> Int {
-  row_total(counts, 8 * e) * (1 << 32) + row_total(widths, 8 * e)
+spec fn both_totals(counts: PerBlock, widths: PerBlock, e: Int) -> Int {
+  total_to(counts, 8 * e) * (1 << 32) + total_to(widths, 8 * e)
 }
 
 proof fn totals_come_apart(both: u64, counts: Int, widths: Int) {
@@ -110,36 +110,36 @@ proof fn totals_come_apart(both: u64, counts: Int, widths: Int) {
   claim both >> 32 == counts and u32.wrap(both) == widths
 }
 
-// Whether a row has the counts, or the widths, of the blocks before `end`, and then zeros.
-spec fn has_counts(row: Row, words: Words, bit: Bool, end: Int) -> Bool {
+// Whether these are the counts, or the widths, of the blocks before `end`, and then zeros.
+spec fn has_counts(items: PerBlock, words: Words, bit: Bool, end: Int) -> Bool {
   every b in 0..blocks {
-    row[b] == if b < end { block_count(words, bit, b) } else { 0 }
+    items[b] == if b < end { block_count(words, bit, b) } else { 0 }
   }
 }
 
-spec fn has_widths(row: Row, words: Words, bit: Bool, end: Int) -> Bool {
+spec fn has_widths(items: PerBlock, words: Words, bit: Bool, end: Int) -> Bool {
   every b in 0..blocks {
-    row[b] == if b < end { block.width_of(block_count(words, bit, b)) } else { 0 }
+    items[b] == if b < end { block.width_of(block_count(words, bit, b)) } else { 0 }
   }
 }
 
-proof fn total_of_counts(row: Row, words: Words, bit: Bool, end: Int, count: Int) {
-  require has_counts(row, words, bit, end), 0 <= count <= blocks, end >= 0
+proof fn total_of_counts(items: PerBlock, words: Words, bit: Bool, end: Int, count: Int) {
+  require has_counts(items, words, bit, end), 0 <= count <= blocks, end >= 0
   decreases count
-  claim row_total(row, count) == count_to(words, bit, 16 * min(count, end))
+  claim total_to(items, count) == count_to(words, bit, 16 * min(count, end))
 
   if count > 0 {
-    total_of_counts(row, words, bit, end, count - 1)
+    total_of_counts(items, words, bit, end, count - 1)
     count_of_block(words, bit, count - 1)
   }
 }
 
-proof fn total_of_widths(row: Row, words: Words, bit: Bool, end: Int, count: Int) {
-  require has_widths(row, words, bit, end), 0 <= count <= blocks, end >= 0
+proof fn total_of_widths(items: PerBlock, words: Words, bit: Bool, end: Int, count: Int) {
+  require has_widths(items, words, bit, end), 0 <= count <= blocks, end >= 0
   decreases count
-  claim row_total(row, count) == widths_to(words, bit, min(count, end))
+  claim total_to(items, count) == widths_to(words, bit, min(count, end))
 
-  if count > 0 { total_of_widths(row, words, bit, end, count - 1) }
+  if count > 0 { total_of_widths(items, words, bit, end, count - 1) }
 }
 
 // Flipping a block, or its count, gives the one for the other bit.

@@ -7,20 +7,20 @@ part of stretch
 data Found { index: Int, rest: Int, at: Int }
 
 // Returns the first block that takes the running total of the counts past n.
-inline fn find_block(counts: Row, widths: Row, n: Position) -> Found {
-  proved require n < row_total(counts, blocks)
+inline fn find_block(counts: PerBlock, widths: PerBlock, n: Position) -> Found {
+  proved require n < total_to(counts, blocks)
   proved require every b in 0..blocks { counts[b] <= 16 }
   proved require every b in 0..blocks { widths[b] <= 16 }
   claim never panics
   claim 0 <= result.index < blocks and 0 <= result.rest < counts[result.index]
-  claim result.rest == n - row_total(counts, result.index)
-  claim result.at == row_total(widths, result.index)
+  claim result.rest == n - total_to(counts, result.index)
+  claim result.at == total_to(widths, result.index)
 
   count_words = as_words(counts)
   width_words = as_words(widths)
   (eight, earlier) = find_eight(counts, widths, n)
   proof {
-    totals_come_apart(earlier, row_total(counts, 8 * eight), row_total(widths, 8 * eight))
+    totals_come_apart(earlier, total_to(counts, 8 * eight), total_to(widths, 8 * eight))
     total_in_eight(counts, eight, 8)
   }
 
@@ -37,11 +37,11 @@ inline fn find_block(counts: Row, widths: Row, n: Position) -> Found {
 }
 
 // Returns which eight blocks have that one, and the sums of the eights before those.
-inline fn find_eight(counts: Row, widths: Row, n: Position) -> (Int, u64) {
-  proved require n < row_total(counts, blocks)
+inline fn find_eight(counts: PerBlock, widths: PerBlock, n: Position) -> (Int, u64) {
+  proved require n < total_to(counts, blocks)
   claim never panics
   claim 0 <= result.0 < 8 and result.1 == both_totals(counts, widths, result.0)
-  claim row_total(counts, 8 * result.0) <= n < row_total(counts, 8 * result.0 + 8)
+  claim total_to(counts, 8 * result.0) <= n < total_to(counts, 8 * result.0 + 8)
 
   sums = sums_of_eights(counts, widths)
   totals = running_totals(sums)
@@ -63,7 +63,7 @@ inline fn find_eight(counts: Row, widths: Row, n: Position) -> (Int, u64) {
 }
 
 // For each eight blocks, returns the sum of their counts times 2^32, plus the sum of their widths.
-inline fn sums_of_eights(counts: Row, widths: Row) -> [u64; 8] {
+inline fn sums_of_eights(counts: PerBlock, widths: PerBlock) -> [u64; 8] {
   claim every e in 0..8 {
     result[e] == both_totals(counts, widths, e + 1) - both_totals(counts, widths, e)
   }
@@ -90,10 +90,10 @@ inline fn sums_of_eights(counts: Row, widths: Row) -> [u64; 8] {
   sums
 }
 
-inline fn as_words(row: Row) -> [u64; 8] {
-  claim every e in 0..8 { result[e] == row.load_le64(8 * e) }
+inline fn as_words(items: PerBlock) -> [u64; 8] {
+  claim every e in 0..8 { result[e] == items.load_le64(8 * e) }
 
   var words = [u64(0); 8]
-  for e in 0..8 { words[e] = row.load_le64(8 * e) }
+  for e in 0..8 { words[e] = items.load_le64(8 * e) }
   words
 }

@@ -70,7 +70,7 @@ inline fn Stretch.packed_select(self, bit: Bool, n: Position) -> Int {
   index * block.size + in_block
 }
 
-inline fn Stretch.counts(self) -> Row {
+inline fn Stretch.counts(self) -> PerBlock {
   proved require @has_planes()
   claim never panics
   claim every b in 0..blocks { result[b] == block_count(@words, @rare_bit(), b) } by {
@@ -80,7 +80,7 @@ inline fn Stretch.counts(self) -> Row {
   unpack_counts(@bytes, @form.parts())
 }
 
-inline fn unpack_counts(bytes: [u8], plane_count: Int) -> Row {
+inline fn unpack_counts(bytes: [u8], plane_count: Int) -> PerBlock {
   proved require bytes.size == padding and 0 <= plane_count <= max_planes
   claim never panics
   claim every b in 0..blocks {
