@@ -102,7 +102,7 @@ pub simd fn BitVector.of_words(words: [u64], size: Size) -> BitVector {
   for index in 0..count {
     invariant 0 <= byte_count <= index * stretch.plain_bytes
 
-    length = min(size - index * stretch.size, stretch.size)
+    length = stretch_length(size, index)
     byte_count += stretch.plan(cut_stretch(words, index, length), length).byte_count
   }
 
@@ -111,7 +111,7 @@ pub simd fn BitVector.of_words(words: [u64], size: Size) -> BitVector {
   for index in 0..count {
     invariant written.bits == bits[..min(index * stretch.size, size)]
 
-    length = min(size - index * stretch.size, stretch.size)
+    length = stretch_length(size, index)
     written.add(
       cut_stretch(words, index, length),
       length,
@@ -229,6 +229,9 @@ pub fn BitVector.has_same_bits(self, other: BitVector) -> Bool {
 
   true
 }
+
+// Returns all of the stretches' bytes, end to end.
+fn BitVector.bytes_without_padding(self) -> [u8] { @bytes[..@bytes.size - stretch.padding] }
 
 // The bytes in all of the vector's lists.
 spec fn BitVector.stored_bytes(self) -> Int {

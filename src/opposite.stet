@@ -13,7 +13,8 @@ pub simd fn BitVector.opposite(self) -> BitVector {
 
   // The opposite can take fewer bytes, so this is the least that it could. A stretch with 512 ones
   // has four planes or five, so it loses at most one, and a short last stretch could lose all.
-  least_bytes = @stretches().size - @samples.count * stretch.plane_bytes - stretch.plain_bytes
+  least_bytes =
+    @bytes_without_padding().size - @samples.count * stretch.plane_bytes - stretch.plain_bytes
   var written = Written.new(@samples.count, max(least_bytes, 0))
   for index in 0..@samples.count {
     invariant written.bits == bits[..min(index * stretch.size, @size)]
@@ -24,7 +25,7 @@ pub simd fn BitVector.opposite(self) -> BitVector {
     }
 
     entry = @samples.entry(index)
-    length = min(@size - index * stretch.size, stretch.size)
+    length = stretch_length(@size, index)
     spec so_far = bits[..index * stretch.size + length]
     bytes = @own_bytes(entry)
 
@@ -49,7 +50,7 @@ inline fn BitVector.own_bytes(self, entry: Entry) -> [u8] {
   claim never panics
   claim result == @bytes[entry.start..end_of(@samples, @bytes, entry.index)]
 
-  if entry.index + 1 == @samples.count { return @stretches()[entry.start..] }
+  if entry.index + 1 == @samples.count { return @bytes_without_padding()[entry.start..] }
   @bytes[entry.start..@samples.entry(entry.index + 1).start]
 }
 

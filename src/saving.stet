@@ -27,7 +27,7 @@ pub fn BitVector.save(self) -> List<u8> {
   // The samples and hints are left out, since a loader would have to work them out to check them.
   forms = @forms()
   proof no_longer_than_plain(self, @stretch_words.size)
-  frame.write(Contents { size: @size, forms, stretches: @stretches() })
+  frame.write(Contents { size: @size, forms, stretches: @bytes_without_padding() })
 }
 
 // Loads exactly one saved vector.
@@ -81,7 +81,10 @@ pub fn BitVector.load_first(bytes: [u8]) -> (BitVector, Size) fails LoadError {
     stored_alike_just_if_same(saved, vector)
   }
 
-  if vector.forms() != contents.forms or vector.stretches() != contents.stretches { fail :damaged }
+  if vector.forms() != contents.forms or vector.bytes_without_padding() != contents.stretches {
+    fail :damaged
+  }
+
   (vector, contents.framed_size())
 }
 
@@ -111,7 +114,7 @@ fn rebuild(contents: Contents) -> BitVector? {
     invariant written.bytes.items.size <= contents.stretches.size
 
     form = Form { bits: try stretch.FormBits.of(form_byte) }
-    length = min(contents.size - index * stretch.size, stretch.size)
+    length = stretch_length(contents.size, index)
     prove every saved: BitVector {
       if saved.has_contents(size, forms, stretches) {
         index < saved.stretch_words.size
@@ -151,8 +154,6 @@ fn BitVector.forms(self) -> List<u8> {
 
   List.filled_by(@samples.count, index => u8(@samples.entry(index).form.bits))
 }
-
-fn BitVector.stretches(self) -> [u8] { @bytes[..@bytes.size - stretch.padding] }
 
 // Loading what was saved gives back exactly its bits.
 pub proof fn loads_what_was_saved(vector: BitVector) {

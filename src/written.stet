@@ -27,7 +27,15 @@ type Written {
     )
   }
 
-// The length of a stretch, in a row of this size.
+// Returns the length of a stretch, in a row of this size.
+inline fn stretch_length(size: Size, index: Size) -> Int {
+  proved require index * stretch.size < size
+  claim result == length_of(size, index)
+
+  min(size - index * stretch.size, stretch.size)
+}
+
+// The same, as claims put it. It's kept apart so that one slip can't change both.
 spec fn length_of(size: Int, index: Int) -> Int { min(size - index * stretch.size, stretch.size) }
 
 // Whether these are the words of stretch `index` of a row, and the number of ones before it.
