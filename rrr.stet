@@ -12,7 +12,7 @@ must be proved
 must not panic
 must terminate
 
-part src/builder, src/written, src/saving, src/opposite
+part src/builder, src/written, src/ledger, src/saving, src/opposite
 part src/proofs/building, src/proofs/querying, src/proofs/comparing, src/proofs/saving
 
 import masks
@@ -109,7 +109,7 @@ pub simd fn BitVector.of_words(words: [u64], size: Size) -> BitVector {
   var written = Written.new(count, byte_count)
   spec bits = range_list(0, size).map(i => has_bit(words[i / 64], i % 64))
   for index in 0..count {
-    invariant written.bits == bits[..min(index * stretch.size, size)]
+    invariant written.ledger.bits == bits[..min(index * stretch.size, size)]
 
     length = stretch_length(size, index)
     written.add(

@@ -11,8 +11,9 @@ pub type Builder {
   // The bits that have been added. Only proofs have these.
   pub readonly bits: ProofOnly<List<Bool>>,
 }
-  claim @size == @bits.size and @written.bits.size == @size - @size % stretch.size
-  claim @written.bits.is_prefix_of(@bits) and @pending.holds(@bits, @written.bits.size)
+  claim @size == @bits.size and @written.ledger.bits.size == @size - @size % stretch.size
+  claim @written.ledger.bits.is_prefix_of(@bits)
+    and @pending.holds(@bits, @written.ledger.bits.size)
 
 // The bits since the last whole stretch. Each is in one of the two fields. Those that came singly
 // get a byte each, since storing a byte is quicker than changing a word.
@@ -115,11 +116,10 @@ simd fn Pending.write(
   edit written: Written,
   bits: ProofOnly<List<Bool>>,
 ) {
-  proved require written.bits.size % stretch.size == 0 and written.bits.is_prefix_of(bits)
-  proved require bits.size == written.bits.size + length and bits.size <= max_size
-  proved require @holds(bits, written.bits.size)
+  proved require written.ledger.can_grow_to(bits, length)
+  proved require @holds(bits, written.ledger.bits.size)
   claim never panics
-  claim written.bits == bits and @holds(bits, bits.size)
+  claim written.ledger.bits == bits and @holds(bits, bits.size)
 
   words = @merged()
   @words.fill(0)

@@ -17,7 +17,7 @@ pub simd fn BitVector.opposite(self) -> BitVector {
     @bytes_without_padding().size - @samples.count * stretch.plane_bytes - stretch.plain_bytes
   var written = Written.new(@samples.count, max(least_bytes, 0))
   for index in 0..@samples.count {
-    invariant written.bits == bits[..min(index * stretch.size, @size)]
+    invariant written.ledger.bits == bits[..min(index * stretch.size, @size)]
 
     proof {
       stretch_is_written(self, index)

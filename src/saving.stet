@@ -105,9 +105,9 @@ fn rebuild(contents: Contents) -> BitVector? {
 
   var written = Written.new(contents.forms.size, contents.stretches.size)
   for index, form_byte in contents.forms {
-    invariant written.bits.size == min(index * stretch.size, contents.size)
+    invariant written.ledger.bits.size == min(index * stretch.size, contents.size)
     invariant every saved: BitVector {
-      if saved.has_contents(size, forms, stretches) { written.has_first(index, saved) }
+      if saved.has_contents(size, forms, stretches) { written.ledger.has_first(index, saved) }
     }
 
     // What's been stored again never outgrows what was given, so it says where to read next.
@@ -130,15 +130,15 @@ fn rebuild(contents: Contents) -> BitVector? {
     }
 
     words = try stretch.expand(contents.stretches[written.bytes.size()..], form, length)
-    spec bits = written.bits + range_list(0, length).map(p => bit_of(words, p))
-    spec before = written
+    spec bits = written.ledger.bits + range_list(0, length).map(p => bit_of(words, p))
+    spec before = written.ledger
     written.add(words, length, proof_only(bits))
     prove every saved: BitVector {
       if saved.has_contents(size, forms, stretches) {
-        written.has_first(index + 1, saved) and written.bytes.items.size <= stretches.size
+        written.ledger.has_first(index + 1, saved) and written.bytes.items.size <= stretches.size
       }
     } by {
-      one_more_is_rebuilt(before, written, saved, index)
+      one_more_is_rebuilt(before, written.ledger, saved, index)
     }
 
     if written.bytes.size() > contents.stretches.size { return none }
