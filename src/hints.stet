@@ -4,6 +4,7 @@
 
 part proofs/hints
 
+import ./places { Places, narrow_bytes, narrow_limit, wide_bytes }
 import ./samples { Samples, window }
 
 // Hints are at least this many stretches apart, on average.
@@ -13,49 +14,6 @@ const spacing = 16
 const parts = 16
 
 type Shift = Int where 0 <= it < 63
-
-// Places take 32 bits each if that can number them all, as it can in a row of up to 2^38 bits.
-// A longer row's take 64, so it has about half as many in the same space.
-type Places = narrow(List<u32>) | wide(List<Size>)
-
-// Returns a place and the next, or none if there's no next.
-inline fn Places.pair(self, at: Size) -> (Size, Size)? {
-  claim never panics
-  claim (result is none) == (at + 1 >= @size())
-  claim if result is some(pair) { pair.0 == @item(at) and pair.1 == @item(at + 1) }
-
-  match self {
-    :narrow(items) if at + 1 < items.size => (items[at], items[at + 1])
-    :wide(items) if at + 1 < items.size => (items[at], items[at + 1])
-    else => none
-  }
-}
-
-fn Places.with_room(is_wide: Bool, count: Int) -> Places {
-  claim never panics
-  claim result.size() == 0 and (result is :wide(_)) == is_wide
-
-  var places: Places = if is_wide { :wide([]) } else { :narrow([]) }
-  match edit places {
-    :narrow(items) => items.reserve_exact(count)
-    :wide(items) => items.reserve_exact(count)
-  }
-
-  places
-}
-
-inline fn Places.push(edit self, place: Size) {
-  spec was = old self
-  proved require was is :wide(_) or place < 1 << 32
-  claim never panics
-  claim @size() == was.size() + 1 and (self is :wide(_)) == (was is :wide(_))
-  claim @item(was.size()) == place and every at in 0..was.size() { @item(at) == was.item(at) }
-
-  match edit self {
-    :narrow(items) => items.push(u32(place))
-    :wide(items) => items.push(place)
-  }
-}
 
 // Item i of `places` is where to find the bit with i << shift like it before it. The list ends with
 // a place in the last stretch, so every such bit lies between two items. If the list is empty, a
@@ -72,7 +30,7 @@ pub spec fn Hints.are_for(self, samples: Samples, bit: Bool) -> Bool {
 }
 
 pub spec fn Hints.are_few_for(self, samples: Samples) -> Bool {
-  @stored_bytes() <= 4 * ((samples.count + spacing - 1) / spacing + 1)
+  @stored_bytes() <= narrow_bytes * ((samples.count + spacing - 1) / spacing + 1)
 }
 
 // Whether they cover all `total` of those bits, and either each has its own, or there's one for
@@ -88,9 +46,7 @@ pub spec fn Hints.reach(self, index: Int) -> Bool {
   index == 0 or any at in 0..@places.size() { index <= @places.item(at) / parts }
 }
 
-pub spec fn Hints.stored_bytes(self) -> Int {
-  if @places is :wide(_) { 8 * @places.size() } else { 4 * @places.size() }
-}
+pub spec fn Hints.stored_bytes(self) -> Int { @places.stored_bytes() }
 
 // `total` is the number of bits that equal `bit`. A vector gets no hints if it's too short to need
 // them.
@@ -102,10 +58,11 @@ pub fn Hints.new(samples: Samples, bit: Bool, total: Size) -> Hints {
 
   if total == 0 or samples.count <= window { return Hints {} }
 
-  // There's space for this many narrow places, of which one is for the end.
+  // There's space for this many narrow places, of which one is for the end. Wide ones get the
+  // same space, so there are fewer of them.
   room = samples.count.ceil_div(spacing) + 1
-  is_wide = samples.count * parts > 1 << 32
-  most_hints = (if is_wide { room / 2 } else { room }) - 1
+  is_wide = samples.count * parts > narrow_limit
+  most_hints = (if is_wide { room / (wide_bytes / narrow_bytes) } else { room }) - 1
   shift = least_shift(total, most_hints)
   var places = Places.with_room(is_wide, total.ceil_div(1 << shift) + 1), index = 0
   for n in 0..total by 1 << shift {
@@ -159,10 +116,7 @@ inline fn place(samples: Samples, bit: Bool, n: Size, index: Size) -> Int {
 pub fn Hints.byte_count(self) -> Size {
   claim result == @stored_bytes()
 
-  match @places {
-    :narrow(items) => 4 * items.size
-    :wide(items) => 8 * items.size
-  }
+  @places.byte_count()
 }
 
 // Returns the stretch that's likeliest to hold the bit with n like it before it.

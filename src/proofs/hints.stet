@@ -1,21 +1,6 @@
-// Lemmas about the arithmetic of hints.
+// What a hint's place has to be, and lemmas about the arithmetic of hints.
 
 part of hints
-
-spec fn Places.size(self) -> Int {
-  match self {
-    :narrow(items) => items.size
-    :wide(items) => items.size
-  }
-}
-
-spec fn Places.item(self, at: Int) -> Int {
-  if at < 0 or at >= @size() { return 0 }
-  match self {
-    :narrow(items) => items[at]
-    :wide(items) => items[at]
-  }
-}
 
 // The part of a stretch that has the bit with `rest` like it before it, if its `count` are even.
 spec fn part_of(rest: Int, count: Int) -> Int {
