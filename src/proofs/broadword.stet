@@ -24,8 +24,6 @@ proof fn masked_count(word: u64, count: Int) {
 
 pub proof fn word_count(word: u64) { claim word.count_ones() == ones_below(word, 64) }
 
-pub proof fn block_count(bits: u16) { claim bits.count_ones() == ones_below(bits, 16) }
-
 // A search compares some rising totals with a limit, and gets a mask of those that passed. They
 // all come first, so counting them finds the first that didn't.
 pub proof fn leading_run(mask: u32) {

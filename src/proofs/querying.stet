@@ -20,7 +20,7 @@ proof fn samples_give_count(vector: BitVector, index: Int, bit: Bool) {
 
   stretch_has_bits(vector, index, true, stretch.size)
   stretch.counts_add_up(vector.stretch_words[index], stretch.size)
-  if index + 1 < vector.stretch_words.size {} else {
+  if index + 1 == vector.stretch_words.size {
     scan.rank_is_count(vector.bits, true, vector.size)
     scan.rank_grows(vector.bits, true, vector.size, index * stretch.size + stretch.size)
   }
