@@ -1,10 +1,14 @@
 // A read-only bit vector that's stored compressed, by RRR coding, and counts and locates its ones
 // and zeros without being expanded.
 //
-// src/block.stet codes 16 bits, src/stretch.stet stores 64 such blocks, and src/samples.stet and
-// src/hints.stet lead a query to the right stretch. src/builder.stet has the Builder,
-// src/saving.stet saves and loads, and src/opposite.stet makes a vector's opposite. The claims here
-// and in those three are the ones that callers rely on, and src/proofs/ has their lemmas.
+// src/builder.stet has the Builder, src/saving.stet saves and loads, and src/opposite.stet makes a
+// vector's opposite. The claims here and in those three are the ones that callers rely on, and
+// src/proofs/ has their lemmas. Every vector is stored by src/written.stet and src/ledger.stet.
+//
+// Beneath those, src/block.stet codes 16 bits, src/stretch.stet stores 64 such blocks, and
+// src/samples.stet and src/hints.stet lead a query to the right stretch.
+//
+// A "row" always means all of a vector's bits.
 
 pub module
 
